@@ -1,0 +1,13 @@
+# Notes
+
+## Open questions about the spec
+- It names no limit on how finely the circle is divided, so there is none. Would the owner rather have a limit, for numbers that come from strangers? Dividing by a sum of roots of order n can give nearly n terms.
+- "The coarsest division that expresses them" is taken to allow negative coefficients. So -1 has order 1, a sixth of a turn has order 3, and an order is never twice an odd number.
+
+## Rules that must always hold
+1. Arithmetic is exact. Five turns of 72 degrees bring me back to where I started, and sine squared plus cosine squared is exactly one, however large the numbers get.
+2. Equal numbers have the same stored form and the same hash, however I made them, so a vertex is never in my map twice. Different numbers never compare equal.
+3. A number is stored in the coarsest division of the circle that expresses it.
+4. A number is called real or rational exactly when it is, and never because it's close.
+5. I can divide by any number but zero, and multiplying back gives what I had.
+6. The float that I draw is the nearest one to the exact value.

@@ -1,0 +1,3 @@
+# cyclotomic
+
+Exact roots of unity for Stet, as SPEC.md describes.
