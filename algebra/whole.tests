@@ -1,0 +1,32 @@
+// Numbers on both sides of each edge of an Int, where a Whole changes its form.
+fn edge_cases() -> List<big.Integer> {
+  [0, 32, 63, 64, 130].flat_map(bits => {
+    power = big.Integer.from_int(1).shl(bits)
+    [-1, 0, 1].flat_map(step => [power.add_int(step), power.add_int(step).neg()])
+  })
+}
+
+test "a Whole agrees with a big.Integer at the edges of an Int" {
+  for a in edge_cases() {
+    for b in edge_cases() {
+      x = Whole.from_big(a)
+      y = Whole.from_big(b)
+      expect (x == y) == (a == b)
+      expect x.is_less_than(y) == (a.compare(b) < 0)
+      expect x.add(y) == Whole.from_big(a.add(b))
+      expect x.sub(y) == Whole.from_big(a.sub(b))
+      expect x.mul(y) == Whole.from_big(a.mul(b))
+      expect x.gcd(y) == Whole.from_big(a.magnitude.gcd(b.magnitude).to_integer())
+      if b.sign() > 0 and a.div_rem_floor(b) is some(division) {
+        expect x.floor_div(y) == Whole.from_big(division.quotient)
+        expect x.floor_mod(y) == Whole.from_big(division.remainder)
+      }
+    }
+  }
+}
+
+test "a least common multiple can outgrow an Int" {
+  var multiple = one
+  for n in 1..=50 { multiple = multiple.lcm(:small(n)) }
+  expect "{multiple}" == "3099044504245996706400"
+}
