@@ -1,0 +1,172 @@
+// Finds the one stored form that a sum of roots of unity has.
+//
+// Two sums differ in value only if they differ by more than regular polygons around the origin,
+// since the corners of such a polygon add up to zero. So for each prime p that divides the order,
+// the terms are laid on the corners of p-gons, and whatever most corners hold is taken off them
+// all. The outcome doesn't depend on what had been added to every corner, so it's the same for
+// equal values. Unlike a fixed basis, this leaves a lone root as one term, and never has to factor
+// a large order, since a few terms can't fill most corners of a large polygon.
+import ./sums { Sum, Term }
+import ./whole { Whole, one, zero }
+
+// Returns the stored form, which has the least order that can express the value. Its exponents rise
+// and are below the order, and no coefficient is zero.
+pub fn reduced(sum: Sum) -> Sum {
+  terms = settled_terms(sum)
+  var stride = sum.order
+  for term in terms { stride = stride.gcd(term.exponent) }
+  if stride == one { return Sum { order: sum.order, terms } }
+
+  // How the corners are numbered depends on the order, so the terms have to be settled again.
+  coarser = Sum {
+    order: sum.order.floor_div(stride),
+    terms: terms.map(term => Term { ..term, exponent: term.exponent.floor_div(stride) }),
+  }
+
+  Sum { order: coarser.order, terms: settled_terms(coarser) }
+}
+
+// The regular polygons with a prime number of sides, in a circle of some order.
+data Polygon {
+  sides: Int,
+  // The difference between the exponents of neighboring corners.
+  step: Whole,
+  // The highest power of `sides` that divides the order, and the power before it.
+  power: Whole,
+  lower_power: Whole,
+}
+
+// `sides` must divide the order.
+fn Polygon.new(sides: Int, order: Whole) -> Polygon {
+  prime: Whole = :small(sides)
+  var lower_power = one, power = prime
+  while order.floor_div(power).floor_mod(prime).is_zero() {
+    (lower_power, power) = (power, power.mul(prime))
+  }
+
+  Polygon { sides, step: order.floor_div(prime), power, lower_power }
+}
+
+// Numbers the corners from 0, in a way that a step along any other prime's polygon doesn't change.
+fn Polygon.corner(self, exponent: Whole) -> Int {
+  :small(corner) = exponent.floor_mod(@power).floor_div(@lower_power) else {
+    panic("a corner is below the number of sides")
+  }
+
+  corner
+}
+
+// Returns the polygons, smallest first, for the odd primes below `limit` that divide the order.
+fn odd_polygons(order: Whole, limit: Int) -> List<Polygon> {
+  var polygons = List<Polygon>(), unfactored = order
+  for sides in 2..limit {
+    if unfactored == one { break }
+    if not unfactored.floor_mod(:small(sides)).is_zero() { continue }
+    polygon = Polygon.new(sides, order)
+    unfactored = unfactored.floor_div(polygon.power)
+    if sides != 2 { polygons.push(polygon) }
+  }
+
+  polygons
+}
+
+// Returns the only terms that the sum's value can have at the sum's own order.
+fn settled_terms(sum: Sum) -> List<Term> {
+  // Any larger polygon has more empty corners than full ones, so nothing would be taken off it.
+  polygons = odd_polygons(sum.order, 2 * sum.terms.size)
+
+  // Steps along those polygons only link exponents that differ by a multiple of this.
+  var spacing = sum.order
+  for polygon in polygons { spacing = spacing.floor_div(:small(polygon.sides)) }
+
+  var terms = folded_terms(sum), settled = List<Term>()
+  terms.sort_with(
+    (a, b) => a.exponent.floor_mod(spacing).is_less_than(b.exponent.floor_mod(spacing))
+  )
+  for linked in terms.chunks_by(term => term.exponent.floor_mod(spacing)) {
+    settle(linked, polygons, edit settled)
+  }
+
+  settled.sort_with((a, b) => a.exponent.is_less_than(b.exponent))
+  settled
+}
+
+// Brings the exponents into range. Opposite roots are each other's negatives, so of each such pair,
+// only one is left in use.
+fn folded_terms(sum: Sum) -> List<Term> {
+  diameter = if sum.order.floor_mod(:small(2)).is_zero() { Polygon.new(2, sum.order) } else { none }
+  sum.terms.map(term => {
+    if diameter is some(ends) and ends.corner(term.exponent) == 1 {
+      opposite = term.exponent.add(ends.step)
+      Term { exponent: opposite.floor_mod(sum.order), coefficient: term.coefficient.neg() }
+    } else {
+      Term { ..term, exponent: term.exponent.floor_mod(sum.order) }
+    }
+  })
+}
+
+// Appends the settled form of some terms that steps along `polygons` link to each other.
+fn settle(terms: [Term], polygons: [Polygon], edit out: List<Term>) {
+  claim terminates
+  decreases 2 * polygons.size
+
+  if polygons.is_empty() or terms.size == 1 {
+    var coefficient = zero
+    for term in terms { coefficient = coefficient.add(term.coefficient) }
+    if not coefficient.is_zero() { out.push(Term { exponent: terms[0].exponent, coefficient }) }
+    return
+  }
+
+  polygon = polygons[polygons.size - 1]
+  smaller = polygons[..polygons.size - 1]
+    // allow(deep-input): Each level is another prime factor of the order.
+  var settled = settle_corners(terms, polygon, smaller)
+  common = commonest_corner(settled, polygon)
+  if not common.is_empty() {
+    for term in common { subtract_from_corners(term, polygon, edit settled) }
+    settled = settle_corners(settled, polygon, smaller)
+  }
+
+  out.append(settled)
+}
+
+// Settles what each corner holds, so that corners with equal values have matching terms.
+fn settle_corners(take terms: List<Term>, polygon: Polygon, smaller: [Polygon]) -> List<Term> {
+  decreases 2 * smaller.size + 1
+
+  terms.sort_by_int(term => polygon.corner(term.exponent))
+  var settled = List<Term>()
+  for corner in terms.chunks_by(term => polygon.corner(term.exponent)) {
+    settle(corner, smaller, edit settled)
+  }
+
+  settled
+}
+
+// Returns the terms that the most corners hold, which may be none, with exponents below one step. A
+// tie goes by the corners' numbers, since what they hold depends on how the value was written.
+fn commonest_corner(terms: [Term], polygon: Polygon) -> List<Term> {
+  if 2 * terms.size < polygon.sides { return [] }
+  var corners = List.filled(polygon.sides, List<Term>())
+  for term in terms {
+    exponent = term.exponent.floor_mod(polygon.step)
+    corners[polygon.corner(term.exponent)].push(Term { ..term, exponent })
+  }
+
+  var counts = Map<List<Term>, Int>(), commonest = 0, most = 0
+  for at, corner in corners {
+    edit count = counts.get_or_insert(corner, 0)
+    count += 1
+    if count >= most { (commonest, most) = (at, count) }
+  }
+
+  corners.swap_remove(commonest)
+}
+
+// Subtracts a term at every corner of its polygon, which adds zero in all.
+fn subtract_from_corners(term: Term, polygon: Polygon, edit terms: List<Term>) {
+  for steps in 0..polygon.sides {
+    exponent = term.exponent.add(polygon.step.mul(:small(steps)))
+    terms.push(Term { exponent, coefficient: term.coefficient.neg() })
+  }
+}
