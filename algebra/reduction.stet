@@ -106,6 +106,7 @@ fn folded_terms(sum: Sum) -> List<Term> {
 }
 
 // Appends the settled form of some terms that steps along `polygons` link to each other.
+// allow(deep-input): Each level is another prime factor of the order.
 fn settle(terms: [Term], polygons: [Polygon], edit out: List<Term>) {
   claim terminates
   decreases 2 * polygons.size
@@ -119,7 +120,6 @@ fn settle(terms: [Term], polygons: [Polygon], edit out: List<Term>) {
 
   polygon = polygons[polygons.size - 1]
   smaller = polygons[..polygons.size - 1]
-    // allow(deep-input): Each level is another prime factor of the order.
   var settled = settle_corners(terms, polygon, smaller)
   common = commonest_corner(settled, polygon)
   if not common.is_empty() {

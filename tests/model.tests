@@ -1,5 +1,5 @@
-// A slow, plain model of cyclotomic numbers, which shares no code with the package. It has no stored
-// form, and decides whether a number is zero by a test on polynomials.
+// A slow, plain model of cyclotomic numbers, which shares no code with the package. It has no
+// stored form, and decides whether a number is zero by a test on polynomials.
 
 // Stands for the sum of coefficients[k] times the point k / coefficients.size of the way around the
 // circle, all over the denominator.
@@ -52,7 +52,10 @@ pub fn Model.with_roots_raised(self, power: Int) -> Model {
 pub fn Model.is_zero(self) -> Bool {
   n = @order()
   var product = @coefficients
-  for p in primes_of(n) { product = List.filled_by(n, k => product[(k + n / p) % n] - product[k]) }
+  for p in primes_of(n) {
+    product = List.filled_by(n, k => product[(k + n / p) % n] - product[k])
+  }
+
   product.all(c => c == 0)
 }
 

@@ -1,0 +1,109 @@
+import random
+import /tests/model { Model }
+
+fn int_of(n: Whole) -> Int {
+  n.to_big().to_int() else panic("the model only has small numbers")
+}
+
+fn Cyclotomic.model(self) -> Model {
+  terms = @numerator.terms.map(term => (int_of(term.exponent), int_of(term.coefficient)))
+  Model.new(int_of(@numerator.order), terms, int_of(@denominator))
+}
+
+fn number_of(model: Model) -> Cyclotomic {
+  var number = zero
+  for k, c in model.coefficients {
+    if c != 0 {
+      number = number.add(fraction(c, model.denominator).rotate(k, model.order()))
+    }
+  }
+
+  number
+}
+
+// The orders all divide one that's small enough for the model.
+fn random_models(seed: u64, count: Size) -> List<Model> {
+  var rng = random.new(seed)
+  finest = rng.choice([12, 16, 20, 27, 35, 50, 60, 72, 84, 105, 132]) else never
+  List.filled_by(count, _ => {
+    order = finest / finest.gcd(1 + rng.below(12))
+    terms = List.filled_by(rng.below(9), _ => (rng.below(order), rng.below(7) - 3))
+    Model.new(order, terms, 1 + rng.below(6))
+  })
+}
+
+fn random_numbers(seed: u64, count: Size) -> List<Cyclotomic> {
+  random_models(seed, count).map(number_of)
+}
+
+// Expects the right value, in the coarsest division and in lowest terms.
+fn expect_value(number: Cyclotomic, expected: Model) {
+  model = number.model()
+  expect model.equals(expected)
+  expect model.has_least_order()
+  var factor = model.denominator
+  for c in model.coefficients { factor = factor.gcd(c) }
+  expect model.denominator > 0 and factor == 1
+}
+
+test "five turns of 72 degrees end where they started" {
+  var position = zero, heading = one
+  for side in 1..=5 {
+    position = position.add(heading)
+    heading = heading.rotate(72, 360)
+    expect (position == zero) == (side == 5)
+  }
+
+  expect heading == one
+}
+
+test "a number is reduced to the coarsest division" {
+  expect root(72, 360) == root(1, 5) and root(-4, 5) == root(1, 5)
+  expect root(72, 360).order().to_int() == 5
+  expect root(1, 3).mul(i).order().to_int() == 12
+  expect root(1, 3).add(root(1, 7)).sub(root(1, 3)).order().to_int() == 7
+  expect root(1, 6).order().to_int() == 3
+  expect root(1, 2) == integer(-1) and root(1, 2).order().to_int() == 1
+  expect fraction(2, 6).add(fraction(1, 6)) == fraction(1, 2)
+  expect fraction(0, 9) == zero and zero.order().to_int() == 1
+}
+
+test "arithmetic agrees with the model" (seed: u64) {
+  [a, b] = random_models(seed, 2) else never
+  (x, y) = (number_of(a), number_of(b))
+  expect_value(x, a)
+  expect_value(x.neg(), a.neg())
+  expect_value(x.add(y), a.add(b))
+  expect_value(x.sub(y), a.add(b.neg()))
+  expect_value(x.mul(y), a.mul(b))
+  expect (x == y) == a.equals(b)
+  expect x.is_zero() == a.is_zero()
+}
+
+test "every route to a value gives the same stored form" (seed: u64, steps: Int, n: Denominator) {
+  [x, y, small] = random_numbers(seed, 3) else never
+
+  // This takes both the order and the coefficients beyond an Int.
+  z = small.mul(fraction(steps, n)).rotate(steps, n)
+  expect x.add(z).sub(z) == x
+  expect x.add(y).add(z) == z.add(y).add(x)
+  expect x.mul(y).mul(z) == z.mul(y).mul(x)
+  expect x.add(y).mul(z) == x.mul(z).add(y.mul(z))
+  expect x.neg() == zero.sub(x) and x.neg() == x.rotate(1, 2)
+}
+
+test "the ends of an Int's range are ordinary arguments" {
+  (least, most) = (Int.min_value(), Int.max_value())
+  expect root(least, most) == root(-1, most)
+  expect root(most, most) == one
+  expect integer(least).neg() == integer(most).add(one)
+  expect fraction(least, most).add(one) == fraction(-1, most)
+}
+
+test "turns can add up to a division that's too fine for an Int" {
+  var heading = one
+  for n in 3..=50 { heading = heading.rotate(1, n) }
+  expect heading.order().to_int() is none
+  for n in 3..=50 { heading = heading.rotate(-1, n) }
+  expect heading == one
+}
