@@ -21,6 +21,16 @@ Cyclotomic is Equal
 // What a whole or a turn is divided by. Use `Denominator.of(n)` for a number from outside.
 pub type Denominator = Int where it >= 1
 
+// A rational number. Those that this package returns are in lowest terms, with a positive
+// denominator.
+pub data Fraction { numerator: big.Integer, denominator: big.Integer }
+
+Fraction is Shown {
+  fn text(self) -> Text {
+    if @denominator.to_int() == 1 { "{@numerator}" } else { "{@numerator}/{@denominator}" }
+  }
+}
+
 pub const zero: Cyclotomic = integer(0)
 pub const one: Cyclotomic = integer(1)
 pub const i: Cyclotomic = root(1, 4)
@@ -38,11 +48,30 @@ pub fn root(steps: Int, divisions: Denominator) -> Cyclotomic {
   quotient(Sum { order: :small(divisions), terms: [term] }, whole.one)
 }
 
+// Returns the cosine of `steps / divisions` of a turn, so `cos(72, 360)` is that of 72 degrees.
+pub fn cos(steps: Int, divisions: Denominator) -> Cyclotomic { root(steps, divisions).real_part() }
+
+// Returns the sine of `steps / divisions` of a turn.
+pub fn sin(steps: Int, divisions: Denominator) -> Cyclotomic {
+  root(steps, divisions).imaginary_part()
+}
+
 // Returns the least number of equally spaced points on the circle that can express this number.
 // That's 1 for a rational number, and never twice an odd number, since -1 needs no division.
 pub fn Cyclotomic.order(self) -> big.Integer { @numerator.order.to_big() }
 
 pub fn Cyclotomic.is_zero(self) -> Bool { @numerator.terms.is_empty() }
+
+pub fn Cyclotomic.is_real(self) -> Bool { @conjugate() == self }
+
+pub fn Cyclotomic.is_rational(self) -> Bool { @numerator.order == whole.one }
+
+// Returns none unless the number is exactly rational.
+pub fn Cyclotomic.to_fraction(self) -> Fraction? {
+  if not @is_rational() { return none }
+  numerator = if @numerator.terms is [term] { term.coefficient } else { whole.zero }
+  Fraction { numerator: numerator.to_big(), denominator: @denominator.to_big() }
+}
 
 pub fn Cyclotomic.add(self, other: Cyclotomic) -> Cyclotomic {
   denominator = @denominator.lcm(other.denominator)
@@ -63,6 +92,21 @@ pub fn Cyclotomic.mul(self, other: Cyclotomic) -> Cyclotomic {
 // Turns this point counterclockwise around zero, by `steps / divisions` of a turn.
 pub fn Cyclotomic.rotate(self, steps: Int, divisions: Denominator) -> Cyclotomic {
   @mul(root(steps, divisions))
+}
+
+// Reflects this point in the real axis.
+pub fn Cyclotomic.conjugate(self) -> Cyclotomic { @with_roots_raised(:small(-1)) }
+
+pub fn Cyclotomic.real_part(self) -> Cyclotomic { @add(@conjugate()).mul(fraction(1, 2)) }
+
+// Returns the real number y for which this is x + iy.
+pub fn Cyclotomic.imaginary_part(self) -> Cyclotomic { @rotate(-1, 4).real_part() }
+
+// Returns the square of this point's distance from zero. The distance itself may not be cyclotomic.
+pub fn Cyclotomic.abs_squared(self) -> Cyclotomic { @mul(@conjugate()) }
+
+fn Cyclotomic.with_roots_raised(self, power: Whole) -> Cyclotomic {
+  quotient(@numerator.with_roots_raised(power), @denominator)
 }
 
 // Returns what the numerator would be with this denominator, which must be a multiple of its own.

@@ -107,3 +107,68 @@ test "turns can add up to a division that's too fine for an Int" {
   for n in 3..=50 { heading = heading.rotate(-1, n) }
   expect heading == one
 }
+
+test "sine squared plus cosine squared is one, for each angle of the small divisions" {
+  n = each(1..=48)
+  for k in 0..n {
+    expect sin(k, n).mul(sin(k, n)).add(cos(k, n).mul(cos(k, n))) == one
+  }
+}
+
+test "the laws of sines and cosines hold for any angles" (
+  j: Int,
+  m: Denominator,
+  k: Int,
+  n: Denominator,
+) {
+  expect sin(k, n).mul(sin(k, n)).add(cos(k, n).mul(cos(k, n))) == one
+  expect cos(k, n).add(i.mul(sin(k, n))) == root(k, n)
+  expect sin(k, n).is_real() and cos(k, n).is_real()
+
+  both = root(j, m).rotate(k, n)
+  expect both.real_part() == cos(j, m).mul(cos(k, n)).sub(sin(j, m).mul(sin(k, n)))
+  expect both.imaginary_part() == sin(j, m).mul(cos(k, n)).add(cos(j, m).mul(sin(k, n)))
+}
+
+test "sines and cosines have their textbook values" {
+  expect sin(30, 360) == fraction(1, 2) and cos(60, 360) == fraction(1, 2)
+  expect sin(90, 360) == one and cos(90, 360) == zero and sin(-90, 360) == integer(-1)
+  expect cos(45, 360).mul(cos(45, 360)) == fraction(1, 2)
+  expect cos(36, 360).sub(cos(72, 360)) == fraction(1, 2)
+  expect cos(20, 360).mul(cos(40, 360)).mul(cos(80, 360)) == fraction(1, 8)
+}
+
+test "only the angles of Niven's theorem have a rational cosine" {
+  n = each(1..=120)
+  expect cos(1, n).is_rational() == [1, 2, 3, 4, 6].has(n)
+}
+
+test "conjugates, and what's real or rational, agree with the model" (seed: u64) {
+  [a] = random_models(seed, 1) else never
+  mirror = a.with_roots_raised(-1)
+  expect_value(number_of(a).conjugate(), mirror)
+
+  // The last two are real, and often rational.
+  for model in [a, a.add(mirror), a.mul(mirror)] {
+    x = number_of(model)
+    expect x.is_real() == model.equals(model.with_roots_raised(-1))
+    expect x.is_rational() == model.fits_order(1)
+    expect (x.to_fraction() is not none) == model.fits_order(1)
+  }
+
+  expect_value(number_of(a).abs_squared(), a.mul(mirror))
+}
+
+test "a number that's nearly real or nearly rational is neither" {
+  speck = fraction(1, Int.max_value()).mul(fraction(1, Int.max_value()))
+  expect not one.add(speck.mul(i)).is_real()
+  expect not root(1, Int.max_value()).is_real()
+  expect not cos(1, Int.max_value()).is_rational()
+  expect one.add(speck.mul(cos(1, 8))).to_fraction() is none
+}
+
+test "a rational number gives its fraction in lowest terms" {
+  expect fraction(-6, 4).to_fraction().map(value => "{value}") == "-3/2"
+  expect cos(1, 2).to_fraction().map(value => "{value}") == "-1"
+  expect sin(1, 2).to_fraction().map(value => "{value}") == "0"
+}

@@ -40,3 +40,10 @@ pub fn Sum.mul(self, other: Sum) -> Sum {
 
   Sum { order, terms: totals.map((exponent, coefficient) => Term { exponent, coefficient }) }
 }
+
+// Raises each root to a power. If that shares no factor with the order, this is a symmetry of the
+// field, and for -1 it's the complex conjugate.
+pub fn Sum.with_roots_raised(self, power: Whole) -> Sum {
+  terms = @terms.map(term => Term { ..term, exponent: term.exponent.mul(power).floor_mod(@order) })
+  Sum { order: @order, terms }
+}
