@@ -2,6 +2,8 @@
 
 pub module
 
+part division
+
 import big
 import ./algebra/reduction { reduced }
 import ./algebra/sums { Sum, Term }

@@ -172,3 +172,62 @@ test "a rational number gives its fraction in lowest terms" {
   expect cos(1, 2).to_fraction().map(value => "{value}") == "-1"
   expect sin(1, 2).to_fraction().map(value => "{value}") == "0"
 }
+
+test "dividing undoes multiplying" (seed: u64) {
+  [x, y] = random_numbers(seed, 2) else never
+  if y.is_zero() {
+    expect x.div(y) fails DivisionByZero {}
+  } else {
+    expect x.div(y).mul(y) == x
+    expect x.mul(y).div(y) == x
+  }
+}
+
+test "a number of each small order has an inverse" {
+  n = each(1..=50)
+  for x in [root(1, n).add(integer(2)), cos(1, n).sub(fraction(7, 3)), root(1, n).add(cos(2, n))] {
+    if not x.is_zero() { expect x.inverse().mul(x) == one }
+  }
+}
+
+test "a zero in disguise can't be divided by" {
+  nothing = one.add(root(1, 3)).add(root(2, 3))
+  expect one.div(nothing) fails DivisionByZero {}
+  expect zero.div(zero) fails DivisionByZero {}
+  expect nothing.pow(-1) fails DivisionByZero {}
+  expect nothing.pow(0) == one and nothing.pow(3) == zero
+}
+
+test "quotients have their textbook values" {
+  golden = cos(1, 10).mul(integer(2))
+  expect golden.inverse() == golden.sub(one)
+  expect sin(1, 8).div(cos(1, 8)) == one
+  expect fraction(-2, 3).inverse() == fraction(-3, 2)
+
+  // The tangents of 20, 40 and 80 degrees multiply to that of 60.
+  [a, b, c, d] = [20, 40, 80, 60].map(angle => sin(angle, 360).div(cos(angle, 360))) else never
+  expect a.mul(b).mul(c) == d
+}
+
+test "any root can be inverted and raised to any power" (k: Int, n: Denominator, exponent: Int) {
+  expect root(k, n).inverse() == root(k, n).conjugate()
+  expect root(1, n).pow(exponent) == root(exponent, n)
+}
+
+test "a power is repeated multiplication" (seed: u64) {
+  [x] = random_numbers(seed, 1) else never
+  var product = one
+  for exponent in 0..7 {
+    expect x.pow(exponent) == product
+    if not x.is_zero() and exponent < 3 { expect x.pow(-exponent).mul(product) == one }
+    product = product.mul(x)
+  }
+}
+
+test "coefficients can outgrow an Int" {
+  golden = cos(1, 10).mul(integer(2))
+
+  // The 200th Lucas number.
+  lucas = golden.pow(200).add(golden.pow(-200)).to_fraction()
+  expect lucas.map(value => "{value}") == "627376215338105766356982006981782561278127"
+}

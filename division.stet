@@ -1,0 +1,118 @@
+// Division and powers.
+//
+// Raising every root in a number to a power that shares no factor with its order gives an *image*
+// of the number. The product of all of a number's images is rational, so multiplying by the other
+// images turns a division into one by a fraction.
+part of cyclotomic
+
+pub data DivisionByZero {}
+
+DivisionByZero is Shown {
+  fn text(self) -> LogLine { "can't divide by zero" }
+}
+
+pub fn Cyclotomic.div(self, divisor: Cyclotomic) -> Cyclotomic fails DivisionByZero {
+  claim fails == divisor.is_zero()
+
+  @mul(divisor.inverse())
+}
+
+// Returns 1 divided by this number. Even a sum of two roots can have an inverse with nearly as many
+// terms as its order, so limit an order that comes from outside.
+pub fn Cyclotomic.inverse(self) -> Cyclotomic fails DivisionByZero {
+  claim fails == @is_zero()
+
+  if @is_zero() { fail DivisionByZero {} }
+  var product = self, cofactors = List<Cyclotomic>()
+
+  // allow(may-not-terminate): Each pass at least halves the number of the product's images.
+  while not product.is_rational() {
+    cofactor = product.cofactor()
+    product = product.mul(cofactor)
+    cofactors.push(cofactor)
+  }
+
+  [term] = product.numerator.terms else panic("no image of a nonzero number is zero")
+  var inverse = if term.coefficient.is_less_than(whole.zero) {
+    rational(product.denominator.neg(), term.coefficient.neg())
+  } else {
+    rational(product.denominator, term.coefficient)
+  }
+
+  // The later cofactors tend to have fewer terms, so they're multiplied first.
+  for cofactor in reverse cofactors { inverse = inverse.mul(cofactor) }
+  inverse
+}
+
+// Anything to the power 0 is 1. Unless this is a root of unity, the result's size grows with the
+// exponent, so limit one that comes from outside.
+pub fn Cyclotomic.pow(self, exponent: Int) -> Cyclotomic fails DivisionByZero {
+  claim fails == (exponent < 0 and @is_zero())
+
+  var base = if exponent < 0 { @inverse() } else { self }, power = one, rest = exponent
+  while rest != 0 {
+    if rest % 2 != 0 { power = power.mul(base) }
+    rest /= 2
+    if rest != 0 { base = base.mul(base) }
+  }
+
+  power
+}
+
+// Returns a nonzero number whose product with this irrational one has fewer images.
+fn Cyclotomic.cofactor(self) -> Cyclotomic {
+  mirror = @conjugate()
+  if mirror != self { return mirror }
+
+  // Taking a prime number of images at a time keeps the products in between small.
+  powers = @cycle_of_powers()
+  count = largest_prime_factor(powers.size)
+  @product_of_images(powers[powers.size / count], count - 1)
+}
+
+// Returns 1, k, k^2 and so on, until they'd give this irrational number again, for the least k
+// whose image is different.
+fn Cyclotomic.cycle_of_powers(self) -> List<Whole> {
+  order = @numerator.order
+  var k = whole.one
+
+  // allow(may-not-terminate): Only a rational number is its own image for every k below its order.
+  while k.gcd(order) != whole.one or @with_roots_raised(k) == self { k = k.add(whole.one) }
+
+  var powers: List<Whole> = [whole.one], power = k
+
+  // allow(may-not-terminate): Some power of k leaves a remainder of 1.
+  while @with_roots_raised(power) != self {
+    powers.push(power)
+    power = power.mul(k).floor_mod(order)
+  }
+
+  powers
+}
+
+// Returns the product of the images for k, k^2, … k^count, by doubling.
+fn Cyclotomic.product_of_images(self, k: Whole, count: Int) -> Cyclotomic {
+  order = @numerator.order
+
+  // The product has the images up to this power of k.
+  var product = one, power = whole.one
+  for bit in reverse 0..64 - u64(count).leading_zeros() {
+    product = product.mul(product.with_roots_raised(power))
+    power = power.mul(power).floor_mod(order)
+    if (count >> bit) & 1 == 1 {
+      power = power.mul(k).floor_mod(order)
+      product = product.mul(@with_roots_raised(power))
+    }
+  }
+
+  product
+}
+
+fn largest_prime_factor(n: Int) -> Int {
+  var rest = n, divisor = 2
+  while divisor * divisor <= rest {
+    if rest % divisor == 0 { rest /= divisor } else { divisor += 1 }
+  }
+
+  rest
+}
