@@ -2,9 +2,10 @@
 
 pub module
 
-part division
+part division, measuring
 
 import big
+import ./algebra/bounds
 import ./algebra/reduction { reduced }
 import ./algebra/sums { Sum, Term }
 import ./algebra/whole { Whole }

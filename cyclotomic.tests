@@ -1,3 +1,4 @@
+import math { tau }
 import random
 import /tests/model { Model }
 
@@ -35,6 +36,8 @@ fn random_models(seed: u64, count: Size) -> List<Model> {
 fn random_numbers(seed: u64, count: Size) -> List<Cyclotomic> {
   random_models(seed, count).map(number_of)
 }
+
+fn golden_ratio() -> Cyclotomic { cos(1, 10).mul(integer(2)) }
 
 // Expects the right value, in the coarsest division and in lowest terms.
 fn expect_value(number: Cyclotomic, expected: Model) {
@@ -199,8 +202,7 @@ test "a zero in disguise can't be divided by" {
 }
 
 test "quotients have their textbook values" {
-  golden = cos(1, 10).mul(integer(2))
-  expect golden.inverse() == golden.sub(one)
+  expect golden_ratio().inverse() == golden_ratio().sub(one)
   expect sin(1, 8).div(cos(1, 8)) == one
   expect fraction(-2, 3).inverse() == fraction(-3, 2)
 
@@ -225,9 +227,68 @@ test "a power is repeated multiplication" (seed: u64) {
 }
 
 test "coefficients can outgrow an Int" {
-  golden = cos(1, 10).mul(integer(2))
-
   // The 200th Lucas number.
-  lucas = golden.pow(200).add(golden.pow(-200)).to_fraction()
+  lucas = golden_ratio().pow(200).add(golden_ratio().pow(-200)).to_fraction()
   expect lucas.map(value => "{value}") == "627376215338105766356982006981782561278127"
+}
+
+// The expected floats here and in the next test were rounded from 3,000 digits in mpmath.
+test "a root converts to the nearest floats" {
+  expect root(1, 5).to_point() == Point { x: 0.30901699437494745, y: 0.9510565162951535 }
+  expect root(1, 7).to_point() == Point { x: 0.6234898018587335, y: 0.7818314824680298 }
+  expect root(1, 8).to_point() == Point { x: 0.7071067811865476, y: 0.7071067811865476 }
+  expect root(100, 360).to_point() == Point { x: -0.17364817766693036, y: 0.984807753012208 }
+  expect root(123456, 1000003).to_point() == Point { x: 0.7139348402268504, y: 0.7002121420757152 }
+  expect root(1, Int.max_value()).to_point() == Point { x: 1.0, y: 6.812243160173109e-19 }
+  expect root(-1, 4).to_point() == Point { x: 0.0, y: -1.0 }
+}
+
+test "a float is right when terms cancel, and at the ends of its range" {
+  expect golden_ratio().pow(-1000).to_float() == 1.0288682133997336e-209
+  expect one.sub(cos(1, Int.max_value())).to_float() == 2.3203328436662653e-37
+  expect golden_ratio().pow(-1540).to_float() == 1.43e-322
+  expect golden_ratio().pow(-2000).to_float().bits() == 0
+  expect golden_ratio().pow(1474).to_float() == 1.1163020658834682e308
+  expect golden_ratio().pow(1475).to_float() fails TooLargeForFloat {}
+  expect golden_ratio().pow(1475).mul(i).to_point() fails TooLargeForFloat {}
+  expect integer(-2).pow(1025).to_point() fails TooLargeForFloat {}
+}
+
+test "a number next to halfway between two floats rounds to its own side" {
+  halfway = one.add(fraction(1, 1 << 53))
+  speck = golden_ratio().pow(-500)
+  expect halfway.to_float() == 1.0
+  expect halfway.sub(speck).to_float() == 1.0
+  expect halfway.add(speck).to_float() == 1.0 + F64.epsilon()
+}
+
+test "points and signs agree with a sum of floats" (seed: u64) {
+  [model] = random_models(seed, 1) else never
+  var x = 0.0, y = 0.0
+  for k, c in model.coefficients {
+    angle = tau * F64(k) / F64(model.order())
+    x += F64(c) * angle.cos() / F64(model.denominator)
+    y += F64(c) * angle.sin() / F64(model.denominator)
+  }
+
+  number = number_of(model)
+  point = number.to_point()
+  expect (point.x - x).abs() < 1e-13 and (point.y - y).abs() < 1e-13
+  expect number.real_part().to_float() == point.x and number.imaginary_part().to_float() == point.y
+  expect number.real_part().sign() == Int(point.x > 0.0) - Int(point.x < 0.0)
+}
+
+test "numbers are compared exactly, even when their floats are the same" {
+  speck = golden_ratio().pow(-2000)
+  expect cos(1, 7).add(speck).compare(cos(1, 7)) == 1
+  expect cos(1, 7).compare(cos(1, 7).add(speck)) == -1
+  expect cos(1, 7).compare(sin(3, 28)) == 0 and cos(1, 7).compare(sin(4, 28)) == -1
+}
+
+test "a number that isn't real has no sign, rank or single float" {
+  expect i.sign() fails NotReal {}
+  expect i.to_float() fails NotReal {}
+  expect i.compare(one) fails NotReal {}
+  expect one.compare(i) fails NotReal {}
+  expect i.add(one).compare(i) fails NotReal {}
 }

@@ -1,0 +1,75 @@
+// Signs, comparisons and floats. Each tightens bounds on an irrational value until they allow only
+// one answer. That always happens, since the answer only changes at rational values.
+part of cyclotomic
+
+// The floats nearest to a number's real and imaginary parts.
+pub data Point { x: F64, y: F64 }
+
+pub data NotReal {}
+pub data TooLargeForFloat {}
+
+NotReal is Shown {
+  fn text(self) -> LogLine { "the number isn't real" }
+}
+
+TooLargeForFloat is Shown {
+  fn text(self) -> LogLine { "the number is too large for a float" }
+}
+
+// This is nearly always enough, unless a number's terms cancel.
+const first_precision: Size = 96
+
+// Returns -1, 0 or 1, as this real number is negative, zero or positive.
+pub fn Cyclotomic.sign(self) -> Int fails NotReal {
+  claim fails == not @is_real()
+  claim if succeeds { -1 <= result <= 1 and (result == 0) == @is_zero() }
+
+  if not @is_real() { fail NotReal {} }
+  if @is_zero() { return 0 }
+  var bits = first_precision
+
+  // allow(may-not-terminate): The bounds close in on a number that isn't zero.
+  loop {
+    range = bounds.real_part(@numerator, bits)
+    if range.low.sign() > 0 { return 1 }
+    if range.high.sign() < 0 { return -1 }
+    bits *= 2
+  }
+}
+
+// Returns -1, 0 or 1, as this real number is less than, equal to or greater than another.
+pub fn Cyclotomic.compare(self, other: Cyclotomic) -> Int fails NotReal {
+  if not other.is_real() { fail NotReal {} }
+  @sub(other).sign()
+}
+
+// Returns the float nearest to this real number.
+pub fn Cyclotomic.to_float(self) -> F64 fails NotReal | TooLargeForFloat {
+  if not @is_real() { fail NotReal {} }
+  @nearest_float() else fail TooLargeForFloat {}
+}
+
+// Returns where to draw this number. A coordinate that's exactly zero is 0.0.
+pub fn Cyclotomic.to_point(self) -> Point fails TooLargeForFloat {
+  x = @real_part().nearest_float() else fail TooLargeForFloat {}
+  y = @imaginary_part().nearest_float() else fail TooLargeForFloat {}
+  Point { x, y }
+}
+
+// The number must be real. Returns none if the nearest float is infinite.
+fn Cyclotomic.nearest_float(self) -> F64? {
+  if @to_fraction() is some(value) { return value.numerator.divide_to_float(value.denominator) }
+  var bits = first_precision
+
+  // allow(may-not-terminate): An irrational number is never halfway between two floats.
+  loop {
+    range = bounds.real_part(@numerator, bits)
+    scale = @denominator.to_big().shl(bits)
+    nearest = range.low.divide_to_float(scale)
+    if range.low.sign() == range.high.sign() and nearest == range.high.divide_to_float(scale) {
+      return nearest
+    }
+
+    bits *= 2
+  }
+}
