@@ -12,18 +12,10 @@ import ./whole { Whole, one, zero }
 // Returns the stored form, which has the least order that can express the value. Its exponents rise
 // and are below the order, and no coefficient is zero.
 pub fn reduced(sum: Sum) -> Sum {
-  terms = settled_terms(sum)
-  var stride = sum.order
+  var terms = settled_terms(sum), stride = sum.order
   for term in terms { stride = stride.gcd(term.exponent) }
-  if stride == one { return Sum { order: sum.order, terms } }
-
-  // How the corners are numbered depends on the order, so the terms have to be settled again.
-  coarser = Sum {
-    order: sum.order.floor_div(stride),
-    terms: terms.map(term => Term { ..term, exponent: term.exponent.floor_div(stride) }),
-  }
-
-  Sum { order: coarser.order, terms: settled_terms(coarser) }
+  for edit term in terms { term.exponent = term.exponent.floor_div(stride) }
+  Sum { order: sum.order.floor_div(stride), terms }
 }
 
 // The regular polygons with a prime number of sides, in a circle of some order.
@@ -34,6 +26,8 @@ data Polygon {
   // The highest power of `sides` that divides the order, and the power before it.
   power: Whole,
   lower_power: Whole,
+  // The inverse of the rest of the order, modulo `power`.
+  inverse: Whole,
 }
 
 // `sides` must divide the order.
@@ -44,12 +38,16 @@ fn Polygon.new(sides: Int, order: Whole) -> Polygon {
     (lower_power, power) = (power, power.mul(prime))
   }
 
-  Polygon { sides, step: order.floor_div(prime), power, lower_power }
+  inverse = order.floor_div(power).inverse_mod(power)
+  Polygon { sides, step: order.floor_div(prime), power, lower_power, inverse }
 }
 
-// Numbers the corners from 0, in a way that a step along any other prime's polygon doesn't change.
+// Numbers the corners from 0. A fraction of a turn is a sum of one fraction for each prime, with a
+// power of that prime below the line, and the corner is the first digit of this prime's fraction.
+// So it's the same in a circle of any order, and a step along another prime's polygon doesn't
+// change it.
 fn Polygon.corner(self, exponent: Whole) -> Int {
-  :small(corner) = exponent.floor_mod(@power).floor_div(@lower_power) else {
+  :small(corner) = exponent.mul(@inverse).floor_mod(@power).floor_div(@lower_power) else {
     panic("a corner is below the number of sides")
   }
 
@@ -70,7 +68,7 @@ fn odd_polygons(order: Whole, limit: Int) -> List<Polygon> {
   polygons
 }
 
-// Returns the only terms that the sum's value can have at the sum's own order.
+// Returns the terms of the stored form, with exponents for the sum's own order.
 fn settled_terms(sum: Sum) -> List<Term> {
   // Any larger polygon has more empty corners than full ones, so nothing would be taken off it.
   polygons = odd_polygons(sum.order, 2 * sum.terms.size)

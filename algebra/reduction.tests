@@ -81,3 +81,8 @@ test "a large prime order isn't factored or spelled out" {
   expect reduced(sum_of(prime, [(-1, 1), (1, 1)])) == sum_of(prime, [(1, 1), (prime - 1, 1)])
   expect reduced(sum_of(3 * prime, [(3, 1), (3 + prime, 1), (3 + 2 * prime, 1)])) == sum_of(1, [])
 }
+
+test "a root keeps its form beside a root of another order" {
+  expect reduced(sum_of(28, [(7, 1), (4, 1)])) == sum_of(28, [(4, 1), (7, 1)])
+  expect reduced(sum_of(20, [(5, 1), (4, 1)])) == sum_of(20, [(4, 1), (5, 1)])
+}

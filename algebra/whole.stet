@@ -115,3 +115,19 @@ pub fn Whole.gcd(self, other: Whole) -> Whole {
 
 // Returns the least common multiple of two positive numbers.
 pub fn Whole.lcm(self, other: Whole) -> Whole { @floor_div(@gcd(other)).mul(other) }
+
+// Returns the number below a positive modulus whose product with this one leaves a remainder of 1.
+// The two must share no factor.
+pub fn Whole.inverse_mod(self, modulus: Whole) -> Whole {
+  // In Euclid's algorithm, each remainder is this number times a factor, modulo the modulus.
+  var remainder = modulus, factor = zero, next = @floor_mod(modulus), next_factor = one
+  while not next.is_zero() {
+    decreases next.value()
+
+    times = remainder.floor_div(next)
+    (remainder, next) = (next, remainder.floor_mod(next))
+    (factor, next_factor) = (next_factor, factor.sub(times.mul(next_factor)))
+  }
+
+  factor.floor_mod(modulus)
+}

@@ -30,3 +30,14 @@ test "a least common multiple can outgrow an Int" {
   for n in 1..=50 { multiple = multiple.lcm(:small(n)) }
   expect "{multiple}" == "3099044504245996706400"
 }
+
+test "a modular inverse multiplies to 1" {
+  for a in edge_cases() {
+    for b in edge_cases() {
+      (n, modulus) = (Whole.from_big(a), Whole.from_big(b))
+      if zero.is_less_than(modulus) and n.gcd(modulus) == one {
+        expect n.inverse_mod(modulus).mul(n).floor_mod(modulus) == one.floor_mod(modulus)
+      }
+    }
+  }
+}
