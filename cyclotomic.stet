@@ -2,12 +2,13 @@
 
 pub module
 
-part division, measuring
+part division, measuring, terms
 
 import big
+import fnv
 import ./algebra/bounds
 import ./algebra/reduction { reduced }
-import ./algebra/sums { Sum, Term }
+import ./algebra/sums { Sum }
 import ./algebra/whole { Whole }
 
 // A complex number that's exact. Equal numbers have identical fields, so `==` compares values, and
@@ -24,16 +25,6 @@ Cyclotomic is Equal
 // What a whole or a turn is divided by. Use `Denominator.of(n)` for a number from outside.
 pub type Denominator = Int where it >= 1
 
-// A rational number. Those that this package returns are in lowest terms, with a positive
-// denominator.
-pub data Fraction { numerator: big.Integer, denominator: big.Integer }
-
-Fraction is Shown {
-  fn text(self) -> Text {
-    if @denominator.to_int() == 1 { "{@numerator}" } else { "{@numerator}/{@denominator}" }
-  }
-}
-
 pub const zero: Cyclotomic = integer(0)
 pub const one: Cyclotomic = integer(1)
 pub const i: Cyclotomic = root(1, 4)
@@ -47,7 +38,7 @@ pub fn fraction(numerator: Int, denominator: Denominator) -> Cyclotomic {
 // Returns the point that's `steps / divisions` of a turn around the unit circle, counterclockwise
 // from 1. Any number of steps will do, even a negative one.
 pub fn root(steps: Int, divisions: Denominator) -> Cyclotomic {
-  term = Term { exponent: :small(steps), coefficient: whole.one }
+  term = sums.Term { exponent: :small(steps), coefficient: whole.one }
   quotient(Sum { order: :small(divisions), terms: [term] }, whole.one)
 }
 
@@ -69,16 +60,19 @@ pub fn Cyclotomic.is_real(self) -> Bool { @conjugate() == self }
 
 pub fn Cyclotomic.is_rational(self) -> Bool { @numerator.order == whole.one }
 
-// Returns none unless the number is exactly rational.
-pub fn Cyclotomic.to_fraction(self) -> Fraction? {
-  if not @is_rational() { return none }
-  numerator = if @numerator.terms is [term] { term.coefficient } else { whole.zero }
-  Fraction { numerator: numerator.to_big(), denominator: @denominator.to_big() }
-}
-
 pub fn Cyclotomic.add(self, other: Cyclotomic) -> Cyclotomic {
   denominator = @denominator.lcm(other.denominator)
-  quotient(@numerator_over(denominator).add(other.numerator_over(denominator)), denominator)
+  quotient(
+    Sum.total([@numerator_over(denominator), other.numerator_over(denominator)]),
+    denominator,
+  )
+}
+
+// Adds many numbers at once, which is faster than adding them one by one if they have many roots.
+pub fn sum(numbers: [Cyclotomic]) -> Cyclotomic {
+  var denominator = whole.one
+  for number in numbers { denominator = denominator.lcm(number.denominator) }
+  quotient(Sum.total(numbers.map(number => number.numerator_over(denominator))), denominator)
 }
 
 pub fn Cyclotomic.sub(self, other: Cyclotomic) -> Cyclotomic { @add(other.neg()) }
@@ -119,7 +113,7 @@ fn Cyclotomic.numerator_over(self, denominator: Whole) -> Sum {
 
 // The denominator must be positive.
 fn rational(numerator: Whole, denominator: Whole) -> Cyclotomic {
-  term = Term { exponent: whole.zero, coefficient: numerator }
+  term = sums.Term { exponent: whole.zero, coefficient: numerator }
   quotient(Sum { order: whole.one, terms: [term] }, denominator)
 }
 

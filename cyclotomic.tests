@@ -292,3 +292,54 @@ test "a number that isn't real has no sign, rank or single float" {
   expect one.compare(i) fails NotReal {}
   expect i.add(one).compare(i) fails NotReal {}
 }
+
+test "a number prints its stored form" {
+  expect "{zero}" == "0" and "{fraction(-6, 4)}" == "-3/2"
+  expect "{i}" == "root(1, 4)" and "{i.neg()}" == "-root(1, 4)"
+  expect "{cos(72, 360)}" == "1/2*root(1, 5) + 1/2*root(4, 5)"
+  expect "{one.sub(fraction(2, 3).rotate(1, 5))}" == "1 - 2/3*root(1, 5)"
+  expect "{fraction(1, 2).add(i).add(root(1, 7))}" == "1/2 + root(1, 7) + root(1, 4)"
+}
+
+test "a number can be rebuilt from its terms" (seed: u64, steps: Int, n: Denominator) {
+  [x, y] = random_numbers(seed, 2) else never
+  z = y.mul(fraction(steps, n)).rotate(steps, n)
+  expect from_terms(x.terms()) == x and from_terms(z.terms()) == z
+  expect from_terms(x.terms() + z.terms() + x.terms()) == x.add(z).add(x)
+  expect sum([x, y, z]) == x.add(y).add(z)
+}
+
+fn raw_fraction(numerator: Int, denominator: Int) -> Fraction {
+  Fraction {
+    numerator: big.Integer.from_int(numerator),
+    denominator: big.Integer.from_int(denominator),
+  }
+}
+
+test "terms and fractions needn't be tidy on the way in" {
+  expect from_terms([]) == zero and sum([]) == zero
+  expect from_fraction(raw_fraction(-6, 4)) == fraction(-3, 2)
+
+  untidy = Term { coefficient: raw_fraction(2, 4), turn: raw_fraction(-8, 10) }
+  nothing = Term { coefficient: raw_fraction(0, 3), turn: raw_fraction(1, 7) }
+  tidy = Term { coefficient: raw_fraction(1, 2), turn: raw_fraction(1, 5) }
+  expect from_terms([untidy, nothing]).terms() == [tidy]
+}
+
+test "equal numbers are one key and have one hash, whichever division they came from" {
+  halves = [
+    fraction(1, 2),
+    cos(1, 6),
+    sin(30, 360),
+    cos(1, 10).sub(cos(1, 5)),
+    cos(1, 14).sub(cos(2, 14)).add(cos(3, 14)),
+  ]
+
+  expect Set.of(halves).size == 1
+
+  // This is FNV-1a of "1/2".
+  expect halves.all(half => half.hash() == 0x4580_c318_1831_39c1)
+
+  roots = List.filled_by(360, k => root(k, 360))
+  expect Set.of(roots).size == 360 and Set.of(roots.map(point => point.hash())).size == 360
+}

@@ -1,5 +1,5 @@
 // Sums of roots of unity with whole coefficients.
-import ./whole { Whole, zero }
+import ./whole { Whole, one, zero }
 
 // Stands for `coefficient` times the point that's `exponent / order` of the way around the circle.
 pub data Term { exponent: Whole, coefficient: Whole }
@@ -20,9 +20,10 @@ fn Sum.terms_at(self, order: Whole) -> List<Term> {
   @terms.map(term => Term { ..term, exponent: term.exponent.mul(factor) })
 }
 
-pub fn Sum.add(self, other: Sum) -> Sum {
-  order = @order.lcm(other.order)
-  Sum { order, terms: @terms_at(order) + other.terms_at(order) }
+pub fn Sum.total(sums: [Sum]) -> Sum {
+  var order = one
+  for sum in sums { order = order.lcm(sum.order) }
+  Sum { order, terms: sums.flat_map(sum => sum.terms_at(order)) }
 }
 
 pub fn Sum.mul(self, other: Sum) -> Sum {
