@@ -33,7 +33,7 @@ Cyclotomic is Shown {
 }
 
 pub fn from_fraction(value: Fraction) -> Cyclotomic {
-  rational(Whole.from_big(value.numerator), Whole.from_big(value.denominator))
+  rational(Whole.from_big(copy value.numerator), Whole.from_big(copy value.denominator))
 }
 
 // Returns none unless the number is exactly rational.
@@ -61,12 +61,12 @@ pub fn Cyclotomic.hash(self) -> u64 { fnv.hash_64("{self}".bytes) }
 
 fn Term.number(self) -> Cyclotomic {
   term = sums.Term {
-    exponent: Whole.from_big(@turn.numerator),
-    coefficient: Whole.from_big(@coefficient.numerator),
+    exponent: Whole.from_big(copy @turn.numerator),
+    coefficient: Whole.from_big(copy @coefficient.numerator),
   }
 
-  numerator = Sum { order: Whole.from_big(@turn.denominator), terms: [term] }
-  quotient(numerator, Whole.from_big(@coefficient.denominator))
+  numerator = Sum { order: Whole.from_big(copy @turn.denominator), terms: [term] }
+  quotient(numerator, Whole.from_big(copy @coefficient.denominator))
 }
 
 fn Term.unsigned_text(self) -> Text {
