@@ -343,3 +343,17 @@ test "equal numbers are one key and have one hash, whichever division they came 
   roots = List.filled_by(360, k => root(k, 360))
   expect Set.of(roots).size == 360 and Set.of(roots.map(point => point.hash())).size == 360
 }
+
+test "every sum or difference of two roots of a small order has an inverse" {
+  n = each(1..=30)
+  for k in 0..n {
+    for x in [root(1, n).add(root(k, n)), root(1, n).sub(root(k, n)), sin(k, n), cos(k, n)] {
+      if not x.is_zero() { expect x.inverse().mul(x) == one }
+    }
+  }
+}
+
+test "the tangent of a fine angle is quick" {
+  tangent = sin(1, 10007).div(cos(1, 10007))
+  expect tangent.mul(cos(1, 10007)) == sin(1, 10007)
+}

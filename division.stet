@@ -61,6 +61,7 @@ pub fn Cyclotomic.pow(self, exponent: Int) -> Cyclotomic fails DivisionByZero {
 
 // Returns a nonzero number whose product with this irrational one has fewer images.
 fn Cyclotomic.cofactor(self) -> Cyclotomic {
+  if @chord_cofactor() is some(cofactor) { return cofactor }
   mirror = @conjugate()
   if mirror != self { return mirror }
 
@@ -68,6 +69,27 @@ fn Cyclotomic.cofactor(self) -> Cyclotomic {
   powers = @cycle_of_powers()
   count = largest_prime_factor(powers.size)
   @product_of_images(powers[powers.size / count], count - 1)
+}
+
+// Sines, cosines and the sides of polygons are multiples of a difference of two roots, u - uw. If w
+// has order m, that times (w + 2w^2 + … + (m - 1)w^(m - 1)) / u is -m, which takes time in
+// proportion to m and not its square. Returns none for any other number.
+fn Cyclotomic.chord_cofactor(self) -> Cyclotomic? {
+  [a, b] = @numerator.terms else return none
+  is_sum = a.coefficient == b.coefficient
+  if not is_sum and a.coefficient != b.coefficient.neg() { return none }
+
+  // In a circle of twice the order, half a turn makes a sum into a difference.
+  half_turn = @numerator.order
+  order = half_turn.mul(:small(2))
+  start = a.exponent.mul(:small(2))
+  step = b.exponent.mul(:small(2)).sub(start).add(if is_sum { half_turn } else { whole.zero })
+  :small(count) = order.floor_div(order.gcd(step)) else panic("the inverse can't fit in memory")
+  terms = List.filled_by(count, k => {
+    sums.Term { exponent: step.mul(:small(k)).sub(start), coefficient: :small(k) }
+  })
+
+  quotient(Sum { order, terms }, whole.one)
 }
 
 // Returns 1, k, k^2 and so on, until they'd give this irrational number again, for the least k
