@@ -6,6 +6,8 @@
 // all. The outcome doesn't depend on what had been added to every corner, so it's the same for
 // equal values. Unlike a fixed basis, this leaves a lone root as one term, and never has to factor
 // a large order, since a few terms can't fill most corners of a large polygon.
+part reduction_proofs
+
 import ./sums { Sum, Term }
 import ./whole { Whole, one, zero }
 
@@ -30,9 +32,13 @@ data Polygon {
   inverse: Whole,
 }
 
-// `sides` must divide the order.
-fn Polygon.new(sides: Int, order: Whole) -> Polygon {
+// Returns none if the circle has no such polygon.
+fn Polygon.of(sides: Int, order: Whole) -> Polygon? {
+  require sides > 1
+  claim if result is some(polygon) { polygon.sides == sides and polygon.fits(order.value()) }
+
   prime: Whole = :small(sides)
+  if not order.floor_mod(prime).is_zero() { return none }
   var lower_power = one, power = prime
   while order.floor_div(power).floor_mod(prime).is_zero() {
     (lower_power, power) = (power, power.mul(prime))
@@ -56,11 +62,13 @@ fn Polygon.corner(self, exponent: Whole) -> Int {
 
 // Returns the polygons, smallest first, for the odd primes below `limit` that divide the order.
 fn odd_polygons(order: Whole, limit: Int) -> List<Polygon> {
+  claim every polygon in result { polygon.fits(order.value()) }
+
   var polygons = List<Polygon>(), unfactored = order
   for sides in 2..limit {
     if unfactored == one { break }
     if not unfactored.floor_mod(:small(sides)).is_zero() { continue }
-    polygon = Polygon.new(sides, order)
+    polygon = Polygon.of(sides, order) else panic("what's unfactored divides the order")
     unfactored = unfactored.floor_div(polygon.power)
     if sides != 2 { polygons.push(polygon) }
   }
@@ -70,6 +78,8 @@ fn odd_polygons(order: Whole, limit: Int) -> List<Polygon> {
 
 // Returns the terms of the stored form, with exponents for the sum's own order.
 fn settled_terms(sum: Sum) -> List<Term> {
+  claim have_same_value(result, sum.terms, sum.order)
+
   // Any larger polygon has more empty corners than full ones, so nothing would be taken off it.
   polygons = odd_polygons(sum.order, 2 * sum.terms.size)
 
@@ -78,41 +88,71 @@ fn settled_terms(sum: Sum) -> List<Term> {
   for polygon in polygons { spacing = spacing.floor_div(:small(polygon.sides)) }
 
   var terms = folded_terms(sum), settled = List<Term>()
-  terms.sort_with(
-    (a, b) => a.exponent.floor_mod(spacing).is_less_than(b.exponent.floor_mod(spacing))
-  )
-  for linked in terms.chunks_by(term => term.exponent.floor_mod(spacing)) {
+  spec unsorted = terms
+  terms.sort_with((a, b) => {
+    a.exponent.floor_mod(spacing).is_less_than(b.exponent.floor_mod(spacing))
+  })
+
+  groups = terms.chunks_by(term => term.exponent.floor_mod(spacing))
+  proof order_is_ignored(terms, unsorted)
+  proof pieces_add_up(terms, groups)
+  for at, linked in groups {
+    invariant every heights: [Int] {
+      if is_balanced(heights) and heights.size == sum.order.value() {
+        total(settled, heights) == total_of_pieces(groups[..at], heights)
+      }
+    }
+
     settle(linked, polygons, edit settled)
   }
 
+  spec by_group = settled
   settled.sort_with((a, b) => a.exponent.is_less_than(b.exponent))
+  proof order_is_ignored(settled, by_group)
   settled
 }
 
 // Brings the exponents into range. Opposite roots are each other's negatives, so of each such pair,
 // only one is left in use.
 fn folded_terms(sum: Sum) -> List<Term> {
-  diameter = if sum.order.floor_mod(:small(2)).is_zero() { Polygon.new(2, sum.order) } else { none }
-  sum.terms.map(term => {
+  claim have_same_value(result, sum.terms, sum.order)
+
+  diameter = Polygon.of(2, sum.order)
+  var folded = List<Term>()
+  for at, term in sum.terms {
+    invariant have_same_value(folded, sum.terms[..at], sum.order)
+
+    proof height_repeats(term.exponent, sum.order)
     if diameter is some(ends) and ends.corner(term.exponent) == 1 {
       opposite = term.exponent.add(ends.step)
-      Term { exponent: opposite.floor_mod(sum.order), coefficient: term.coefficient.neg() }
+      proof height_repeats(opposite, sum.order)
+      proof opposites_cancel(term.exponent, ends)
+      folded.push(Term {
+        exponent: opposite.floor_mod(sum.order),
+        coefficient: term.coefficient.neg(),
+      })
     } else {
-      Term { ..term, exponent: term.exponent.floor_mod(sum.order) }
+      folded.push(Term { ..term, exponent: term.exponent.floor_mod(sum.order) })
     }
-  })
+  }
+
+  folded
 }
 
 // Appends the settled form of some terms that steps along `polygons` link to each other.
 // allow(deep-input): Each level is another prime factor of the order.
 fn settle(terms: [Term], polygons: [Polygon], edit out: List<Term>) {
+  claim every heights: [Int] {
+    if is_balanced(heights) and all_fit(polygons, heights.size) {
+      total(out, heights) == total(old out, heights) + total(terms, heights)
+    }
+  }
+
   claim terminates
   decreases 2 * polygons.size
 
   if polygons.is_empty() or terms.size == 1 {
-    var coefficient = zero
-    for term in terms { coefficient = coefficient.add(term.coefficient) }
-    if not coefficient.is_zero() { out.push(Term { exponent: terms[0].exponent, coefficient }) }
+    merge(terms, edit out)
     return
   }
 
@@ -128,13 +168,48 @@ fn settle(terms: [Term], polygons: [Polygon], edit out: List<Term>) {
   out.append(settled)
 }
 
+// Appends the sum of some terms that have the same exponent, unless it's zero.
+fn merge(terms: [Term], edit out: List<Term>) {
+  claim every heights: [Int] {
+    total(out, heights) == total(old out, heights) + total(terms, heights)
+  }
+
+  first = terms.first() else return
+  var coefficient = zero
+  for at, term in terms {
+    invariant every heights: [Int] {
+      total(terms[..at], heights) == coefficient.value() * height(heights, first.exponent.value())
+    }
+
+    if term.exponent != first.exponent { panic("the corners of its polygons identify a root") }
+    coefficient = coefficient.add(term.coefficient)
+  }
+
+  if not coefficient.is_zero() { out.push(Term { exponent: first.exponent, coefficient }) }
+}
+
 // Settles what each corner holds, so that corners with equal values have matching terms.
 fn settle_corners(take terms: List<Term>, polygon: Polygon, smaller: [Polygon]) -> List<Term> {
+  claim every heights: [Int] {
+    if is_balanced(heights) and all_fit(smaller, heights.size) {
+      total(result, heights) == total(old terms, heights)
+    }
+  }
+
   decreases 2 * smaller.size + 1
 
   terms.sort_by_int(term => polygon.corner(term.exponent))
   var settled = List<Term>()
-  for corner in terms.chunks_by(term => polygon.corner(term.exponent)) {
+  corners = terms.chunks_by(term => polygon.corner(term.exponent))
+  proof order_is_ignored(terms, old terms)
+  proof pieces_add_up(terms, corners)
+  for at, corner in corners {
+    invariant every heights: [Int] {
+      if is_balanced(heights) and all_fit(smaller, heights.size) {
+        total(settled, heights) == total_of_pieces(corners[..at], heights)
+      }
+    }
+
     settle(corner, smaller, edit settled)
   }
 
@@ -163,8 +238,69 @@ fn commonest_corner(terms: [Term], polygon: Polygon) -> List<Term> {
 
 // Subtracts a term at every corner of its polygon, which adds zero in all.
 fn subtract_from_corners(term: Term, polygon: Polygon, edit terms: List<Term>) {
+  claim every heights: [Int] {
+    if is_balanced(heights) and polygon.fits(heights.size) {
+      total(terms, heights) == total(old terms, heights)
+    }
+  }
+
+  proof corners_cancel(term.exponent, polygon)
   for steps in 0..polygon.sides {
+    invariant every heights: [Int] {
+      total(terms, heights)
+        == total(old terms, heights)
+          - term.coefficient.value() * around(
+            heights,
+            term.exponent.value(),
+            polygon.step.value(),
+            steps,
+          )
+    }
+
     exponent = term.exponent.add(polygon.step.mul(:small(steps)))
     terms.push(Term { exponent, coefficient: term.coefficient.neg() })
   }
+}
+
+// The claims above say what a sum's value is without using real numbers. Give each point of the
+// circle a height, so that every regular polygon's heights add up to zero, as the true sines and
+// cosines do. Two sums are equal exactly when their total heights agree for every such choice.
+spec fn have_same_value(a: [Term], b: [Term], order: Whole) -> Bool {
+  every heights: [Int] {
+    if is_balanced(heights) and heights.size == order.value() {
+      total(a, heights) == total(b, heights)
+    }
+  }
+}
+
+spec fn is_balanced(heights: [Int]) -> Bool {
+  opaque
+  every polygon: Polygon, start: Whole {
+    if polygon.fits(heights.size) {
+      around(heights, start.value(), polygon.step.value(), polygon.sides) == 0
+    }
+  }
+}
+
+spec fn Polygon.fits(self, order: Int) -> Bool { @sides > 1 and @sides * @step.value() == order }
+
+spec fn all_fit(polygons: [Polygon], order: Int) -> Bool {
+  every polygon in polygons { polygon.fits(order) }
+}
+
+// The total height of `count` points that are `step` apart.
+spec fn around(heights: [Int], start: Int, step: Int, count: Int) -> Int {
+  if count <= 0 { return 0 }
+  around(heights, start, step, count - 1) + height(heights, start + step * (count - 1))
+}
+
+spec fn total(terms: [Term], heights: [Int]) -> Int { terms.sum(term => worth(term, heights)) }
+
+spec fn worth(term: Term, heights: [Int]) -> Int {
+  term.coefficient.value() * height(heights, term.exponent.value())
+}
+
+spec fn height(heights: [Int], exponent: Int) -> Int {
+  opaque
+  if heights.size == 0 { 0 } else { heights[exponent.floor_mod(heights.size)] }
 }
