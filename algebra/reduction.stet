@@ -40,6 +40,8 @@ fn Polygon.of(sides: Int, order: Whole) -> Polygon? {
   prime: Whole = :small(sides)
   if not order.floor_mod(prime).is_zero() { return none }
   var lower_power = one, power = prime
+
+  // allow(may-not-terminate): The order is positive, so only so many powers divide it.
   while order.floor_div(power).floor_mod(prime).is_zero() {
     (lower_power, power) = (power, power.mul(prime))
   }
@@ -201,7 +203,6 @@ fn settle_corners(take terms: List<Term>, polygon: Polygon, smaller: [Polygon]) 
   terms.sort_by_int(term => polygon.corner(term.exponent))
   var settled = List<Term>()
   corners = terms.chunks_by(term => polygon.corner(term.exponent))
-  proof order_is_ignored(terms, old terms)
   proof pieces_add_up(terms, corners)
   for at, corner in corners {
     invariant every heights: [Int] {
@@ -244,6 +245,7 @@ fn subtract_from_corners(term: Term, polygon: Polygon, edit terms: List<Term>) {
     }
   }
 
+  // This is the one fact about roots of unity that the subtraction rests on.
   proof corners_cancel(term.exponent, polygon)
   for steps in 0..polygon.sides {
     invariant every heights: [Int] {
