@@ -1,3 +1,4 @@
+import big
 import random
 import /tests/model { Model, primes_of }
 
@@ -85,4 +86,28 @@ test "a large prime order isn't factored or spelled out" {
 test "a root keeps its form beside a root of another order" {
   expect reduced(sum_of(28, [(7, 1), (4, 1)])) == sum_of(28, [(4, 1), (7, 1)])
   expect reduced(sum_of(20, [(5, 1), (4, 1)])) == sum_of(20, [(4, 1), (5, 1)])
+}
+
+test "the form is the same with many primes, and in a circle too fine for an Int" (seed: u64) {
+  var rng = random.new(seed)
+  order = rng.choice([1155, 1260, 4095, 15015]) else never
+  terms = List.filled_by(rng.below(400), _ => (rng.below(order), rng.below(3) - 1))
+  var disguised = copy terms
+  for _ in 0..rng.below(100) {
+    (sides, start) = (rng.choice(primes_of(order)) else never, rng.below(order))
+    for k in 0..sides { disguised.push((start + k * order / sides, 1)) }
+  }
+
+  factor = Whole.from_big(big.Integer.from_int(2 + rng.below(20)).pow(64))
+  finer = Sum {
+    order: factor.mul(:small(order)),
+    terms: disguised.map(((k, c)) => Term {
+      exponent: factor.mul(:small(k)),
+      coefficient: :small(c),
+    }),
+  }
+
+  form = reduced(sum_of(order, terms))
+  expect reduced(finer) == form
+  expect model_of(form).equals(Model.new(order, terms))
 }
