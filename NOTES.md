@@ -11,3 +11,10 @@
 4. A number is called real or rational exactly when it is, and never because it's close.
 5. I can divide by any number but zero, and multiplying back gives what I had.
 6. The float that I draw is the nearest one to the exact value.
+
+## Other rules
+- Zero to the power 0 is 1.
+- A real number that's too small for any float converts to a zero with its own sign. One that's halfway between two floats goes to the even one.
+- `compare` fails if either number isn't real, even when their difference is.
+- A lone root is stored as one term, though it may be as the negative of the opposite root. So `root(1, 6)` prints as `-root(2, 3)`.
+- A hash is the same in every run. It's FNV-1a of the number's text, so it isn't safe against someone who wants collisions.

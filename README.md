@@ -1,3 +1,69 @@
 # cyclotomic
+Exact sines, cosines and rotations by any fraction of a turn, for Stet programs. Patterns close up, and points that coincide compare equal, so they can be keys in a Map.
 
-Exact roots of unity for Stet, as SPEC.md describes.
+A `Cyclotomic` is a complex number that's a fractional combination of equally spaced points on the unit circle. It's kept in the coarsest division of the circle that expresses it, and equal numbers have identical stored forms. Neither its coefficients nor its division can overflow.
+
+Add the package with `stet add PATH_TO_THIS_FOLDER me/cyclotomic`, and then:
+
+```stet
+import me/cyclotomic { Cyclotomic, cos, integer, one, sin, zero }
+
+fn main() {
+  // Walk twice around a pentagon, turning by 72 degrees at each corner.
+  var position = zero, heading = one, corners = Set<Cyclotomic>()
+  for _ in 0..10 {
+    position = position.add(heading)
+    heading = heading.rotate(72, 360)
+    corners.add(position)
+  }
+
+  Console.print("{position == zero} {corners.size}")  // true 5
+  Console.print("{sin(1, 7).pow(2).add(cos(1, 7).pow(2))}")  // 1
+  Console.print("{cos(72, 360)}")  // 1/2*root(1, 5) + 1/2*root(4, 5)
+
+  golden = cos(36, 360).mul(integer(2))
+  Console.print("{one.div(golden) == golden.sub(one)}")  // true
+
+  point = golden.rotate(1, 4).to_point()
+  Console.print("{point.x} {point.y}")  // 0 1.618033988749895
+}
+```
+
+demo/ draws a Penrose tiling, with its vertices in a Map. To see it, run `stet build demo/main.stet -o tmp/demo && tmp/demo > tmp/penrose.svg`.
+
+## Calls
+An angle is two Ints, `steps` and `divisions`, and means `steps / divisions` of a turn counterclockwise. Passing a `divisions` or a denominator below 1 is a panic, so check one that comes from outside with `Denominator.of(n)`.
+
+| To | Use |
+|-|-|
+| Make a number | `zero`, `one`, `i`, `integer(n)`, `fraction(n, d)`, and `root`, `cos` or `sin` of an angle |
+| Calculate | `add`, `sub`, `neg`, `mul`, `rotate`, `conjugate`, `real_part`, `imaginary_part`, `abs_squared`, and `sum(numbers)` |
+| Divide | `div`, `inverse` and `pow`, which fail with `DivisionByZero` |
+| Ask, exactly | `==`, `is_zero`, `is_real`, `is_rational`, and `to_fraction`, which is none for an irrational number |
+| Compare real numbers, exactly | `sign` and `compare`, which fail with `NotReal` |
+| Draw | `to_point`, or `to_float` for a real number. They give the nearest floats, and fail with `TooLargeForFloat` in place of an infinity |
+| See the stored form | `order`, `terms`, `hash` and `"{number}"` |
+| Build from big integers | `from_fraction` and `from_terms` |
+
+## Costs
+Time and memory follow the number of terms, and not the division, so `cos(1, 1_000_000_007)` is as cheap as `cos(1, 7)`. These times are for numbers with as many terms as their order allows, and come from bench/.
+
+| Order | `add` | `mul` | `div` | `to_point` |
+|-|-|-|-|-|
+| 5 | 0.7 µs | 1.3 µs | 11 µs | 16 µs |
+| 360 | 40 µs | 0.2 ms | 5 ms | 0.5 ms |
+| 1009 | 0.2 ms | 11 ms | 4 s | 3 ms |
+
+Division is the call to watch. The inverse of even two terms can have nearly as many terms as its order, so dividing by `cos(1, 1_000_000_007)` would run out of memory. The package sets no limits, so limit the divisions and exponents that strangers choose.
+
+## What's proved, and what's tested
+These are proved, for calls that return:
+- Adding, subtracting, multiplying, dividing and comparing the whole numbers inside a value is exact at any size. Their greatest common divisors are only tested.
+- The step that gathers and cancels a sum's terms never changes its value. That it only merges terms of the same root is checked on every call. Dividing out common factors afterward is only tested.
+- `div`, `inverse` and a negative `pow` fail exactly when `is_zero` is true of the divisor. `sign` fails exactly when `is_real` is false, and otherwise gives 0 exactly when `is_zero` is true. That those two tests are right is only tested.
+
+The rest is only tested:
+- Sums, products, conjugates, the coarsest division, and what's zero, real or rational are compared with a plain model that shares no code with the package.
+- That equal numbers have one stored form is tested by writing values in finer circles with disguised zeros added, and on every subset of the points of each circle up to order 12.
+- Quotients are multiplied back, and sine squared plus cosine squared is tried on angles from the whole range of an Int.
+- Floats are compared with sums of floats, and with values that mpmath worked out to 3,000 digits.
