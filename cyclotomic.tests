@@ -357,3 +357,9 @@ test "the tangent of a fine angle is quick" {
   tangent = sin(1, 10007).div(cos(1, 10007))
   expect tangent.mul(cos(1, 10007)) == sin(1, 10007)
 }
+
+test "each failure says what went wrong" {
+  expect "{DivisionByZero {}}" == "can't divide by zero"
+  expect "{NotReal {}}" == "the number isn't real"
+  expect "{TooLargeForFloat {}}" == "the number is too large for a float"
+}
