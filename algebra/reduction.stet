@@ -8,6 +8,8 @@
 // a large order, since a few terms can't fill most corners of a large polygon.
 part reduction_proofs
 
+import /theory/circle { Circle }
+import /theory/divisibility
 import ./sums { Sum, Term }
 import ./whole { Whole, one, zero }
 
@@ -97,10 +99,11 @@ fn settled_terms(sum: Sum) -> List<Term> {
 
   groups = terms.chunks_by(term => term.exponent.floor_mod(spacing))
   proof order_is_ignored(terms, unsorted)
+  proof all_are_balanced(polygons, sum.order)
   proof pieces_add_up(terms, groups)
   for at, linked in groups {
-    invariant every heights: [Int] {
-      if is_balanced(heights) and heights.size == sum.order.value() {
+    invariant every heights: Circle {
+      if heights.is_balanced() and heights.order() == sum.order.value() {
         total(settled, heights) == total_of_pieces(groups[..at], heights)
       }
     }
@@ -144,8 +147,8 @@ fn folded_terms(sum: Sum) -> List<Term> {
 // Appends the settled form of some terms that steps along `polygons` link to each other.
 // allow(deep-input): Each level is another prime factor of the order.
 fn settle(terms: [Term], polygons: [Polygon], edit out: List<Term>) {
-  claim every heights: [Int] {
-    if is_balanced(heights) and all_fit(polygons, heights.size) {
+  claim every heights: Circle {
+    if balances_all(heights, polygons) {
       total(out, heights) == total(old out, heights) + total(terms, heights)
     }
   }
@@ -172,15 +175,15 @@ fn settle(terms: [Term], polygons: [Polygon], edit out: List<Term>) {
 
 // Appends the sum of some terms that have the same exponent, unless it's zero.
 fn merge(terms: [Term], edit out: List<Term>) {
-  claim every heights: [Int] {
+  claim every heights: Circle {
     total(out, heights) == total(old out, heights) + total(terms, heights)
   }
 
   first = terms.first() else return
   var coefficient = zero
   for at, term in terms {
-    invariant every heights: [Int] {
-      total(terms[..at], heights) == coefficient.value() * height(heights, first.exponent.value())
+    invariant every heights: Circle {
+      total(terms[..at], heights) == coefficient.value() * heights.at(first.exponent.value())
     }
 
     if term.exponent != first.exponent { panic("the corners of its polygons identify a root") }
@@ -192,10 +195,8 @@ fn merge(terms: [Term], edit out: List<Term>) {
 
 // Settles what each corner holds, so that corners with equal values have matching terms.
 fn settle_corners(take terms: List<Term>, polygon: Polygon, smaller: [Polygon]) -> List<Term> {
-  claim every heights: [Int] {
-    if is_balanced(heights) and all_fit(smaller, heights.size) {
-      total(result, heights) == total(old terms, heights)
-    }
+  claim every heights: Circle {
+    if balances_all(heights, smaller) { total(result, heights) == total(old terms, heights) }
   }
 
   decreases 2 * smaller.size + 1
@@ -205,8 +206,8 @@ fn settle_corners(take terms: List<Term>, polygon: Polygon, smaller: [Polygon]) 
   corners = terms.chunks_by(term => polygon.corner(term.exponent))
   proof pieces_add_up(terms, corners)
   for at, corner in corners {
-    invariant every heights: [Int] {
-      if is_balanced(heights) and all_fit(smaller, heights.size) {
+    invariant every heights: Circle {
+      if balances_all(heights, smaller) {
         total(settled, heights) == total_of_pieces(corners[..at], heights)
       }
     }
@@ -239,8 +240,8 @@ fn commonest_corner(terms: [Term], polygon: Polygon) -> List<Term> {
 
 // Subtracts a term at every corner of its polygon, which adds zero in all.
 fn subtract_from_corners(term: Term, polygon: Polygon, edit terms: List<Term>) {
-  claim every heights: [Int] {
-    if is_balanced(heights) and polygon.fits(heights.size) {
+  claim every heights: Circle {
+    if heights.balances(polygon.sides) and polygon.fits(heights.order()) {
       total(terms, heights) == total(old terms, heights)
     }
   }
@@ -248,11 +249,10 @@ fn subtract_from_corners(term: Term, polygon: Polygon, edit terms: List<Term>) {
   // This is the one fact about roots of unity that the subtraction rests on.
   proof corners_cancel(term.exponent, polygon)
   for steps in 0..polygon.sides {
-    invariant every heights: [Int] {
+    invariant every heights: Circle {
       total(terms, heights)
         == total(old terms, heights)
-          - term.coefficient.value() * around(
-            heights,
+          - term.coefficient.value() * heights.around(
             term.exponent.value(),
             polygon.step.value(),
             steps,
@@ -264,45 +264,24 @@ fn subtract_from_corners(term: Term, polygon: Polygon, edit terms: List<Term>) {
   }
 }
 
-// The claims above say what a sum's value is without using real numbers. Give each point of the
-// circle a height, so that every regular polygon's heights add up to zero, as the true sines and
-// cosines do. Two sums are equal exactly when their total heights agree for every such choice.
 spec fn have_same_value(a: [Term], b: [Term], order: Whole) -> Bool {
-  every heights: [Int] {
-    if is_balanced(heights) and heights.size == order.value() {
+  every heights: Circle {
+    if heights.is_balanced() and heights.order() == order.value() {
       total(a, heights) == total(b, heights)
-    }
-  }
-}
-
-spec fn is_balanced(heights: [Int]) -> Bool {
-  opaque
-  every polygon: Polygon, start: Whole {
-    if polygon.fits(heights.size) {
-      around(heights, start.value(), polygon.step.value(), polygon.sides) == 0
     }
   }
 }
 
 spec fn Polygon.fits(self, order: Int) -> Bool { @sides > 1 and @sides * @step.value() == order }
 
-spec fn all_fit(polygons: [Polygon], order: Int) -> Bool {
-  every polygon in polygons { polygon.fits(order) }
+spec fn balances_all(heights: Circle, polygons: [Polygon]) -> Bool {
+  every polygon in polygons {
+    polygon.fits(heights.order()) and heights.balances(polygon.sides)
+  }
 }
 
-// The total height of `count` points that are `step` apart.
-spec fn around(heights: [Int], start: Int, step: Int, count: Int) -> Int {
-  if count <= 0 { return 0 }
-  around(heights, start, step, count - 1) + height(heights, start + step * (count - 1))
-}
+spec fn total(terms: [Term], heights: Circle) -> Int { terms.sum(term => worth(term, heights)) }
 
-spec fn total(terms: [Term], heights: [Int]) -> Int { terms.sum(term => worth(term, heights)) }
-
-spec fn worth(term: Term, heights: [Int]) -> Int {
-  term.coefficient.value() * height(heights, term.exponent.value())
-}
-
-spec fn height(heights: [Int], exponent: Int) -> Int {
-  opaque
-  if heights.size == 0 { 0 } else { heights[exponent.floor_mod(heights.size)] }
+spec fn worth(term: Term, heights: Circle) -> Int {
+  term.coefficient.value() * heights.at(term.exponent.value())
 }
