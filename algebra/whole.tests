@@ -41,3 +41,12 @@ test "a modular inverse multiplies to 1" {
     }
   }
 }
+
+// The answer is proved. This looks for an overflow on the way to it.
+test "the gcd of long numbers agrees with big's" (a: [u64], b: [u64], shared: [u64], signs: u8) {
+  factor = big.Nat.from_limbs(shared)
+  (x, y) = (big.Nat.from_limbs(a).mul(factor), big.Nat.from_limbs(b).mul(factor))
+  left = Whole.from_big(big.Integer.from_sign_and_magnitude(signs % 2 == 1, x))
+  right = Whole.from_big(big.Integer.from_sign_and_magnitude(signs % 4 >= 2, y))
+  expect left.gcd(right) == Whole.from_big(x.gcd(y).to_integer())
+}

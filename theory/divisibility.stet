@@ -49,3 +49,114 @@ pub proof fn divides_sum(divisor: Int, a: Int, b: Int) {
   division_is(a + b, divisor, over(a, divisor) + over(b, divisor), remainder(b, divisor))
   division_is(b - a, divisor, over(b, divisor) - over(a, divisor), remainder(b, divisor))
 }
+
+pub proof fn divides_multiple(divisor: Int, n: Int, factor: Int) {
+  require divides(divisor, n)
+  claim divides(divisor, n * factor)
+
+  is_multiple(n * factor, divisor, over(n, divisor) * factor)
+}
+
+pub proof fn divides_in_turn(a: Int, b: Int, c: Int) {
+  require divides(a, b), divides(b, c)
+  claim divides(a, c) and over(c, a) == over(c, b) * over(b, a)
+
+  is_multiple(c, a, over(c, b) * over(b, a))
+}
+
+pub proof fn divisor_is_no_larger(divisor: Int, n: Int) {
+  require divides(divisor, n), n != 0
+  claim divisor <= n.abs()
+}
+
+// The greatest common divisor, which is 0 only if both numbers are.
+pub spec fn gcd(a: Int, b: Int) -> Int {
+  opaque
+
+  decreases b.abs()
+  claim result >= 0 and (result == 0) == (a == 0 and b == 0)
+
+  if b == 0 { a.abs() } else { gcd(b.abs(), remainder(a, b.abs())) }
+}
+
+// Returns an x and a y for which ax + by is the greatest common divisor.
+pub spec fn bezout(a: Int, b: Int) -> (Int, Int) {
+  opaque
+
+  decreases b.abs()
+  claim a * result.0 + b * result.1 == gcd(a, b)
+
+  if b == 0 {
+    return (if a < 0 { -1 } else { 1 }, 0)
+  }
+
+  (x, y) = bezout(b.abs(), remainder(a, b.abs()))
+  rest = x - over(a, b.abs()) * y
+  (y, if b < 0 { -rest } else { rest })
+}
+
+pub proof fn divides_gcd(divisor: Int, a: Int, b: Int) {
+  decreases b.abs()
+  claim divides(divisor, gcd(a, b)) == (divides(divisor, a) and divides(divisor, b))
+
+  if divisor <= 0 { return }
+  is_multiple(0, divisor, 0)
+  divides_sum(divisor, 0, a)
+  sign_is_ignored(divisor, a)
+  sign_is_ignored(divisor, b)
+  if b == 0 { return }
+  divides_gcd(divisor, b.abs(), remainder(a, b.abs()))
+  if divides(divisor, b) {
+    divides_multiple(divisor, b.abs(), over(a, b.abs()))
+    divides_sum(divisor, b.abs() * over(a, b.abs()), a)
+  }
+}
+
+pub proof fn sign_is_ignored(divisor: Int, n: Int) {
+  claim divides(divisor, -n) == divides(divisor, n)
+
+  if divides(divisor, n) { divides_multiple(divisor, n, -1) }
+  if divides(divisor, -n) { divides_multiple(divisor, -n, -1) }
+}
+
+pub proof fn gcd_divides(a: Int, b: Int) {
+  require a != 0 or b != 0
+  claim divides(gcd(a, b), a) and divides(gcd(a, b), b)
+
+  is_multiple(gcd(a, b), gcd(a, b), 1)
+  divides_gcd(gcd(a, b), a, b)
+}
+
+// Two pairs have the same greatest common divisor if each one's divides the other pair.
+pub proof fn gcd_is(a: Int, b: Int, divisor: Int) {
+  require divides(divisor, a), divides(divisor, b), divides(gcd(a, b), divisor)
+  claim gcd(a, b) == divisor
+
+  divides_gcd(divisor, a, b)
+  divisor_is_no_larger(divisor, gcd(a, b))
+  divisor_is_no_larger(gcd(a, b), divisor)
+}
+
+// Euclid's lemma.
+pub proof fn coprime_factor_is_ignored(divisor: Int, factor: Int, n: Int) {
+  require gcd(divisor, factor) == 1, divides(divisor, factor * n)
+  claim divides(divisor, n)
+
+  (x, y) = bezout(divisor, factor)
+  is_multiple(n, divisor, x * n + y * over(factor * n, divisor))
+}
+
+pub proof fn euclid_step(a: Int, b: Int, times: Int) {
+  claim gcd(b, a - times * b) == gcd(a, b)
+
+  if a == 0 and b == 0 { return }
+  rest = a - times * b
+  gcd_divides(a, b)
+  divides_multiple(gcd(a, b), b, times)
+  divides_sum(gcd(a, b), b * times, a)
+  divides_gcd(gcd(a, b), b, rest)
+  gcd_divides(b, rest)
+  divides_multiple(gcd(b, rest), b, times)
+  divides_sum(gcd(b, rest), b * times, rest)
+  gcd_is(a, b, gcd(b, rest))
+}
