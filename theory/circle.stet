@@ -62,3 +62,86 @@ proof fn Circle.around_repeats(self, a: Int, b: Int, step: Int, count: Int) {
     @repeats(a + step * (count - 1), b + step * (count - 1))
   }
 }
+
+// Reads every `stretch`th point from `start` on, to make a circle of another order.
+pub spec fn Circle.view(self, order: Int, stretch: Int, start: Int) -> Circle {
+  opaque
+
+  require order > 0
+  claim result.order() == order
+
+  Circle { values: range_list(0, order).map(point => @at(point * stretch + start)) }
+}
+
+pub proof fn Circle.view_at(self, order: Int, stretch: Int, start: Int, point: Int) {
+  require order > 0, order * stretch.abs() == @order()
+  claim @view(order, stretch, start).at(point) == @at(point * stretch + start)
+
+  turns = over(point, order)
+  divisibility.is_multiple(
+    order * stretch * turns,
+    @order(),
+    if stretch < 0 { -turns } else { turns },
+  )
+  @repeats(point * stretch + start, remainder(point, order) * stretch + start)
+}
+
+// Heights stay balanced when they're turned, reflected or read on a coarser circle.
+pub proof fn Circle.view_is_balanced(self, order: Int, stretch: Int, start: Int) {
+  require @is_balanced(), order > 0, order * stretch.abs() == @order()
+  claim @view(order, stretch, start).is_balanced()
+
+  view = @view(order, stretch, start)
+  prove every sides in 2..order + 1 {
+    if divides(sides, order) { view.balances(sides) }
+  } by {
+    step = over(order, sides)
+    divisibility.is_multiple(@order(), sides, step * stretch.abs())
+    prove @balances(sides)
+    prove every from in 0..order { view.around(from, step, sides) == 0 } by {
+      @view_around(order, stretch, start, from, step, sides)
+      corner = from * stretch + start
+      if stretch > 0 {
+        @polygon_cancels(corner, step * stretch, sides)
+      } else {
+        @around_backward(corner, step * stretch, sides)
+        @polygon_cancels(corner + step * stretch * (sides - 1), -step * stretch, sides)
+      }
+    }
+  }
+}
+
+proof fn Circle.view_around(
+  self,
+  order: Int,
+  stretch: Int,
+  start: Int,
+  from: Int,
+  step: Int,
+  count: Int,
+) {
+  require order > 0, order * stretch.abs() == @order()
+  claim @view(order, stretch, start).around(from, step, count)
+    == @around(from * stretch + start, step * stretch, count)
+
+  if count > 0 {
+    @view_around(order, stretch, start, from, step, count - 1)
+    @view_at(order, stretch, start, from + step * (count - 1))
+  }
+}
+
+proof fn Circle.around_backward(self, start: Int, step: Int, count: Int) {
+  claim @around(start, step, count) == @around(start + step * (count - 1), -step, count)
+
+  if count > 0 {
+    @around_backward(start + step, step, count - 1)
+    @around_from_first(start, step, count)
+  }
+}
+
+proof fn Circle.around_from_first(self, start: Int, step: Int, count: Int) {
+  require count > 0
+  claim @around(start, step, count) == @at(start) + @around(start + step, step, count - 1)
+
+  if count > 1 { @around_from_first(start, step, count - 1) }
+}

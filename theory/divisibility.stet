@@ -160,3 +160,40 @@ pub proof fn euclid_step(a: Int, b: Int, times: Int) {
   divides_sum(gcd(b, rest), b * times, rest)
   gcd_is(a, b, gcd(b, rest))
 }
+
+// The least common multiple of two positive numbers.
+pub spec fn lcm(a: Int, b: Int) -> Int {
+  opaque
+
+  require a > 0, b > 0
+  claim result > 0 and divides(a, result) and divides(b, result)
+
+  proof {
+    gcd_divides(a, b)
+    is_multiple(over(a, gcd(a, b)) * b, b, over(a, gcd(a, b)))
+    is_multiple(over(a, gcd(a, b)) * b, a, over(b, gcd(a, b)))
+  }
+
+  over(a, gcd(a, b)) * b
+}
+
+pub proof fn lcm_divides(a: Int, b: Int, n: Int) {
+  require a > 0, b > 0
+
+  about divides(lcm(a, b), n)
+  claim divides(lcm(a, b), n) == (divides(a, n) and divides(b, n))
+
+  if divides(lcm(a, b), n) {
+    divides_in_turn(a, lcm(a, b), n)
+    divides_in_turn(b, lcm(a, b), n)
+  }
+
+  if divides(a, n) and divides(b, n) {
+    (x, y) = bezout(a, b)
+    gcd_divides(a, b)
+    prove lcm(a, b) * gcd(a, b) == a * b
+    times = x * over(n, b) + y * over(n, a)
+    prove n * gcd(a, b) == times * lcm(a, b) * gcd(a, b)
+    is_multiple(n, lcm(a, b), times)
+  }
+}
