@@ -1,7 +1,7 @@
 // Whole numbers of any size. Nearly all coefficients and exponents fit in an Int, and those need no
 // allocation here, as they would in a big.Integer.
 import big
-import /theory/divisibility { divides, gcd, over, remainder }
+import /theory/divisibility { divides, gcd, lcm, over, remainder }
 
 // A number has only one form, so `==` compares values and a Whole can be a key.
 pub type Whole = small(Int) | large(Frozen<Large>)
@@ -47,6 +47,15 @@ pub fn Whole.is_zero(self) -> Bool {
   claim result == (@value() == 0)
 
   self is :small(0)
+}
+
+pub fn Whole.is_positive(self) -> Bool {
+  claim result == (@value() > 0)
+
+  match self {
+    :small(n) => n > 0
+    :large(n) => not n.value.negative
+  }
 }
 
 pub fn Whole.is_less_than(self, other: Whole) -> Bool {
@@ -198,26 +207,7 @@ proof fn int_gcd_is_right(a: Int, b: Int) {
 
 // Returns the least common multiple of two positive numbers.
 pub fn Whole.lcm(self, other: Whole) -> Whole {
-  claim if @value() > 0 and other.value() > 0 {
-    result.value() > 0
-      and divides(@value(), result.value())
-      and divides(other.value(), result.value())
-  }
-
-  proof if @value() > 0 and other.value() > 0 {
-    factor = gcd(@value(), other.value())
-    divisibility.gcd_divides(@value(), other.value())
-    divisibility.is_multiple(
-      over(@value(), factor) * other.value(),
-      other.value(),
-      over(@value(), factor),
-    )
-    divisibility.is_multiple(
-      over(@value(), factor) * other.value(),
-      @value(),
-      over(other.value(), factor),
-    )
-  }
+  claim if @value() > 0 and other.value() > 0 { result.value() == lcm(@value(), other.value()) }
 
   @floor_div(@gcd(other)).mul(other)
 }
