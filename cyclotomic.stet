@@ -2,14 +2,17 @@
 
 pub module
 
-part division, measuring, terms
+part division, measuring, terms, value_proofs
 
 import big
 import fnv
 import ./algebra/bounds
 import ./algebra/reduction { reduced }
-import ./algebra/sums { Sum }
+import ./algebra/sums { Sum, coefficients_of }
 import ./algebra/whole { Whole }
+import ./theory/circle { Circle }
+import ./theory/divisibility { divides, gcd_of, lcm, over }
+import ./theory/exact { Exact }
 
 // A complex number that's exact. Equal numbers have identical fields, so `==` compares values, and
 // a number can be a key in a Map or a Set.
@@ -19,8 +22,14 @@ pub type Cyclotomic {
   // This is positive, and no factor above 1 divides both it and every coefficient.
   denominator: Whole,
 }
+  claim @denominator.value() > 0
 
 Cyclotomic is Equal
+
+// The complex number that this stands for, as claims see it.
+spec fn Cyclotomic.value(self) -> Exact { @numerator.over(@denominator.value()) }
+
+spec fn Cyclotomic.equals(self, number: Exact) -> Bool { @value().equals(number) }
 
 // What a whole or a turn is divided by. Use `Denominator.of(n)` for a number from outside.
 pub type Denominator = Int where it >= 1
@@ -29,25 +38,43 @@ pub const zero: Cyclotomic = integer(0)
 pub const one: Cyclotomic = integer(1)
 pub const i: Cyclotomic = root(1, 4)
 
-pub fn integer(n: Int) -> Cyclotomic { fraction(n, 1) }
+pub fn integer(n: Int) -> Cyclotomic {
+  claim result.equals(Exact.fraction(n, 1))
+
+  fraction(n, 1)
+}
 
 pub fn fraction(numerator: Int, denominator: Denominator) -> Cyclotomic {
+  claim result.equals(Exact.fraction(numerator, denominator))
+
   rational(:small(numerator), :small(denominator))
 }
 
 // Returns the point that's `steps / divisions` of a turn around the unit circle, counterclockwise
 // from 1. Any number of steps will do, even a negative one.
 pub fn root(steps: Int, divisions: Denominator) -> Cyclotomic {
+  claim result.equals(Exact.root(steps, divisions))
+
   term = sums.Term { exponent: :small(steps), coefficient: whole.one }
   quotient(Sum { order: :small(divisions), terms: [term] }, whole.one)
 }
 
 // Returns the cosine of `steps / divisions` of a turn, so `cos(72, 360)` is that of 72 degrees.
-pub fn cos(steps: Int, divisions: Denominator) -> Cyclotomic { root(steps, divisions).real_part() }
+pub fn cos(steps: Int, divisions: Denominator) -> Cyclotomic {
+  claim result.equals(Exact.root(steps, divisions).real_part())
+
+  point = root(steps, divisions)
+  proof exact.real_part_respects(point.value(), Exact.root(steps, divisions))
+  point.real_part()
+}
 
 // Returns the sine of `steps / divisions` of a turn.
 pub fn sin(steps: Int, divisions: Denominator) -> Cyclotomic {
-  root(steps, divisions).imaginary_part()
+  claim result.equals(Exact.root(steps, divisions).imaginary_part())
+
+  point = root(steps, divisions)
+  proof exact.imaginary_part_respects(point.value(), Exact.root(steps, divisions))
+  point.imaginary_part()
 }
 
 // Returns the least number of equally spaced points on the circle that can express this number.
@@ -61,66 +88,156 @@ pub fn Cyclotomic.is_real(self) -> Bool { @conjugate() == self }
 pub fn Cyclotomic.is_rational(self) -> Bool { @numerator.order == whole.one }
 
 pub fn Cyclotomic.add(self, other: Cyclotomic) -> Cyclotomic {
+  claim result.equals(@value().plus(other.value()))
+
   denominator = @denominator.lcm(other.denominator)
-  quotient(
-    Sum.total([@numerator_over(denominator), other.numerator_over(denominator)]),
-    denominator,
-  )
+  numerators = [@numerator_over(denominator), other.numerator_over(denominator)]
+  total = Sum.total(numerators)
+  proof numerators_of_two_add(self, other, numerators[0], numerators[1], total, denominator)
+  quotient(total, denominator)
 }
 
 // Adds many numbers at once, which is faster than adding them one by one if they have many roots.
 pub fn sum(numbers: [Cyclotomic]) -> Cyclotomic {
+  claim result.equals(Exact.sum(numbers.map(number => number.value())))
+
   var denominator = whole.one
-  for number in numbers { denominator = denominator.lcm(number.denominator) }
-  quotient(Sum.total(numbers.map(number => number.numerator_over(denominator))), denominator)
+  for at, number in numbers {
+    invariant denominator.value() > 0
+    invariant every earlier in numbers[..at] {
+      divides(earlier.denominator.value(), denominator.value())
+    }
+
+    spec next = lcm(denominator.value(), number.denominator.value())
+    prove every earlier in numbers[..at] { divides(earlier.denominator.value(), next) } by {
+      divisibility.divides_in_turn(earlier.denominator.value(), denominator.value(), next)
+    }
+
+    denominator = denominator.lcm(number.denominator)
+  }
+
+  numerators = numbers.map(number => number.numerator_over(denominator))
+  total = Sum.total(numerators)
+  proof numerators_add(numbers, numerators, total, denominator)
+  quotient(total, denominator)
 }
 
-pub fn Cyclotomic.sub(self, other: Cyclotomic) -> Cyclotomic { @add(other.neg()) }
+pub fn Cyclotomic.sub(self, other: Cyclotomic) -> Cyclotomic {
+  claim result.equals(@value().plus(other.value().negated()))
+
+  negated = other.neg()
+  proof exact.plus_respects(@value(), @value(), negated.value(), other.value().negated())
+  @add(negated)
+}
 
 pub fn Cyclotomic.neg(self) -> Cyclotomic {
+  claim result.equals(@value().negated())
+
   // A multiple of a reduced sum is still reduced.
-  Cyclotomic { numerator: @numerator.scaled(:small(-1)), denominator: @denominator }
+  numerator = @numerator.scaled(:small(-1))
+  proof numerator_negates(self, numerator)
+  Cyclotomic { numerator, denominator: @denominator }
 }
 
 pub fn Cyclotomic.mul(self, other: Cyclotomic) -> Cyclotomic {
-  quotient(@numerator.mul(other.numerator), @denominator.mul(other.denominator))
+  claim result.equals(@value().times(other.value()))
+
+  product = @numerator.mul(other.numerator)
+  proof numerators_multiply(self, other, product)
+  quotient(product, @denominator.mul(other.denominator))
 }
 
 // Turns this point counterclockwise around zero, by `steps / divisions` of a turn.
 pub fn Cyclotomic.rotate(self, steps: Int, divisions: Denominator) -> Cyclotomic {
-  @mul(root(steps, divisions))
+  claim result.equals(@value().times(Exact.root(steps, divisions)))
+
+  turn = root(steps, divisions)
+  proof exact.times_respects(@value(), @value(), turn.value(), Exact.root(steps, divisions))
+  @mul(turn)
 }
 
 // Reflects this point in the real axis.
-pub fn Cyclotomic.conjugate(self) -> Cyclotomic { @with_roots_raised(:small(-1)) }
+pub fn Cyclotomic.conjugate(self) -> Cyclotomic {
+  claim result.equals(@value().mirrored())
 
-pub fn Cyclotomic.real_part(self) -> Cyclotomic { @add(@conjugate()).mul(fraction(1, 2)) }
+  @with_roots_raised(:small(-1))
+}
+
+pub fn Cyclotomic.real_part(self) -> Cyclotomic {
+  claim result.equals(@value().real_part())
+
+  mirror = @conjugate()
+  (twice, half) = (@add(mirror), fraction(1, 2))
+  proof exact.plus_respects(@value(), @value(), mirror.value(), @value().mirrored())
+  proof exact.times_respects(
+    twice.value(),
+    @value().plus(@value().mirrored()),
+    half.value(),
+    Exact.fraction(1, 2),
+  )
+  twice.mul(half)
+}
 
 // Returns the real number y for which this is x + iy.
-pub fn Cyclotomic.imaginary_part(self) -> Cyclotomic { @rotate(-1, 4).real_part() }
+pub fn Cyclotomic.imaginary_part(self) -> Cyclotomic {
+  claim result.equals(@value().imaginary_part())
+
+  turned = @rotate(-1, 4)
+  proof exact.real_part_respects(turned.value(), @value().times(Exact.root(-1, 4)))
+  turned.real_part()
+}
 
 // Returns the square of this point's distance from zero. The distance itself may not be cyclotomic.
-pub fn Cyclotomic.abs_squared(self) -> Cyclotomic { @mul(@conjugate()) }
+pub fn Cyclotomic.abs_squared(self) -> Cyclotomic {
+  claim result.equals(@value().times(@value().mirrored()))
+
+  mirror = @conjugate()
+  proof exact.times_respects(@value(), @value(), mirror.value(), @value().mirrored())
+  @mul(mirror)
+}
 
 fn Cyclotomic.with_roots_raised(self, power: Whole) -> Cyclotomic {
-  quotient(@numerator.with_roots_raised(power), @denominator)
+  claim if power.value() == -1 { result.equals(@value().mirrored()) }
+
+  raised = @numerator.with_roots_raised(power)
+  proof if power.value() == -1 { numerator_mirrors(self, raised) }
+  quotient(raised, @denominator)
 }
 
 // Returns what the numerator would be with this denominator, which must be a multiple of its own.
 fn Cyclotomic.numerator_over(self, denominator: Whole) -> Sum {
+  claim if divides(@denominator.value(), denominator.value()) {
+    is_numerator_of(result, denominator, self)
+  }
+
   @numerator.scaled(denominator.floor_div(@denominator))
 }
 
-// The denominator must be positive.
 fn rational(numerator: Whole, denominator: Whole) -> Cyclotomic {
+  require denominator.is_positive()
+  claim result.equals(Exact.fraction(numerator.value(), denominator.value()))
+
   term = sums.Term { exponent: whole.zero, coefficient: numerator }
   quotient(Sum { order: whole.one, terms: [term] }, denominator)
 }
 
 // Returns the stored form of any sum over any positive denominator.
 fn quotient(sum: Sum, denominator: Whole) -> Cyclotomic {
+  proved require denominator.value() > 0
+  claim result.equals(sum.over(denominator.value()))
+
   var numerator = reduced(sum), factor = denominator
-  for term in numerator.terms { factor = factor.gcd(term.coefficient) }
+  spec undivided = numerator
+  for at, term in numerator.terms {
+    invariant factor.value() == gcd_of(denominator.value(), coefficients_of(numerator.terms)[..at])
+
+    factor = factor.gcd(term.coefficient)
+  }
+
+  proof divisibility.gcd_of_divides(denominator.value(), coefficients_of(numerator.terms))
   for edit term in numerator.terms { term.coefficient = term.coefficient.floor_div(factor) }
-  Cyclotomic { numerator, denominator: denominator.floor_div(factor) }
+  lowest = denominator.floor_div(factor)
+  proof sums.totals_in_proportion(numerator.terms, factor.value(), undivided.terms, 1)
+  proof factor_cancels(numerator, lowest.value(), sum, factor.value())
+  Cyclotomic { numerator, denominator: lowest }
 }

@@ -9,17 +9,36 @@
 part reduction_proofs
 
 import /theory/circle { Circle }
-import /theory/divisibility
-import ./sums { Sum, Term }
+import /theory/divisibility { divides, gcd_of, over }
+import ./sums { Sum, Term, exponents_of }
 import ./whole { Whole, one, zero }
 
 // Returns the stored form, which has the least order that can express the value. Its exponents rise
 // and are below the order, and no coefficient is zero.
 pub fn reduced(sum: Sum) -> Sum {
+  claim divides(result.order.value(), sum.order.value())
+  claim every heights: Circle {
+    if heights.is_balanced() and sum.fits(heights) { result.height(heights) == sum.height(heights) }
+  }
+
   var terms = settled_terms(sum), stride = sum.order
-  for term in terms { stride = stride.gcd(term.exponent) }
+  spec settled = terms
+  for at, term in terms {
+    invariant stride.value() == gcd_of(sum.order.value(), exponents_of(terms)[..at])
+
+    stride = stride.gcd(term.exponent)
+  }
+
+  proof divisibility.gcd_of_divides(sum.order.value(), exponents_of(terms))
   for edit term in terms { term.exponent = term.exponent.floor_div(stride) }
-  Sum { order: sum.order.floor_div(stride), terms }
+  order = sum.order.floor_div(stride)
+  proof {
+    divisibility.is_multiple(sum.order.value(), order.value(), stride.value())
+    sums.stretching_keeps_height(settled, sum.order, terms, order)
+    finer_heights_agree(settled, sum.terms, sum.order)
+  }
+
+  Sum { order, terms }
 }
 
 // The regular polygons with a prime number of sides, in a circle of some order.

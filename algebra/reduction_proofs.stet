@@ -61,3 +61,32 @@ proof fn pieces_add_up(terms: [Term], pieces: [[Term]]) {
     sum_by_pieces(terms, pieces, term => worth(term, heights))
   }
 }
+
+// What holds for the heights of a sum's own circle holds for those of a finer one.
+proof fn finer_heights_agree(a: [Term], b: [Term], order: Whole) {
+  require have_same_value(a, b, order)
+  claim every heights: Circle {
+    if heights.is_balanced() and divides(order.value(), heights.order()) {
+      sums.height_in(order, a, heights) == sums.height_in(order, b, heights)
+    }
+  } by {
+    heights.view_is_balanced(order.value(), over(heights.order(), order.value()), 0)
+    total_in_own_circle(a, order, heights)
+    total_in_own_circle(b, order, heights)
+  }
+}
+
+proof fn total_in_own_circle(terms: [Term], order: Whole, heights: Circle) {
+  require divides(order.value(), heights.order())
+
+  spec stretch = over(heights.order(), order.value())
+  claim total(terms, heights.view(order.value(), stretch, 0))
+    == sums.height_in(order, terms, heights)
+
+  prove every term in terms {
+    worth(term, heights.view(order.value(), stretch, 0))
+      == sums.worth(order, term.exponent, term.coefficient, heights)
+  } by {
+    heights.view_at(order.value(), stretch, 0, term.exponent.value())
+  }
+}

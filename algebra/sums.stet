@@ -168,6 +168,10 @@ pub spec fn roots_of(terms: [Term]) -> [Root] {
   terms.map(term => Root { steps: term.exponent.value(), coefficient: term.coefficient.value() })
 }
 
+pub spec fn exponents_of(terms: [Term]) -> [Int] { terms.map(term => term.exponent.value()) }
+
+pub spec fn coefficients_of(terms: [Term]) -> [Int] { terms.map(term => term.coefficient.value()) }
+
 // Whether the heights cover this sum's points.
 pub spec fn Sum.fits(self, heights: Circle) -> Bool { divides(@order.value(), heights.order()) }
 

@@ -197,3 +197,28 @@ pub proof fn lcm_divides(a: Int, b: Int, n: Int) {
     is_multiple(n, lcm(a, b), times)
   }
 }
+
+// The greatest common divisor of a positive number and some others.
+pub spec fn gcd_of(first: Int, numbers: [Int]) -> Int {
+  claim if first > 0 { result > 0 }
+
+  last = numbers.last() else return first
+  gcd(gcd_of(first, numbers[..numbers.size - 1]), last)
+}
+
+pub proof fn gcd_of_divides(first: Int, numbers: [Int]) {
+  require first > 0
+  claim divides(gcd_of(first, numbers), first)
+  claim every n in numbers { divides(gcd_of(first, numbers), n) }
+
+  is_multiple(first, first, 1)
+  if numbers.last() is some(last) {
+    rest = numbers[..numbers.size - 1]
+    gcd_of_divides(first, rest)
+    gcd_divides(gcd_of(first, rest), last)
+    divides_in_turn(gcd_of(first, numbers), gcd_of(first, rest), first)
+    prove every n in rest { divides(gcd_of(first, numbers), n) } by {
+      divides_in_turn(gcd_of(first, numbers), gcd_of(first, rest), n)
+    }
+  }
+}

@@ -62,6 +62,16 @@ pub spec fn Exact.negated(self) -> Exact {
   Exact { ..self, roots: moved(@roots, 1, 0, -1) }
 }
 
+pub spec fn Exact.sum(numbers: [Exact]) -> Exact {
+  last = numbers.last() else return Exact.fraction(0, 1)
+  Exact.sum(numbers[..numbers.size - 1]).plus(last)
+}
+
+pub spec fn Exact.real_part(self) -> Exact { @plus(@mirrored()).times(Exact.fraction(1, 2)) }
+
+// A quarter turn clockwise takes the imaginary axis to the real one.
+pub spec fn Exact.imaginary_part(self) -> Exact { @times(Exact.root(-1, 4)).real_part() }
+
 // The complex conjugate.
 pub spec fn Exact.mirrored(self) -> Exact {
   opaque

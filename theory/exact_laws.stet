@@ -170,6 +170,7 @@ proof fn found(a: Exact, b: Exact, division: Division) {
 }
 
 pub proof fn equals_itself(a: Exact) {
+  about a.equals(a)
   claim a.equals(a)
 
   divisibility.is_multiple(a.order, a.order, 1)
@@ -189,6 +190,8 @@ pub proof fn equals_both_ways(a: Exact, b: Exact) {
 
 pub proof fn equals_in_turn(a: Exact, b: Exact, c: Exact) {
   require a.equals(b), b.equals(c)
+
+  about a.equals(b), b.equals(c)
   claim a.equals(c)
 
   prove every first: Division, second: Division {
@@ -484,4 +487,34 @@ pub proof fn times_one(a: Exact) {
   }
 
   equal_by_heights(one.times(a), a, order)
+}
+
+pub proof fn real_part_respects(a: Exact, b: Exact) {
+  require a.equals(b)
+  claim a.real_part().equals(b.real_part())
+
+  mirrored_respects(a, b)
+  plus_respects(a, b, a.mirrored(), b.mirrored())
+  equals_itself(Exact.fraction(1, 2))
+  times_respects(
+    a.plus(a.mirrored()),
+    b.plus(b.mirrored()),
+    Exact.fraction(1, 2),
+    Exact.fraction(1, 2),
+  )
+}
+
+pub proof fn imaginary_part_respects(a: Exact, b: Exact) {
+  require a.equals(b)
+  claim a.imaginary_part().equals(b.imaginary_part())
+
+  times_respects(a, b, Exact.root(-1, 4), Exact.root(-1, 4))
+  real_part_respects(a.times(Exact.root(-1, 4)), b.times(Exact.root(-1, 4)))
+}
+
+pub proof fn applied_ignores_denominator(a: Exact, b: Exact, heights: Circle) {
+  require a.order == b.order, a.roots == b.roots
+  claim a.applied_to(heights) == b.applied_to(heights)
+
+  prove every turn in 0..heights.order() { a.height(heights, turn) == b.height(heights, turn) }
 }

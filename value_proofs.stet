@@ -1,0 +1,211 @@
+// Lemmas that take the claims about sums to claims about numbers, which have denominators too.
+part of cyclotomic
+
+proof fn factor_cancels(numerator: Sum, denominator: Int, sum: Sum, factor: Int) {
+  require denominator > 0, factor > 0, divides(numerator.order.value(), sum.order.value())
+  require every heights: Circle {
+    if heights.is_balanced() and sum.fits(heights) {
+      numerator.height(heights) * factor == sum.height(heights)
+    }
+  }
+
+  claim numerator.over(denominator).equals(sum.over(denominator * factor))
+
+  divisibility.is_multiple(sum.order.value(), sum.order.value(), 1)
+  exact.equal_by_heights(
+    numerator.over(denominator),
+    sum.over(denominator * factor),
+    sum.order.value(),
+  )
+}
+
+proof fn numerator_negates(number: Cyclotomic, negated: Sum) {
+  require negated.order == number.numerator.order
+  require every heights: Circle { negated.height(heights) == -number.numerator.height(heights) }
+  claim negated.over(number.denominator.value()).equals(number.value().negated())
+
+  (left, right) = (negated.over(number.denominator.value()), number.value().negated())
+  prove every heights: Circle { left.is_level_with(right, heights) } by {
+    exact.height_of_negated(number.value(), heights, 0)
+  }
+
+  divisibility.is_multiple(left.order, left.order, 1)
+  exact.equal_by_heights(left, right, left.order)
+}
+
+proof fn numerator_mirrors(number: Cyclotomic, mirrored: Sum) {
+  require mirrored.order == number.numerator.order
+  require every heights: Circle {
+    if mirrored.fits(heights) {
+      mirrored.height(heights) == number.numerator.height(heights.view(heights.order(), -1, 0))
+    }
+  }
+
+  claim mirrored.over(number.denominator.value()).equals(number.value().mirrored())
+
+  (left, right) = (mirrored.over(number.denominator.value()), number.value().mirrored())
+  prove every heights: Circle {
+    if mirrored.fits(heights) { left.is_level_with(right, heights) }
+  } by {
+    exact.height_of_mirrored(number.value(), heights)
+  }
+
+  divisibility.is_multiple(left.order, left.order, 1)
+  exact.equal_by_heights(left, right, left.order)
+}
+
+proof fn numerators_multiply(a: Cyclotomic, b: Cyclotomic, product: Sum) {
+  require product.order.value() == lcm(a.numerator.order.value(), b.numerator.order.value())
+  require every heights: Circle {
+    if product.fits(heights) {
+      product.height(heights) == a.numerator.height(b.numerator.over(1).applied_to(heights))
+    }
+  }
+
+  claim product.over(a.denominator.value() * b.denominator.value())
+    .equals(a.value().times(b.value()))
+
+  (left, right) =
+    (product.over(a.denominator.value() * b.denominator.value()), a.value().times(b.value()))
+  prove every heights: Circle {
+    if product.fits(heights) { left.is_level_with(right, heights) }
+  } by {
+    divisibility.lcm_divides(a.value().order, b.value().order, heights.order())
+    exact.height_of_times(a.value(), b.value(), heights, 0)
+    exact.applied_ignores_denominator(b.value(), b.numerator.over(1), heights)
+  }
+
+  divisibility.is_multiple(left.order, left.order, 1)
+  exact.equal_by_heights(left, right, left.order)
+}
+
+// Whether a sum over this denominator is the number, term for term.
+spec fn is_numerator_of(numerator: Sum, denominator: Whole, number: Cyclotomic) -> Bool {
+  numerator.order == number.numerator.order and every heights: Circle {
+    numerator.height(heights) * number.denominator.value()
+      == number.numerator.height(heights) * denominator.value()
+  }
+}
+
+proof fn numerators_of_two_add(
+  a: Cyclotomic,
+  b: Cyclotomic,
+  first: Sum,
+  second: Sum,
+  total: Sum,
+  denominator: Whole,
+) {
+  require denominator.value() > 0,
+    is_numerator_of(first, denominator, a),
+    is_numerator_of(second, denominator, b)
+  require divides(first.order.value(), total.order.value()),
+    divides(second.order.value(), total.order.value())
+  require every heights: Circle {
+    if total.fits(heights) {
+      total.height(heights) == first.height(heights) + second.height(heights)
+    }
+  }
+
+  claim total.over(denominator.value()).equals(a.value().plus(b.value()))
+
+  (left, right) = (total.over(denominator.value()), a.value().plus(b.value()))
+  divisibility.lcm_divides(a.value().order, b.value().order, left.order)
+  prove every heights: Circle {
+    if total.fits(heights) { left.is_level_with(right, heights) }
+  } by {
+    divisibility.divides_in_turn(a.value().order, left.order, heights.order())
+    divisibility.divides_in_turn(b.value().order, left.order, heights.order())
+    exact.height_of_plus(a.value(), b.value(), heights, 0)
+    over_common_denominator(
+      first.height(heights),
+      second.height(heights),
+      denominator.value(),
+      a.value().height(heights, 0),
+      a.value().denominator,
+      b.value().height(heights, 0),
+      b.value().denominator,
+    )
+  }
+
+  divisibility.is_multiple(left.order, left.order, 1)
+  exact.equal_by_heights(left, right, left.order)
+}
+
+proof fn over_common_denominator(x: Int, y: Int, common: Int, a: Int, p: Int, b: Int, q: Int) {
+  require x * p == a * common, y * q == b * common
+  claim (x + y) * (p * q) == (a * q + b * p) * common
+}
+
+proof fn numerators_add(numbers: [Cyclotomic], numerators: [Sum], total: Sum, denominator: Whole) {
+  require denominator.value() > 0,
+    are_numerators_of(numerators, denominator, numbers, total.order.value())
+  require every heights: Circle {
+    if total.fits(heights) {
+      total.height(heights) == numerators.sum(sum => sum.height(heights))
+    }
+  }
+
+  claim total.over(denominator.value()).equals(Exact.sum(numbers.map(number => number.value())))
+
+  (left, right) =
+    (total.over(denominator.value()), Exact.sum(numbers.map(number => number.value())))
+  height_of_sum(numbers, numerators, denominator, left.order)
+  divisibility.is_multiple(left.order, left.order, 1)
+  exact.equal_by_heights(left, right, left.order)
+}
+
+spec fn are_numerators_of(
+  numerators: [Sum],
+  denominator: Whole,
+  numbers: [Cyclotomic],
+  order: Int,
+) -> Bool {
+  numerators.size == numbers.size and every k in 0..numbers.size {
+    is_numerator_of(numerators[k], denominator, numbers[k])
+      and divides(numerators[k].order.value(), order)
+  }
+}
+
+proof fn height_of_sum(numbers: [Cyclotomic], numerators: [Sum], denominator: Whole, order: Int) {
+  require order > 0, are_numerators_of(numerators, denominator, numbers, order)
+
+  spec all = Exact.sum(numbers.map(number => number.value()))
+  claim divides(all.order, order)
+  claim every heights: Circle {
+    if divides(order, heights.order()) {
+      numerators.sum(sum => sum.height(heights)) * all.denominator
+        == all.height(heights, 0) * denominator.value()
+    }
+  }
+
+  divisibility.is_multiple(order, 1, order)
+  if numbers.last() is some(last) {
+    count = numbers.size - 1
+    height_of_sum(numbers[..count], numerators[..count], denominator, order)
+    prove numbers.map(number => number.value())[..count]
+      == numbers[..count].map(number => number.value())
+    rest = Exact.sum(numbers[..count].map(number => number.value()))
+    prove all == rest.plus(last.value())
+    prove is_numerator_of(numerators[count], denominator, last)
+    divisibility.lcm_divides(rest.order, last.value().order, order)
+    prove every heights: Circle {
+      if divides(order, heights.order()) {
+        numerators.sum(sum => sum.height(heights)) * all.denominator
+          == all.height(heights, 0) * denominator.value()
+      }
+    } by {
+      divisibility.divides_in_turn(rest.order, order, heights.order())
+      divisibility.divides_in_turn(last.value().order, order, heights.order())
+      exact.height_of_plus(rest, last.value(), heights, 0)
+      over_common_denominator(
+        numerators[..count].sum(sum => sum.height(heights)),
+        numerators[count].height(heights),
+        denominator.value(),
+        rest.height(heights, 0),
+        rest.denominator,
+        last.value().height(heights, 0),
+        last.value().denominator,
+      )
+    }
+  }
+}
