@@ -222,3 +222,20 @@ pub proof fn gcd_of_divides(first: Int, numbers: [Int]) {
     }
   }
 }
+
+pub proof fn same_remainder(divisor: Int, a: Int, b: Int) {
+  require divisor > 0
+  claim (remainder(a, divisor) == remainder(b, divisor)) == divides(divisor, a - b)
+
+  if divides(divisor, a - b) { divides_sum(divisor, a - b, b) }
+  if remainder(a, divisor) == remainder(b, divisor) {
+    is_multiple(a - b, divisor, over(a, divisor) - over(b, divisor))
+  }
+}
+
+pub proof fn factor_cancels(divisor: Int, n: Int, factor: Int) {
+  require divisor > 0, factor > 0
+  claim divides(divisor * factor, n * factor) == divides(divisor, n)
+
+  division_is(n * factor, divisor * factor, over(n, divisor), remainder(n, divisor) * factor)
+}
