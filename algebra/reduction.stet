@@ -6,10 +6,13 @@
 // all. The outcome doesn't depend on what had been added to every corner, so it's the same for
 // equal values. Unlike a fixed basis, this leaves a lone root as one term, and never has to factor
 // a large order, since a few terms can't fill most corners of a large polygon.
-part reduction_proofs
+part polygon_proofs, reduction_proofs
 
 import /theory/circle { Circle }
-import /theory/divisibility { divides, gcd_of, over }
+import /theory/corners as numbering
+import /theory/divisibility { divides, gcd_of, over, remainder }
+import /theory/primes { is_prime, power_in, rest_of }
+import /theory/scopes { Scope, has_polygon }
 import ./sums { Sum, Term, exponents_of }
 import ./whole { Whole, one, zero }
 
@@ -42,7 +45,7 @@ pub fn reduced(sum: Sum) -> Sum {
 }
 
 // The regular polygons with a prime number of sides, in a circle of some order.
-data Polygon {
+type Polygon {
   sides: Int,
   // The difference between the exponents of neighboring corners.
   step: Whole,
@@ -52,22 +55,40 @@ data Polygon {
   // The inverse of the rest of the order, modulo `power`.
   inverse: Whole,
 }
+  claim is_prime(@sides) and @sides * @step.value() > 0
+  claim @power.value() == power_in(@sides * @step.value(), @sides)
+  claim @lower_power.value() * @sides == @power.value()
+  claim divides(@power.value(), @inverse.value() * rest_of(@sides * @step.value(), @sides) - 1)
 
 // Returns none if the circle has no such polygon.
 fn Polygon.of(sides: Int, order: Whole) -> Polygon? {
   require sides > 1
+  proved require is_prime(sides), order.value() > 0
+  claim (result is not none) == divides(sides, order.value())
   claim if result is some(polygon) { polygon.sides == sides and polygon.fits(order.value()) }
 
   prime: Whole = :small(sides)
   if not order.floor_mod(prime).is_zero() { return none }
   var lower_power = one, power = prime
 
-  // allow(may-not-terminate): The order is positive, so only so many powers divide it.
   while order.floor_div(power).floor_mod(prime).is_zero() {
+    invariant power.value() > 0
+      and power.value() == lower_power.value() * sides
+      and divides(power.value(), order.value())
+    invariant power.value() * power_in(over(order.value(), power.value()), sides)
+      == power_in(order.value(), sides)
+    decreases over(order.value(), power.value())
+
+    proof divisibility.is_multiple(
+      order.value(),
+      power.value() * sides,
+      over(over(order.value(), power.value()), sides),
+    )
     (lower_power, power) = (power, power.mul(prime))
   }
 
   inverse = order.floor_div(power).inverse_mod(power)
+  proof primes.rest_is_coprime(order.value(), sides)
   Polygon { sides, step: order.floor_div(prime), power, lower_power, inverse }
 }
 
@@ -76,6 +97,9 @@ fn Polygon.of(sides: Int, order: Whole) -> Polygon? {
 // So it's the same in a circle of any order, and a step along another prime's polygon doesn't
 // change it.
 fn Polygon.corner(self, exponent: Whole) -> Int {
+  claim result == numbering.corner(@sides * @step.value(), @sides, exponent.value())
+
+  proof corner_by_inverse(self, exponent.value())
   :small(corner) = exponent.mul(@inverse).floor_mod(@power).floor_div(@lower_power) else {
     panic("a corner is below the number of sides")
   }
@@ -85,10 +109,17 @@ fn Polygon.corner(self, exponent: Whole) -> Int {
 
 // Returns the polygons, smallest first, for the odd primes below `limit` that divide the order.
 fn odd_polygons(order: Whole, limit: Int) -> List<Polygon> {
+  proved require order.value() > 0
   claim every polygon in result { polygon.fits(order.value()) }
+  claim are_polygons_of(result, Scope { order: order.value(), limit })
 
   var polygons = List<Polygon>(), unfactored = order
   for sides in 2..limit {
+    invariant is_unfactored(unfactored.value(), order.value(), sides)
+    invariant are_polygons_of(polygons, Scope { order: order.value(), limit: sides })
+    invariant every polygon in polygons { polygon.fits(order.value()) }
+
+    proof factoring_step(unfactored.value(), order.value(), sides, limit)
     if unfactored == one { break }
     if not unfactored.floor_mod(:small(sides)).is_zero() { continue }
     polygon = Polygon.of(sides, order) else panic("what's unfactored divides the order")
@@ -141,6 +172,7 @@ fn settled_terms(sum: Sum) -> List<Term> {
 fn folded_terms(sum: Sum) -> List<Term> {
   claim have_same_value(result, sum.terms, sum.order)
 
+  proof primes.two_is_prime()
   diameter = Polygon.of(2, sum.order)
   var folded = List<Term>()
   for at, term in sum.terms {

@@ -4,6 +4,7 @@
 // the true sines and cosines do. Two sums are equal exactly when their total heights agree for
 // every such choice.
 import ./divisibility { divides, divides_sum, over, remainder }
+import ./primes { is_prime }
 
 // An integer for each of some equally spaced points on the circle. There may be any number of them.
 pub spec data Circle { values: List<Int> } where values.size > 0
@@ -29,9 +30,10 @@ pub spec fn Circle.balances(self, sides: Int) -> Bool {
     and every start in 0..@order() { @around(start, over(@order(), sides), sides) == 0 }
 }
 
+// Every other regular polygon is made of ones with a prime number of sides.
 pub spec fn Circle.is_balanced(self) -> Bool {
   every sides in 2..@order() + 1 {
-    if divides(sides, @order()) { @balances(sides) }
+    if is_prime(sides) and divides(sides, @order()) { @balances(sides) }
   }
 }
 
@@ -91,22 +93,27 @@ pub proof fn Circle.view_is_balanced(self, order: Int, stretch: Int, start: Int)
   require @is_balanced(), order > 0, order * stretch.abs() == @order()
   claim @view(order, stretch, start).is_balanced()
 
-  view = @view(order, stretch, start)
   prove every sides in 2..order + 1 {
-    if divides(sides, order) { view.balances(sides) }
+    if is_prime(sides) and divides(sides, order) { @view(order, stretch, start).balances(sides) }
   } by {
-    step = over(order, sides)
-    divisibility.is_multiple(@order(), sides, step * stretch.abs())
-    prove @balances(sides)
-    prove every from in 0..order { view.around(from, step, sides) == 0 } by {
-      @view_around(order, stretch, start, from, step, sides)
-      corner = from * stretch + start
-      if stretch > 0 {
-        @polygon_cancels(corner, step * stretch, sides)
-      } else {
-        @around_backward(corner, step * stretch, sides)
-        @polygon_cancels(corner + step * stretch * (sides - 1), -step * stretch, sides)
-      }
+    divisibility.is_multiple(@order(), sides, over(order, sides) * stretch.abs())
+    @view_balances(order, stretch, start, sides)
+  }
+}
+
+pub proof fn Circle.view_balances(self, order: Int, stretch: Int, start: Int, sides: Int) {
+  require @balances(sides), divides(sides, order), order > 0, order * stretch.abs() == @order()
+  claim @view(order, stretch, start).balances(sides)
+
+  step = over(order, sides)
+  prove every from in 0..order { @view(order, stretch, start).around(from, step, sides) == 0 } by {
+    @view_around(order, stretch, start, from, step, sides)
+    corner = from * stretch + start
+    if stretch > 0 {
+      @polygon_cancels(corner, step * stretch, sides)
+    } else {
+      @around_backward(corner, step * stretch, sides)
+      @polygon_cancels(corner + step * stretch * (sides - 1), -step * stretch, sides)
     }
   }
 }

@@ -112,3 +112,12 @@ proof fn combination_is_one(a: Int, x: Int, b: Int, y: Int) {
   is_multiple(1, gcd(a, b), over(a, gcd(a, b)) * x + over(b, gcd(a, b)) * y)
   divisor_is_no_larger(gcd(a, b), 1)
 }
+
+pub proof fn rest_is_coprime(n: Int, prime: Int) {
+  require n > 0, is_prime(prime)
+  claim gcd(rest_of(n, prime), power_in(n, prime)) == 1
+
+  splits(n, prime)
+  power_is_coprime(n, prime, rest_of(n, prime))
+  divisibility.euclid_step(power_in(n, prime), rest_of(n, prime), 0)
+}
