@@ -239,3 +239,8 @@ pub proof fn factor_cancels(divisor: Int, n: Int, factor: Int) {
 
   division_is(n * factor, divisor * factor, over(n, divisor), remainder(n, divisor) * factor)
 }
+
+pub proof fn same_multiple(factor: Int, a: Int, b: Int) {
+  require factor != 0, factor * a == factor * b
+  claim a == b
+}

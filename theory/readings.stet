@@ -194,3 +194,12 @@ pub spec fn root_at(roots: [Root], order: Int, point: Int) -> Root {
     root_at(roots[..roots.size - 1], order, point)
   }
 }
+
+pub proof fn held_by_last(roots: [Root], order: Int, point: Int) {
+  require roots.size > 0
+
+  spec last = roots[roots.size - 1]
+  claim held(roots, order, point)
+    == held(roots[..roots.size - 1], order, point)
+      + if divides(order, last.steps - point) { last.coefficient } else { 0 }
+}

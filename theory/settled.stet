@@ -1,5 +1,5 @@
 // What it means for a sum to be *settled*: on each polygon, what the most corners hold is nothing.
-part settled_uniqueness
+part settled_laws, settled_scaling, settled_uniqueness
 
 import ./corners
 import ./divisibility { divides, is_multiple, over }
