@@ -244,3 +244,27 @@ pub proof fn same_multiple(factor: Int, a: Int, b: Int) {
   require factor != 0, factor * a == factor * b
   claim a == b
 }
+
+pub proof fn gcd_scales(a: Int, b: Int, factor: Int) {
+  require factor > 0
+  decreases b.abs()
+  claim gcd(a * factor, b * factor) == gcd(a, b) * factor
+
+  if b != 0 {
+    gcd_scales(b.abs(), remainder(a, b.abs()), factor)
+    division_is(a * factor, b.abs() * factor, over(a, b.abs()), remainder(a, b.abs()) * factor)
+  }
+}
+
+pub proof fn gcd_of_scales(first: Int, numbers: [Int], scaled: [Int], factor: Int) {
+  require factor > 0,
+    scaled.size == numbers.size,
+    every i in 0..scaled.size { scaled[i] == numbers[i] * factor }
+  claim gcd_of(first * factor, scaled) == gcd_of(first, numbers) * factor
+
+  if numbers.size > 0 {
+    last = numbers.size - 1
+    gcd_of_scales(first, numbers[..last], scaled[..last], factor)
+    gcd_scales(gcd_of(first, numbers[..last]), numbers[last], factor)
+  }
+}

@@ -81,7 +81,7 @@ pub spec fn Exact.mirrored(self) -> Exact {
   Exact { ..self, roots: moved(@roots, -1, 0, 1) }
 }
 
-spec fn moved(roots: [Root], stretch: Int, turn: Int, factor: Int) -> [Root] {
+pub spec fn moved(roots: [Root], stretch: Int, turn: Int, factor: Int) -> [Root] {
   roots.map(root => Root {
     steps: root.steps * stretch + turn,
     coefficient: root.coefficient * factor,

@@ -3,7 +3,7 @@ part of exact
 
 // The heights of sums and products
 
-proof fn total_of_moved(
+pub proof fn total_of_moved(
   roots: [Root],
   stretch: Int,
   turn: Int,
