@@ -184,10 +184,7 @@ proof fn tidy_is_unique(a: [Root], b: [Root], half: Int) {
     far_side_reads_zero(b, order, unused)
   }
 
-  prove every sides in 3..scope.limit { divides(primes.power_in(order, sides), 0) } by {
-    is_multiple(0, primes.power_in(order, sides), 0)
-  }
-
+  scope.is_unmoved_by_nothing()
   prove every point in 0..order { held(a, order, point) == held(b, order, point) } by {
     settled.settled_is_unique(a, b, scope, point, 0)
   }
