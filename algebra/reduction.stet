@@ -6,19 +6,25 @@
 // all. The outcome doesn't depend on what had been added to every corner, so it's the same for
 // equal values. Unlike a fixed basis, this leaves a lone root as one term, and never has to factor
 // a large order, since a few terms can't fill most corners of a large polygon.
-part polygon_proofs, reduction_proofs
+part form_proofs, polygon_proofs, reduction_proofs
 
+import /theory/canonical
 import /theory/circle { Circle }
+import /theory/corner_lists { Group, on_corner }
 import /theory/corners as numbering
 import /theory/divisibility { divides, gcd_of, over, remainder }
+import /theory/exact { Root }
 import /theory/primes { is_prime, power_in, rest_of }
+import /theory/readings { Point, held }
 import /theory/scopes { Scope, has_polygon }
-import ./sums { Sum, Term, exponents_of }
+import /theory/settled as settling
+import ./sums { Sum, Term, exponents_of, roots_of }
 import ./whole { Whole, one, zero }
 
 // Returns the stored form, which has the least order that can express the value. Its exponents rise
 // and are below the order, and no coefficient is zero.
 pub fn reduced(sum: Sum) -> Sum {
+  claim canonical.is_reduced(roots_of(result.terms), result.order.value())
   claim divides(result.order.value(), sum.order.value())
   claim every heights: Circle {
     if heights.is_balanced() and sum.fits(heights) { result.height(heights) == sum.height(heights) }
@@ -39,6 +45,7 @@ pub fn reduced(sum: Sum) -> Sum {
     divisibility.is_multiple(sum.order.value(), order.value(), stride.value())
     sums.stretching_keeps_height(settled, sum.order, terms, order)
     finer_heights_agree(settled, sum.terms, sum.order)
+    stride_leaves_it_reduced(terms, order.value(), settled, stride.value())
   }
 
   Sum { order, terms }
@@ -132,6 +139,7 @@ fn odd_polygons(order: Whole, limit: Int) -> List<Polygon> {
 
 // Returns the terms of the stored form, with exponents for the sum's own order.
 fn settled_terms(sum: Sum) -> List<Term> {
+  claim canonical.is_tidy(roots_of(result), sum.order.value())
   claim have_same_value(result, sum.terms, sum.order)
 
   // Any larger polygon has more empty corners than full ones, so nothing would be taken off it.
@@ -139,37 +147,74 @@ fn settled_terms(sum: Sum) -> List<Term> {
 
   // Steps along those polygons only link exponents that differ by a multiple of this.
   var spacing = sum.order
-  for polygon in polygons { spacing = spacing.floor_div(:small(polygon.sides)) }
+  for at, polygon in polygons {
+    invariant spacing.value() == spacing_of(polygons[..at], sum.order.value())
 
-  var terms = folded_terms(sum), settled = List<Term>()
-  spec unsorted = terms
-  terms.sort_with((a, b) => {
-    a.exponent.floor_mod(spacing).is_less_than(b.exponent.floor_mod(spacing))
-  })
+    spacing = spacing.floor_div(:small(polygon.sides))
+  }
 
-  groups = terms.chunks_by(term => term.exponent.floor_mod(spacing))
-  proof order_is_ignored(terms, unsorted)
+  spec scope = Scope { order: sum.order.value(), limit: 2 * sum.terms.size }
+  proof spacing_is_right(polygons, scope)
+  proof settling.lone_root_is_settled([], scope)
+
+  terms = folded_terms(sum)
+  keyed = terms.map(term => Keyed { key: term.exponent.floor_mod(spacing), term })
+  spec items = keyed
+  groups = runs_of(keyed)
+  var settled = List<Term>()
   proof all_are_balanced(polygons, sum.order)
-  proof pieces_add_up(terms, groups)
+  proof runs_by_rank(groups, items, terms, term => scope.group(term.exponent.value()))
   for at, linked in groups {
+    invariant are_settled_groups(roots_of(settled), terms, scope)
+    invariant every root in roots_of(settled) {
+      every later in at..groups.size {
+        scope.group(root.steps) < scope.group(groups[later][0].exponent.value())
+      }
+    }
+
     invariant every heights: Circle {
       if heights.is_balanced() and heights.order() == sum.order.value() {
         total(settled, heights) == total_of_pieces(groups[..at], heights)
       }
     }
 
-    settle(linked, polygons, edit settled)
+    spec (earlier, group) = (settled, Group { scope, point: linked[0].exponent.value() })
+    settle(linked, polygons, edit settled, proof_only(group))
+    proof roots_of_parts(settled, earlier)
+    proof next_group_joins(
+      roots_of(earlier),
+      roots_of(settled[earlier.size..]),
+      terms,
+      linked[0],
+      scope,
+    )
   }
 
   spec by_group = settled
   settled.sort_with((a, b) => a.exponent.is_less_than(b.exponent))
   proof order_is_ignored(settled, by_group)
+  proof sorting_makes_tidy(settled, by_group, terms, scope)
   settled
+}
+
+data Keyed { key: Whole, term: Term }
+
+// Returns the terms for each key, in the order of the keys.
+fn runs_of(take keyed: List<Keyed>) -> List<List<Term>> {
+  claim are_runs_of(result, keyed)
+
+  spec unsorted = keyed
+  keyed.sort_with((a, b) => a.key.is_less_than(b.key))
+  runs = keyed.chunks_by(item => item.key).map(run => run.map(item => item.term))
+  proof sorted_chunks_are_runs(runs, keyed, unsorted)
+  runs
 }
 
 // Brings the exponents into range. Opposite roots are each other's negatives, so of each such pair,
 // only one is left in use.
 fn folded_terms(sum: Sum) -> List<Term> {
+  claim result.size == sum.terms.size
+    and every term in result { is_folded(term.exponent.value(), sum.order.value()) }
   claim have_same_value(result, sum.terms, sum.order)
 
   proof primes.two_is_prime()
@@ -177,7 +222,10 @@ fn folded_terms(sum: Sum) -> List<Term> {
   var folded = List<Term>()
   for at, term in sum.terms {
     invariant have_same_value(folded, sum.terms[..at], sum.order)
+    invariant folded.size == at
+      and every done in folded { is_folded(done.exponent.value(), sum.order.value()) }
 
+    proof folding_works(term.exponent.value(), sum.order.value())
     proof height_repeats(term.exponent, sum.order)
     if diameter is some(ends) and ends.corner(term.exponent) == 1 {
       opposite = term.exponent.add(ends.step)
@@ -197,7 +245,9 @@ fn folded_terms(sum: Sum) -> List<Term> {
 
 // Appends the settled form of some terms that steps along `polygons` link to each other.
 // allow(deep-input): Each level is another prime factor of the order.
-fn settle(terms: [Term], polygons: [Polygon], edit out: List<Term>) {
+fn settle(terms: [Term], polygons: [Polygon], edit out: List<Term>, group: ProofOnly<Group>) {
+  proved require are_polygons_of(polygons, group.scope), group.has_all(roots_of(terms))
+  claim (old out).is_prefix_of(out) and group.is_settled_as(roots_of(out[old out.size..]))
   claim every heights: Circle {
     if balances_all(heights, polygons) {
       total(out, heights) == total(old out, heights) + total(terms, heights)
@@ -208,24 +258,45 @@ fn settle(terms: [Term], polygons: [Polygon], edit out: List<Term>) {
   decreases 2 * polygons.size
 
   if polygons.is_empty() or terms.size == 1 {
+    spec start = out.size
     merge(terms, edit out)
+    proof settling.lone_root_is_settled(roots_of(out[start..]), group.scope)
     return
   }
 
   polygon = polygons[polygons.size - 1]
   smaller = polygons[..polygons.size - 1]
-  var settled = settle_corners(terms, polygon, smaller)
-  common = commonest_corner(settled, polygon)
+  var settled = settle_corners(terms, polygon, smaller, group)
+  common = commonest_corner(settled, polygon, group)
   if not common.is_empty() {
-    for term in common { subtract_from_corners(term, polygon, edit settled) }
-    settled = settle_corners(settled, polygon, smaller)
+    spec before = settled
+    subtract_everywhere(common, polygon, edit settled, group)
+    spec subtracted = settled
+    settled = settle_corners(settled, polygon, smaller, group)
+    proof {
+      same_readings(subtracted, before, polygons, group.scope)
+      same_readings(settled, subtracted, smaller, group.scope.smaller())
+      corner_lists.subtraction_settles(
+        roots_of(before),
+        roots_of(subtracted),
+        roots_of(settled),
+        group.scope,
+        group.point,
+      )
+    }
   }
 
+  proof corner_lists.settled_group_is_settled(roots_of(settled), group)
   out.append(settled)
 }
 
 // Appends the sum of some terms that have the same exponent, unless it's zero.
 fn merge(terms: [Term], edit out: List<Term>) {
+  claim (old out).is_prefix_of(out) and out.size <= old out.size + min(terms.size, 1)
+  claim every term in out[old out.size..] {
+    term.exponent == terms[0].exponent and not term.coefficient.is_zero()
+  }
+
   claim every heights: Circle {
     total(out, heights) == total(old out, heights) + total(terms, heights)
   }
@@ -245,25 +316,51 @@ fn merge(terms: [Term], edit out: List<Term>) {
 }
 
 // Settles what each corner holds, so that corners with equal values have matching terms.
-fn settle_corners(take terms: List<Term>, polygon: Polygon, smaller: [Polygon]) -> List<Term> {
+fn settle_corners(
+  terms: [Term],
+  polygon: Polygon,
+  smaller: [Polygon],
+  group: ProofOnly<Group>,
+) -> List<Term> {
+  proved require polygon.is_largest_of(group.scope), are_polygons_of(smaller, group.scope.smaller())
+  proved require group.has_all(roots_of(terms))
+  claim group.has_settled_corners(roots_of(result))
   claim every heights: Circle {
-    if balances_all(heights, smaller) { total(result, heights) == total(old terms, heights) }
+    if balances_all(heights, smaller) { total(result, heights) == total(terms, heights) }
   }
 
   decreases 2 * smaller.size + 1
 
-  terms.sort_by_int(term => polygon.corner(term.exponent))
+  keyed = terms.map(term => Keyed { key: :small(polygon.corner(term.exponent)), term })
+  spec items = keyed
+  corners = runs_of(keyed)
   var settled = List<Term>()
-  corners = terms.chunks_by(term => polygon.corner(term.exponent))
-  proof pieces_add_up(terms, corners)
+  proof runs_by_rank(corners, items, terms, term => group.scope.corner(term.exponent.value()))
+  proof settling.lone_root_is_settled([], group.scope.smaller())
   for at, corner in corners {
+    invariant group.has_settled_corners(roots_of(settled))
+    invariant every root in roots_of(settled) {
+      every later in at..corners.size {
+        group.scope.corner(root.steps) < group.scope.corner(corners[later][0].exponent.value())
+      }
+    }
+
     invariant every heights: Circle {
       if balances_all(heights, smaller) {
         total(settled, heights) == total_of_pieces(corners[..at], heights)
       }
     }
 
-    settle(corner, smaller, edit settled)
+    spec (earlier, point) = (settled, corner[0].exponent.value())
+    proof corner_is_a_group(corner, group)
+    settle(corner, smaller, edit settled, proof_only(group.part_with(point)))
+    proof roots_of_parts(settled, earlier)
+    proof corner_lists.next_corner_joins(
+      roots_of(earlier),
+      roots_of(settled[earlier.size..]),
+      group,
+      point,
+    )
   }
 
   settled
@@ -271,26 +368,95 @@ fn settle_corners(take terms: List<Term>, polygon: Polygon, smaller: [Polygon]) 
 
 // Returns the terms that the most corners hold, which may be none, with exponents below one step. A
 // tie goes by the corners' numbers, since what they hold depends on how the value was written.
-fn commonest_corner(terms: [Term], polygon: Polygon) -> List<Term> {
-  if 2 * terms.size < polygon.sides { return [] }
+fn commonest_corner(terms: [Term], polygon: Polygon, group: ProofOnly<Group>) -> List<Term> {
+  spec roots = roots_of(terms)
+  spec scope = group.scope
+  proved require polygon.is_largest_of(scope), group.has_settled_corners(roots)
+  claim if result.is_empty() {
+    settling.is_settled_at(roots, scope, group.point)
+  } else {
+    roots_of(result) == on_corner(roots, scope, settling.commonest(roots, scope, group.point))
+  }
+
+  claim are_below_one_step(result, group)
+
+  if 2 * terms.size < polygon.sides {
+    proof settling.sparse_is_settled(roots, scope, roots.map(root => scope.corner(root.steps)))
+    proof settling.settled_at(roots, scope, Point { steps: group.point })
+    return []
+  }
+
+  proof divisibility.is_multiple(scope.order, polygon.sides, polygon.step.value())
   var corners = List.filled(polygon.sides, List<Term>())
-  for term in terms {
+  for at, term in terms {
+    invariant are_corners_of(corners, roots[..at], scope)
+
     exponent = term.exponent.floor_mod(polygon.step)
     corners[polygon.corner(term.exponent)].push(Term { ..term, exponent })
   }
 
   var counts = Map<List<Term>, Int>(), commonest = 0, most = 0
+  spec tallies = settling.tallies(roots, scope, group.point)
   for at, corner in corners {
+    invariant every list: List<Term> { (counts.get(list) else 0) == corners[..at].count_of(list) }
+    invariant commonest == settling.last_highest(tallies[..at])
+      and most == if at == 0 { 0 } else { tallies[commonest] }
+
+    proof count_is_tally(corners, roots, group, at, at + 1)
     edit count = counts.get_or_insert(corner, 0)
     count += 1
     if count >= most { (commonest, most) = (at, count) }
   }
 
+  proof {
+    corner_lists.corner_list_is_arranged(roots, group, commonest)
+    if corners[commonest].is_empty() {
+      corner_lists.empty_list_is_bare(roots, scope, group.point, commonest)
+    }
+  }
+
   corners.swap_remove(commonest)
+}
+
+fn subtract_everywhere(
+  common: [Term],
+  polygon: Polygon,
+  edit terms: List<Term>,
+  group: ProofOnly<Group>,
+) {
+  proved require polygon.is_largest_of(group.scope),
+    are_below_one_step(common, group),
+    group.has_all(roots_of(terms))
+  claim group.has_all(roots_of(terms))
+  claim corner_lists.is_less_at_corners(
+    roots_of(terms),
+    roots_of(old terms),
+    roots_of(common),
+    group.scope,
+  )
+  claim every heights: Circle {
+    if heights.balances(polygon.sides) and polygon.fits(heights.order()) {
+      total(terms, heights) == total(old terms, heights)
+    }
+  }
+
+  for at, term in common {
+    invariant group.has_all(roots_of(terms))
+    invariant corner_lists.is_less_at_corners(
+      roots_of(terms),
+      roots_of(old terms),
+      roots_of(common[..at]),
+      group.scope,
+    )
+
+    proof subtraction_step(roots_of(terms), roots_of(old terms), common, at, polygon, group)
+    subtract_from_corners(term, polygon, edit terms)
+  }
 }
 
 // Subtracts a term at every corner of its polygon, which adds zero in all.
 fn subtract_from_corners(term: Term, polygon: Polygon, edit terms: List<Term>) {
+  claim roots_of(terms) == roots_of(old terms) + polygon.negatives(term, polygon.sides)
   claim every heights: Circle {
     if heights.balances(polygon.sides) and polygon.fits(heights.order()) {
       total(terms, heights) == total(old terms, heights)
@@ -300,6 +466,7 @@ fn subtract_from_corners(term: Term, polygon: Polygon, edit terms: List<Term>) {
   // This is the one fact about roots of unity that the subtraction rests on.
   proof corners_cancel(term.exponent, polygon)
   for steps in 0..polygon.sides {
+    invariant roots_of(terms) == roots_of(old terms) + polygon.negatives(term, steps)
     invariant every heights: Circle {
       total(terms, heights)
         == total(old terms, heights)

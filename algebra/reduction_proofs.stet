@@ -55,13 +55,6 @@ spec fn total_of_pieces(pieces: [[Term]], heights: Circle) -> Int {
   pieces.sum(piece => total(piece, heights))
 }
 
-proof fn pieces_add_up(terms: [Term], pieces: [[Term]]) {
-  require identical(pieces.flat_map(piece => piece), terms)
-  claim every heights: Circle { total_of_pieces(pieces, heights) == total(terms, heights) } by {
-    sum_by_pieces(terms, pieces, term => worth(term, heights))
-  }
-}
-
 // What holds for the heights of a sum's own circle holds for those of a finer one.
 proof fn finer_heights_agree(a: [Term], b: [Term], order: Whole) {
   require have_same_value(a, b, order)

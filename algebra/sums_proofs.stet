@@ -204,3 +204,15 @@ proof fn row_is_applied(order: Whole, a: Term, others: [Term], other: Sum) {
     )
   }
 }
+
+pub proof fn roots_tell_terms_apart(a: [Term], b: [Term]) {
+  claim (roots_of(a) == roots_of(b)) == (a == b)
+
+  if roots_of(a) == roots_of(b) {
+    prove every i in 0..a.size { a[i] == b[i] } by {
+      prove roots_of(a)[i] == roots_of(b)[i]
+      a[i].exponent.equals_by_value(b[i].exponent)
+      a[i].coefficient.equals_by_value(b[i].coefficient)
+    }
+  }
+}

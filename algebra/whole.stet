@@ -61,6 +61,10 @@ pub fn Whole.is_positive(self) -> Bool {
 pub fn Whole.is_less_than(self, other: Whole) -> Bool {
   claim result == (@value() < other.value())
 
+  // A sort's proof needs its comparison to return.
+  claim never panics
+  claim terminates
+
   if self is :small(a) and other is :small(b) { return a < b }
   @to_big().compare(other.to_big()) < 0
 }
