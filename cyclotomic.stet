@@ -2,7 +2,7 @@
 
 pub module
 
-part division, measuring, terms, value_proofs
+part division, laws, measuring, terms, value_proofs
 
 import big
 import fnv
@@ -10,18 +10,14 @@ import ./algebra/bounds
 import ./algebra/reduction { reduced }
 import ./algebra/sums { Sum, coefficients_of }
 import ./algebra/whole { Whole }
+import ./theory/canonical
 import ./theory/circle { Circle }
 import ./theory/divisibility { divides, gcd_of, lcm, over }
-import ./theory/exact { Exact }
+import ./theory/exact { Division, Exact }
 
 // A complex number that's exact. Equal numbers have identical fields, so `==` compares values, and
 // a number can be a key in a Map or a Set.
-pub type Cyclotomic {
-  // This is always reduced.
-  numerator: Sum,
-  // This is positive, and no factor above 1 divides both it and every coefficient.
-  denominator: Whole,
-}
+pub type Cyclotomic { numerator: Sum, denominator: Whole }
   claim @denominator.value() > 0
 
 Cyclotomic is Equal
@@ -31,6 +27,17 @@ spec fn Cyclotomic.value(self) -> Exact { @numerator.over(@denominator.value()) 
 
 spec fn Cyclotomic.equals(self, number: Exact) -> Bool { @value().equals(number) }
 
+// Whether the numerator is reduced, and the fraction is in lowest terms. Every function that
+// returns a number has to claim this. It can't be a claim on the type, since a caller would then
+// have to prove it afresh for each of their constants.
+spec fn Cyclotomic.is_canonical(self) -> Bool { canonical.is_canonical(@value()) }
+
+spec fn Cyclotomic.is_form_of(self, number: Exact) -> Bool { @is_canonical() and @equals(number) }
+
+spec fn Cyclotomic.fits(self, division: Division) -> Bool {
+  divides(@value().order, division.order)
+}
+
 // What a whole or a turn is divided by. Use `Denominator.of(n)` for a number from outside.
 pub type Denominator = Int where it >= 1
 
@@ -39,13 +46,13 @@ pub const one: Cyclotomic = integer(1)
 pub const i: Cyclotomic = root(1, 4)
 
 pub fn integer(n: Int) -> Cyclotomic {
-  claim result.equals(Exact.fraction(n, 1))
+  claim result.is_form_of(Exact.fraction(n, 1))
 
   fraction(n, 1)
 }
 
 pub fn fraction(numerator: Int, denominator: Denominator) -> Cyclotomic {
-  claim result.equals(Exact.fraction(numerator, denominator))
+  claim result.is_form_of(Exact.fraction(numerator, denominator))
 
   rational(:small(numerator), :small(denominator))
 }
@@ -53,7 +60,7 @@ pub fn fraction(numerator: Int, denominator: Denominator) -> Cyclotomic {
 // Returns the point that's `steps / divisions` of a turn around the unit circle, counterclockwise
 // from 1. Any number of steps will do, even a negative one.
 pub fn root(steps: Int, divisions: Denominator) -> Cyclotomic {
-  claim result.equals(Exact.root(steps, divisions))
+  claim result.is_form_of(Exact.root(steps, divisions))
 
   term = sums.Term { exponent: :small(steps), coefficient: whole.one }
   quotient(Sum { order: :small(divisions), terms: [term] }, whole.one)
@@ -61,7 +68,7 @@ pub fn root(steps: Int, divisions: Denominator) -> Cyclotomic {
 
 // Returns the cosine of `steps / divisions` of a turn, so `cos(72, 360)` is that of 72 degrees.
 pub fn cos(steps: Int, divisions: Denominator) -> Cyclotomic {
-  claim result.equals(Exact.root(steps, divisions).real_part())
+  claim result.is_form_of(Exact.root(steps, divisions).real_part())
 
   point = root(steps, divisions)
   proof exact.real_part_respects(point.value(), Exact.root(steps, divisions))
@@ -70,7 +77,7 @@ pub fn cos(steps: Int, divisions: Denominator) -> Cyclotomic {
 
 // Returns the sine of `steps / divisions` of a turn.
 pub fn sin(steps: Int, divisions: Denominator) -> Cyclotomic {
-  claim result.equals(Exact.root(steps, divisions).imaginary_part())
+  claim result.is_form_of(Exact.root(steps, divisions).imaginary_part())
 
   point = root(steps, divisions)
   proof exact.imaginary_part_respects(point.value(), Exact.root(steps, divisions))
@@ -79,16 +86,38 @@ pub fn sin(steps: Int, divisions: Denominator) -> Cyclotomic {
 
 // Returns the least number of equally spaced points on the circle that can express this number.
 // That's 1 for a rational number, and never twice an odd number, since -1 needs no division.
-pub fn Cyclotomic.order(self) -> big.Integer { @numerator.order.to_big() }
+pub fn Cyclotomic.order(self) -> big.Integer {
+  claim result.value() == @value().order
 
-pub fn Cyclotomic.is_zero(self) -> Bool { @numerator.terms.is_empty() }
+  @numerator.order.to_big()
+}
 
-pub fn Cyclotomic.is_real(self) -> Bool { @conjugate() == self }
+pub fn Cyclotomic.is_zero(self) -> Bool {
+  claim if @is_canonical() { result == @equals(Exact.fraction(0, 1)) }
 
-pub fn Cyclotomic.is_rational(self) -> Bool { @numerator.order == whole.one }
+  proof if @is_canonical() { canonical.zero_has_no_roots(@value()) }
+  @numerator.terms.is_empty()
+}
+
+pub fn Cyclotomic.is_real(self) -> Bool {
+  claim if @is_canonical() { result == @equals(@value().mirrored()) }
+
+  mirror = @conjugate()
+  proof if @is_canonical() { is_the_one_form(self, mirror, @value().mirrored()) }
+  mirror == self
+}
+
+pub fn Cyclotomic.is_rational(self) -> Bool {
+  claim if @is_canonical() { result == @value().is_rational() }
+  claim result == (@value().order == 1)
+
+  proof if @is_canonical() { canonical.rational_has_order_one(@value()) }
+  proof @numerator.order.equals_by_value(whole.one)
+  @numerator.order == whole.one
+}
 
 pub fn Cyclotomic.add(self, other: Cyclotomic) -> Cyclotomic {
-  claim result.equals(@value().plus(other.value()))
+  claim result.is_form_of(@value().plus(other.value()))
 
   denominator = @denominator.lcm(other.denominator)
   numerators = [@numerator_over(denominator), other.numerator_over(denominator)]
@@ -99,7 +128,10 @@ pub fn Cyclotomic.add(self, other: Cyclotomic) -> Cyclotomic {
 
 // Adds many numbers at once, which is faster than adding them one by one if they have many roots.
 pub fn sum(numbers: [Cyclotomic]) -> Cyclotomic {
-  claim result.equals(Exact.sum(numbers.map(number => number.value())))
+  claim result.is_form_of(Exact.sum(numbers.map(number => number.value())))
+  claim every division: Division {
+    if every number in numbers { number.fits(division) } { result.fits(division) }
+  }
 
   var denominator = whole.one
   for at, number in numbers {
@@ -123,7 +155,7 @@ pub fn sum(numbers: [Cyclotomic]) -> Cyclotomic {
 }
 
 pub fn Cyclotomic.sub(self, other: Cyclotomic) -> Cyclotomic {
-  claim result.equals(@value().plus(other.value().negated()))
+  claim result.is_form_of(@value().plus(other.value().negated()))
 
   negated = other.neg()
   proof exact.plus_respects(@value(), @value(), negated.value(), other.value().negated())
@@ -132,15 +164,19 @@ pub fn Cyclotomic.sub(self, other: Cyclotomic) -> Cyclotomic {
 
 pub fn Cyclotomic.neg(self) -> Cyclotomic {
   claim result.equals(@value().negated())
+  claim if @is_canonical() { result.is_canonical() }
 
-  // A multiple of a reduced sum is still reduced.
   numerator = @numerator.scaled(:small(-1))
   proof numerator_negates(self, numerator)
+  proof if @is_canonical() {
+    canonical.negating_stays_canonical(numerator.over(@denominator.value()), @value())
+  }
+
   Cyclotomic { numerator, denominator: @denominator }
 }
 
 pub fn Cyclotomic.mul(self, other: Cyclotomic) -> Cyclotomic {
-  claim result.equals(@value().times(other.value()))
+  claim result.is_form_of(@value().times(other.value()))
 
   product = @numerator.mul(other.numerator)
   proof numerators_multiply(self, other, product)
@@ -149,7 +185,7 @@ pub fn Cyclotomic.mul(self, other: Cyclotomic) -> Cyclotomic {
 
 // Turns this point counterclockwise around zero, by `steps / divisions` of a turn.
 pub fn Cyclotomic.rotate(self, steps: Int, divisions: Denominator) -> Cyclotomic {
-  claim result.equals(@value().times(Exact.root(steps, divisions)))
+  claim result.is_form_of(@value().times(Exact.root(steps, divisions)))
 
   turn = root(steps, divisions)
   proof exact.times_respects(@value(), @value(), turn.value(), Exact.root(steps, divisions))
@@ -158,13 +194,13 @@ pub fn Cyclotomic.rotate(self, steps: Int, divisions: Denominator) -> Cyclotomic
 
 // Reflects this point in the real axis.
 pub fn Cyclotomic.conjugate(self) -> Cyclotomic {
-  claim result.equals(@value().mirrored())
+  claim result.is_form_of(@value().mirrored())
 
   @with_roots_raised(:small(-1))
 }
 
 pub fn Cyclotomic.real_part(self) -> Cyclotomic {
-  claim result.equals(@value().real_part())
+  claim result.is_form_of(@value().real_part())
 
   mirror = @conjugate()
   (twice, half) = (@add(mirror), fraction(1, 2))
@@ -180,7 +216,7 @@ pub fn Cyclotomic.real_part(self) -> Cyclotomic {
 
 // Returns the real number y for which this is x + iy.
 pub fn Cyclotomic.imaginary_part(self) -> Cyclotomic {
-  claim result.equals(@value().imaginary_part())
+  claim result.is_form_of(@value().imaginary_part())
 
   turned = @rotate(-1, 4)
   proof exact.real_part_respects(turned.value(), @value().times(Exact.root(-1, 4)))
@@ -189,7 +225,7 @@ pub fn Cyclotomic.imaginary_part(self) -> Cyclotomic {
 
 // Returns the square of this point's distance from zero. The distance itself may not be cyclotomic.
 pub fn Cyclotomic.abs_squared(self) -> Cyclotomic {
-  claim result.equals(@value().times(@value().mirrored()))
+  claim result.is_form_of(@value().times(@value().mirrored()))
 
   mirror = @conjugate()
   proof exact.times_respects(@value(), @value(), mirror.value(), @value().mirrored())
@@ -197,6 +233,7 @@ pub fn Cyclotomic.abs_squared(self) -> Cyclotomic {
 }
 
 fn Cyclotomic.with_roots_raised(self, power: Whole) -> Cyclotomic {
+  claim result.is_canonical()
   claim if power.value() == -1 { result.equals(@value().mirrored()) }
 
   raised = @numerator.with_roots_raised(power)
@@ -215,7 +252,7 @@ fn Cyclotomic.numerator_over(self, denominator: Whole) -> Sum {
 
 fn rational(numerator: Whole, denominator: Whole) -> Cyclotomic {
   require denominator.is_positive()
-  claim result.equals(Exact.fraction(numerator.value(), denominator.value()))
+  claim result.is_form_of(Exact.fraction(numerator.value(), denominator.value()))
 
   term = sums.Term { exponent: whole.zero, coefficient: numerator }
   quotient(Sum { order: whole.one, terms: [term] }, denominator)
@@ -224,7 +261,10 @@ fn rational(numerator: Whole, denominator: Whole) -> Cyclotomic {
 // Returns the stored form of any sum over any positive denominator.
 fn quotient(sum: Sum, denominator: Whole) -> Cyclotomic {
   proved require denominator.value() > 0
-  claim result.equals(sum.over(denominator.value()))
+  claim result.is_form_of(sum.over(denominator.value()))
+  claim every division: Division {
+    if divides(sum.order.value(), division.order) { result.fits(division) }
+  }
 
   var numerator = reduced(sum), factor = denominator
   spec undivided = numerator
@@ -239,5 +279,18 @@ fn quotient(sum: Sum, denominator: Whole) -> Cyclotomic {
   lowest = denominator.floor_div(factor)
   proof sums.totals_in_proportion(numerator.terms, factor.value(), undivided.terms, 1)
   proof factor_cancels(numerator, lowest.value(), sum, factor.value())
+  proof canonical.dividing_makes_canonical(
+    numerator.over(lowest.value()),
+    undivided.over(denominator.value()),
+    factor.value(),
+  )
+  prove every division: Division {
+    if divides(sum.order.value(), division.order) {
+      divides(numerator.order.value(), division.order)
+    }
+  } by {
+    divisibility.divides_in_turn(numerator.order.value(), sum.order.value(), division.order)
+  }
+
   Cyclotomic { numerator, denominator: lowest }
 }

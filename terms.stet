@@ -7,6 +7,17 @@ pub data Fraction { numerator: big.Integer, denominator: big.Integer } where den
 // Stands for `coefficient` times the point that's `turn` of the way around the unit circle.
 pub data Term { coefficient: Fraction, turn: Fraction }
 
+spec fn Fraction.value(self) -> Exact { Exact.fraction(@numerator.value(), @denominator.value()) }
+
+spec fn Term.value(self) -> Exact {
+  root = exact.Root { steps: @turn.numerator.value(), coefficient: @coefficient.numerator.value() }
+  Exact {
+    order: @turn.denominator.value(),
+    roots: [root],
+    denominator: @coefficient.denominator.value(),
+  }
+}
+
 Fraction is Shown {
   fn text(self) -> Text {
     if @denominator.to_int() == 1 { "{@numerator}" } else { "{@numerator}/{@denominator}" }
@@ -33,18 +44,35 @@ Cyclotomic is Shown {
 }
 
 pub fn from_fraction(value: Fraction) -> Cyclotomic {
+  claim result.is_form_of(value.value())
+
   rational(Whole.from_big(copy value.numerator), Whole.from_big(copy value.denominator))
 }
 
 // Returns none unless the number is exactly rational.
 pub fn Cyclotomic.to_fraction(self) -> Fraction? {
+  claim if @is_canonical() { (result is not none) == @value().is_rational() }
+  claim if @is_canonical() and result is some(fraction) { @equals(fraction.value()) }
+
   if not @is_rational() { return none }
+  proof if @is_canonical() { canonical.order_one_is_a_fraction(@value()) }
   numerator = if @numerator.terms is [term] { term.coefficient } else { whole.zero }
   lowest_terms(numerator, @denominator)
 }
 
 // Adds up any terms, which may repeat and needn't be in lowest terms.
-pub fn from_terms(terms: [Term]) -> Cyclotomic { sum(terms.map(term => term.number())) }
+pub fn from_terms(terms: [Term]) -> Cyclotomic {
+  claim result.is_form_of(Exact.sum(terms.map(term => term.value())))
+  claim every division: Division {
+    if every term in terms { divides(term.turn.denominator.value(), division.order) } {
+      result.fits(division)
+    }
+  }
+
+  numbers = terms.map(term => term.number())
+  proof exact.sum_respects(numbers.map(number => number.value()), terms.map(term => term.value()))
+  sum(numbers)
+}
 
 // Returns the stored form, which equal numbers share. The turns rise from 0 and are below 1, and no
 // coefficient is zero.
@@ -60,6 +88,11 @@ pub fn Cyclotomic.terms(self) -> List<Term> {
 pub fn Cyclotomic.hash(self) -> u64 { fnv.hash_64("{self}".bytes) }
 
 fn Term.number(self) -> Cyclotomic {
+  claim result.is_form_of(@value())
+  claim every division: Division {
+    if divides(@turn.denominator.value(), division.order) { result.fits(division) }
+  }
+
   term = sums.Term {
     exponent: Whole.from_big(copy @turn.numerator),
     coefficient: Whole.from_big(copy @coefficient.numerator),
@@ -78,6 +111,14 @@ fn Term.unsigned_text(self) -> Text {
 
 // The denominator must be positive.
 fn lowest_terms(numerator: Whole, denominator: Whole) -> Fraction {
+  claim if denominator.value() > 0 {
+    Exact.fraction(numerator.value(), denominator.value()).equals(result.value())
+  }
+
+  proof if denominator.value() > 0 {
+    exact.fraction_cancels(numerator.value(), denominator.value())
+  }
+
   factor = numerator.gcd(denominator)
   Fraction {
     numerator: numerator.floor_div(factor).to_big(),

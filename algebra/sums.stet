@@ -3,7 +3,7 @@ part sums_proofs
 
 import /theory/circle { Circle }
 import /theory/divisibility { divides, lcm, over }
-import /theory/exact { Exact, Root }
+import /theory/exact { Division, Exact, Root }
 import ./whole { Whole, one, zero }
 
 // Stands for `coefficient` times the point that's `exponent / order` of the way around the circle.
@@ -16,6 +16,7 @@ pub data Sum { order: Whole, terms: List<Term> } where order.is_positive()
 
 pub fn Sum.scaled(self, factor: Whole) -> Sum {
   claim result.order == @order
+  claim are_in_proportion(result.terms, 1, @terms, factor.value())
   claim every heights: Circle { result.height(heights) == factor.value() * @height(heights) }
 
   terms = @terms.map(term => Term { ..term, coefficient: term.coefficient.mul(factor) })
@@ -41,6 +42,12 @@ fn Sum.terms_at(self, order: Whole) -> List<Term> {
 
 pub fn Sum.total(sums: [Sum]) -> Sum {
   claim every sum in sums { divides(sum.order.value(), result.order.value()) }
+  claim every division: Division {
+    if every sum in sums { divides(sum.order.value(), division.order) } {
+      divides(result.order.value(), division.order)
+    }
+  }
+
   claim every heights: Circle {
     if result.fits(heights) {
       result.height(heights) == sums.sum(sum => sum.height(heights))
@@ -50,6 +57,12 @@ pub fn Sum.total(sums: [Sum]) -> Sum {
   var order = one
   for at, sum in sums {
     invariant order.value() > 0
+    invariant every division: Division {
+      if every each in sums { divides(each.order.value(), division.order) } {
+        divides(order.value(), division.order)
+      }
+    }
+
     invariant every earlier in sums[..at] { divides(earlier.order.value(), order.value()) }
 
     prove every earlier in sums[..at] {
@@ -157,6 +170,7 @@ pub spec fn Sum.over(self, denominator: Int) -> Exact {
 
   require denominator > 0
   claim result.order == @order.value() and result.denominator == denominator
+  claim result.roots == roots_of(@terms)
   claim every heights: Circle { result.height(heights, 0) == @height(heights) } by {
     roots_have_same_height(@order, @terms, heights)
   }

@@ -1,8 +1,10 @@
 // The stored form, and the proof that each value has only one.
+part canonical_laws
+
 import ./circle { Circle }
 import ./corners { corner }
 import ./divisibility { divides, gcd_of, is_multiple, over }
-import ./exact { Division, Exact, Root }
+import ./exact { Division, Exact, Ratio, Root }
 import ./primes
 import ./readings { Point, held, reading }
 import ./scopes { Scope }

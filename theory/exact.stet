@@ -95,6 +95,12 @@ pub spec fn Exact.equals(self, other: Exact) -> Bool {
   any division: Division { @agrees_with(other, division.order) }
 }
 
+pub spec fn Exact.is_rational(self) -> Bool {
+  any ratio: Ratio { @equals(Exact.fraction(ratio.numerator, ratio.denominator)) }
+}
+
+pub spec data Ratio { numerator: Int, denominator: Int } where denominator > 0
+
 pub spec data Division { order: Int }
 
 pub spec fn Exact.agrees_with(self, other: Exact, order: Int) -> Bool {

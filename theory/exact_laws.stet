@@ -518,3 +518,36 @@ pub proof fn applied_ignores_denominator(a: Exact, b: Exact, heights: Circle) {
 
   prove every turn in 0..heights.order() { a.height(heights, turn) == b.height(heights, turn) }
 }
+
+pub proof fn sum_respects(a: [Exact], b: [Exact]) {
+  require a.size == b.size, every i in 0..a.size { a[i].equals(b[i]) }
+  claim Exact.sum(a).equals(Exact.sum(b))
+
+  if a.size > 0 {
+    last = a.size - 1
+    sum_respects(a[..last], b[..last])
+    plus_respects(Exact.sum(a[..last]), Exact.sum(b[..last]), a[last], b[last])
+  }
+}
+
+pub proof fn fraction_cancels(numerator: Int, denominator: Int) {
+  require denominator > 0
+
+  spec factor = divisibility.gcd(numerator, denominator)
+  claim over(denominator, factor) > 0
+    and Exact.fraction(numerator, denominator)
+      .equals(Exact.fraction(over(numerator, factor), over(denominator, factor)))
+
+  divisibility.gcd_divides(numerator, denominator)
+  (fraction, lowest) = (
+    Exact.fraction(numerator, denominator),
+    Exact.fraction(over(numerator, factor), over(denominator, factor)),
+  )
+  prove every heights: Circle { fraction.is_level_with(lowest, heights) } by {
+    height_of_fraction(numerator, denominator, heights, 0)
+    height_of_fraction(over(numerator, factor), lowest.denominator, heights, 0)
+  }
+
+  divisibility.is_multiple(1, 1, 1)
+  equal_by_heights(fraction, lowest, 1)
+}

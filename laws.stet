@@ -1,0 +1,56 @@
+// The rules that are about several numbers or several calls.
+part of cyclotomic
+
+// Equal numbers have the same stored form, however they were made, and different numbers don't.
+pub proof fn equal_means_identical(a: Cyclotomic, b: Cyclotomic) {
+  require a.is_canonical(), b.is_canonical()
+  claim (a == b) == a.equals(b.value())
+  claim if a.equals(b.value()) { identical(a, b) }
+
+  if a.equals(b.value()) {
+    canonical.canonical_is_unique(a.value(), b.value())
+    sums.roots_tell_terms_apart(a.numerator.terms, b.numerator.terms)
+    a.numerator.order.equals_by_value(b.numerator.order)
+    a.denominator.equals_by_value(b.denominator)
+  }
+}
+
+pub proof fn equal_numbers_share_a_hash(a: Cyclotomic, b: Cyclotomic) {
+  require a.is_form_of(b.value()), b.is_canonical()
+  claim a.hash() == b.hash()
+
+  equal_means_identical(a, b)
+}
+
+// If a number is the sum of some terms that lie on a division of the circle, its order divides that
+// division.
+pub proof fn order_is_the_coarsest(number: Cyclotomic, terms: [Term], division: big.Integer) {
+  require number.is_form_of(Exact.sum(terms.map(term => term.value())))
+  require every term in terms { divides(term.turn.denominator.value(), division.value()) }
+  claim if from_terms(terms) returns _ { divides(number.order().value(), division.value()) }
+
+  if from_terms(terms) returns stored {
+    is_the_one_form(number, stored, Exact.sum(terms.map(term => term.value())))
+    prove stored.fits(Division { order: division.value() })
+  }
+}
+
+proof fn is_the_one_form(number: Cyclotomic, stored: Cyclotomic, value: Exact) {
+  require number.is_canonical(), stored.is_form_of(value)
+  claim (stored == number) == number.equals(value)
+
+  exact.equals_both_ways(stored.value(), value)
+  equal_means_identical(number, stored)
+}
+
+// The constants are what their names say.
+pub proof fn constants_are_right() {
+  claim zero.is_form_of(Exact.fraction(0, 1))
+  claim one.is_form_of(Exact.fraction(1, 1))
+  claim i.is_form_of(Exact.root(1, 4))
+
+  canonical.simplest_forms()
+  prove zero.value() == Exact { order: 1, roots: [], denominator: 1 }
+  prove one.value() == Exact.fraction(1, 1) and i.value() == Exact.root(1, 4)
+  canonical.zero_has_no_roots(zero.value())
+}

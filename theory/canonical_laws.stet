@@ -1,0 +1,147 @@
+// How canonical forms are made, and what they show about a number.
+part of canonical
+
+pub proof fn dividing_makes_canonical(divided: Exact, number: Exact, factor: Int) {
+  require is_reduced(number.roots, number.order),
+    factor == gcd_of(number.denominator, coefficients(number.roots))
+  require divided.order == number.order, divided.denominator * factor == number.denominator
+  require is_scaled(number.roots, divided.roots, 1, factor)
+  claim is_canonical(divided)
+
+  scaling_stays_tidy(number.roots, divided.roots, 1, factor, number.order)
+  prove positions(divided.roots) == positions(number.roots)
+  divisibility.gcd_of_scales(
+    divided.denominator,
+    coefficients(divided.roots),
+    coefficients(number.roots),
+    factor,
+  )
+}
+
+pub proof fn negating_stays_canonical(negated: Exact, number: Exact) {
+  require is_canonical(number),
+    negated.order == number.order,
+    negated.denominator == number.denominator
+  require is_scaled(negated.roots, number.roots, 1, -1)
+  claim is_canonical(negated)
+
+  scaling_stays_tidy(negated.roots, number.roots, 1, -1, number.order)
+  prove positions(negated.roots) == positions(number.roots)
+  signs_are_ignored(number.denominator, coefficients(number.roots), coefficients(negated.roots))
+}
+
+proof fn signs_are_ignored(first: Int, numbers: [Int], negated: [Int]) {
+  require negated.size == numbers.size, every i in 0..numbers.size { negated[i] == -numbers[i] }
+  claim gcd_of(first, negated) == gcd_of(first, numbers)
+
+  if numbers.size > 0 {
+    signs_are_ignored(first, numbers[..numbers.size - 1], negated[..numbers.size - 1])
+  }
+}
+
+// The canonical form of a fraction.
+spec fn lowest_terms(ratio: Ratio) -> Exact {
+  factor = divisibility.gcd(ratio.denominator, ratio.numerator)
+  proof divisibility.gcd_divides(ratio.denominator, ratio.numerator)
+  if ratio.numerator == 0 { return Exact { order: 1, roots: [], denominator: 1 } }
+  Exact.fraction(over(ratio.numerator, factor), over(ratio.denominator, factor))
+}
+
+proof fn fraction_is_in_lowest_terms(number: Exact, ratio: Ratio) {
+  spec fraction = Exact.fraction(ratio.numerator, ratio.denominator)
+
+  require is_canonical(number), number.equals(fraction)
+
+  claim number == lowest_terms(ratio)
+
+  (lowest, factor) = (lowest_terms(ratio), divisibility.gcd(ratio.denominator, ratio.numerator))
+  divisibility.gcd_divides(ratio.denominator, ratio.numerator)
+  divisibility.gcd_scales(lowest.denominator, over(ratio.numerator, factor), factor)
+  settled.lone_root_is_settled(lowest.roots, whole_circle(1))
+  divisibility.division_is(1, 2, 0, 1)
+  corners.no_polygon_no_corner(1, 2, 0)
+  prove is_tidy(lowest.roots, 1)
+  prove gcd_of(1, positions(lowest.roots)) == 1
+  prove is_canonical(lowest)
+  is_multiple(1, 1, 1)
+  prove every heights: Circle { fraction.is_level_with(lowest, heights) } by {
+    exact.height_of_fraction(ratio.numerator, ratio.denominator, heights, 0)
+    exact.height_of_fraction(over(ratio.numerator, factor), lowest.denominator, heights, 0)
+  }
+
+  exact.equal_by_heights(fraction, lowest, 1)
+  exact.equals_in_turn(number, fraction, lowest)
+  canonical_is_unique(number, lowest)
+}
+
+pub proof fn zero_has_no_roots(number: Exact) {
+  require is_canonical(number)
+  claim number.equals(Exact.fraction(0, 1)) == (number.roots.size == 0)
+
+  if number.equals(Exact.fraction(0, 1)) {
+    fraction_is_in_lowest_terms(number, Ratio { numerator: 0, denominator: 1 })
+  }
+
+  if number.roots.size == 0 {
+    is_multiple(1, 1, 1)
+    prove every heights: Circle { number.is_level_with(Exact.fraction(0, 1), heights) }
+    exact.equal_by_heights(number, Exact.fraction(0, 1), 1)
+  }
+}
+
+pub proof fn rational_has_order_one(number: Exact) {
+  require is_canonical(number)
+  claim number.is_rational() == (number.order == 1)
+
+  prove every ratio: Ratio {
+    if number.equals(Exact.fraction(ratio.numerator, ratio.denominator)) { number.order == 1 }
+  } by {
+    fraction_is_in_lowest_terms(number, ratio)
+  }
+
+  if number.order == 1 {
+    order_one_is_a_fraction(number)
+    is_a_fraction(number, Ratio {
+      numerator: coefficients(number.roots).sum(),
+      denominator: number.denominator,
+    })
+  }
+}
+
+proof fn is_a_fraction(number: Exact, ratio: Ratio) {
+  require number.equals(Exact.fraction(ratio.numerator, ratio.denominator))
+  claim number.is_rational()
+}
+
+pub proof fn order_one_is_a_fraction(number: Exact) {
+  require is_canonical(number), number.order == 1
+  claim number.roots.size <= 1
+  claim if number.roots is [root] {
+    root.coefficient != 0 and number == Exact.fraction(root.coefficient, number.denominator)
+  }
+
+  claim number.equals(Exact.fraction(coefficients(number.roots).sum(), number.denominator))
+
+  prove are_rising(number.roots) and every root in number.roots { is_in_range(root, 1) }
+
+  if number.roots.size > 1 { prove number.roots[0].steps < number.roots[1].steps }
+  zero_has_no_roots(number)
+  exact.equals_itself(number)
+}
+
+pub proof fn simplest_forms() {
+  claim is_canonical(Exact { order: 1, roots: [], denominator: 1 })
+  claim is_canonical(Exact.fraction(1, 1)) and is_canonical(Exact.root(1, 4))
+
+  primes.two_is_prime()
+  is_multiple(4, 2, 2)
+  is_multiple(2, 2, 1)
+  divisibility.division_is(1, 2, 0, 1)
+  prove primes.power_in(1, 2) == 1 and primes.power_in(2, 2) == 2 and primes.power_in(4, 2) == 4
+  corners.share_is(4, 2, 1, 1, 0)
+  corners.corner_by_division(4, 2, 1)
+  corners.no_polygon_no_corner(1, 2, 0)
+  settled.lone_root_is_settled([], whole_circle(1))
+  settled.lone_root_is_settled(Exact.fraction(1, 1).roots, whole_circle(1))
+  settled.lone_root_is_settled(Exact.root(1, 4).roots, whole_circle(4))
+}
