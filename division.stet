@@ -13,21 +13,42 @@ DivisionByZero is Shown {
 
 pub fn Cyclotomic.div(self, divisor: Cyclotomic) -> Cyclotomic fails DivisionByZero {
   claim fails == divisor.is_zero()
+  claim if succeeds and divisor.is_canonical() {
+    result.is_canonical() and result.value().times(divisor.value()).equals(@value())
+  }
 
-  @mul(divisor.inverse())
+  inverse = divisor.inverse()
+  ratio = @mul(inverse)
+  proof if divisor.is_canonical() {
+    exact.quotient_multiplies_back(ratio.value(), @value(), inverse.value(), divisor.value())
+  }
+
+  ratio
 }
 
 // Returns 1 divided by this number. Even a sum of two roots can have an inverse with nearly as many
 // terms as its order, so limit an order that comes from outside.
 pub fn Cyclotomic.inverse(self) -> Cyclotomic fails DivisionByZero {
   claim fails == @is_zero()
+  claim if succeeds and @is_canonical() {
+    result.is_canonical() and result.value().times(@value()).is_one()
+  }
 
   if @is_zero() { fail DivisionByZero {} }
   var product = self, cofactors = List<Cyclotomic>()
 
   // allow(may-not-terminate): Each pass at least halves the number of the product's images.
   while not product.is_rational() {
+    invariant product.equals(times_all(@value(), cofactors))
+      and (product.is_canonical() or not @is_canonical())
+
     cofactor = product.cofactor()
+    proof exact.times_respects(
+      product.value(),
+      times_all(@value(), cofactors),
+      cofactor.value(),
+      cofactor.value(),
+    )
     product = product.mul(cofactor)
     cofactors.push(cofactor)
   }
@@ -39,8 +60,29 @@ pub fn Cyclotomic.inverse(self) -> Cyclotomic fails DivisionByZero {
     rational(product.denominator, term.coefficient)
   }
 
+  proof if @is_canonical() {
+    rational_is_inverted(inverse, product, times_all(@value(), cofactors))
+  }
+
   // The later cofactors tend to have fewer terms, so they're multiplied first.
-  for cofactor in reverse cofactors { inverse = inverse.mul(cofactor) }
+  for at, cofactor in reverse cofactors {
+    invariant inverse.is_canonical()
+    invariant if @is_canonical() {
+      inverse.value().times(times_all(@value(), cofactors[..at])).is_one()
+    }
+
+    spec earlier = inverse.value()
+    inverse = inverse.mul(cofactor)
+    proof if @is_canonical() {
+      cofactor_moves(
+        inverse.value(),
+        earlier,
+        times_all(@value(), cofactors[..at]),
+        cofactor.value(),
+      )
+    }
+  }
+
   inverse
 }
 
@@ -48,12 +90,39 @@ pub fn Cyclotomic.inverse(self) -> Cyclotomic fails DivisionByZero {
 // exponent, so limit one that comes from outside.
 pub fn Cyclotomic.pow(self, exponent: Int) -> Cyclotomic fails DivisionByZero {
   claim fails == (exponent < 0 and @is_zero())
+  claim if succeeds and exponent >= 0 { result.is_form_of(@value().power(exponent)) }
+  claim if succeeds and exponent < 0 and @is_canonical() {
+    result.is_canonical() and result.value().times(@value().power(-exponent)).is_one()
+  }
 
   var base = if exponent < 0 { @inverse() } else { self }, power = one, rest = exponent
+  spec first = base.value()
+  spec var done = 0, weight = 1
+  proof constants_are_right()
+  proof exact.first_power(first)
   while rest != 0 {
-    if rest % 2 != 0 { power = power.mul(base) }
+    invariant done >= 0 and weight > 0 and done + weight * rest.abs() == exponent.abs()
+    invariant power.is_form_of(first.power(done))
+      and (rest == 0 or base.equals(first.power(weight)))
+
+    spec (last_power, last_base) = (power.value(), base.value())
+    if rest % 2 != 0 {
+      power = power.mul(base)
+      proof exact.powers_multiply(power.value(), last_power, last_base, first, done, weight)
+      spec done += weight
+    }
+
     rest /= 2
-    if rest != 0 { base = base.mul(base) }
+    if rest != 0 {
+      base = base.mul(base)
+      proof exact.powers_multiply(base.value(), last_base, last_base, first, weight, weight)
+    }
+
+    spec weight *= 2
+  }
+
+  proof if exponent < 0 and @is_canonical() {
+    exact.powers_are_inverses(power.value(), first, @value(), done)
   }
 
   power

@@ -209,3 +209,49 @@ proof fn height_of_sum(numbers: [Cyclotomic], numerators: [Sum], denominator: Wh
     }
   }
 }
+
+spec fn times_all(first: Exact, factors: [Cyclotomic]) -> Exact {
+  last = factors.last() else return first
+  times_all(first, factors[..factors.size - 1]).times(last.value())
+}
+
+proof fn rational_is_inverted(inverse: Cyclotomic, number: Cyclotomic, value: Exact) {
+  require number.is_form_of(value), number.value().order == 1, number.numerator.terms.size == 1
+
+  spec top = number.numerator.terms[0].coefficient.value()
+  spec bottom = number.denominator.value()
+
+  require top != 0,
+    inverse.equals(Exact.fraction(if top < 0 { -bottom } else { bottom }, top.abs()))
+
+  claim inverse.value().times(value).is_one()
+
+  flipped = Exact.fraction(if top < 0 { -bottom } else { bottom }, top.abs())
+  canonical.order_one_is_a_fraction(number.value())
+  exact.fractions_are_inverses(if top < 0 { -bottom } else { bottom }, top.abs(), top, bottom)
+  exact.equals_both_ways(number.value(), value)
+  exact.times_respects(inverse.value(), flipped, value, number.value())
+  exact.equals_in_turn(
+    inverse.value().times(value),
+    flipped.times(number.value()),
+    Exact.fraction(1, 1),
+  )
+}
+
+proof fn cofactor_moves(inverse: Exact, earlier: Exact, rest: Exact, cofactor: Exact) {
+  require earlier.times(rest.times(cofactor)).is_one(), inverse.equals(earlier.times(cofactor))
+  claim inverse.times(rest).is_one()
+
+  exact.times_respects(inverse, earlier.times(cofactor), rest, rest)
+  exact.factor_moves(earlier, rest, cofactor)
+  exact.equals_in_turn(
+    inverse.times(rest),
+    earlier.times(cofactor).times(rest),
+    earlier.times(rest.times(cofactor)),
+  )
+  exact.equals_in_turn(
+    inverse.times(rest),
+    earlier.times(rest.times(cofactor)),
+    Exact.fraction(1, 1),
+  )
+}

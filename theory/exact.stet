@@ -1,6 +1,6 @@
 // What the package's claims mean by a number: any fractional combination of roots of unity, with
 // the schoolbook operations. Nothing here is reduced, and none of it shares code with the package.
-part exact_laws
+part exact_laws, exact_powers
 
 import ./circle { Circle }
 import ./divisibility { divides, lcm, over }
@@ -66,6 +66,12 @@ pub spec fn Exact.sum(numbers: [Exact]) -> Exact {
   last = numbers.last() else return Exact.fraction(0, 1)
   Exact.sum(numbers[..numbers.size - 1]).plus(last)
 }
+
+pub spec fn Exact.power(self, exponent: Int) -> Exact {
+  if exponent <= 0 { Exact.fraction(1, 1) } else { @power(exponent - 1).times(self) }
+}
+
+pub spec fn Exact.is_one(self) -> Bool { @equals(Exact.fraction(1, 1)) }
 
 pub spec fn Exact.real_part(self) -> Exact { @plus(@mirrored()).times(Exact.fraction(1, 2)) }
 
