@@ -43,6 +43,36 @@ proof fn is_the_one_form(number: Cyclotomic, stored: Cyclotomic, value: Exact) {
   equal_means_identical(number, stored)
 }
 
+pub proof fn sine_and_cosine_make_one(steps: Int, divisions: Denominator) {
+  claim if sin(steps, divisions) returns s
+      and cos(steps, divisions) returns c
+      and s.mul(s) returns s_squared
+      and c.mul(c) returns c_squared
+      and s_squared.add(c_squared) returns total {
+    total == one
+  }
+
+  if sin(steps, divisions) returns s
+      and cos(steps, divisions) returns c
+      and s.mul(s) returns s_squared
+      and c.mul(c) returns c_squared
+      and s_squared.add(c_squared) returns total {
+    (sine, cosine) =
+      (Exact.root(steps, divisions).imaginary_part(), Exact.root(steps, divisions).real_part())
+    exact.times_respects(s.value(), sine, s.value(), sine)
+    exact.times_respects(c.value(), cosine, c.value(), cosine)
+    exact.plus_respects(
+      s_squared.value(),
+      sine.times(sine),
+      c_squared.value(),
+      cosine.times(cosine),
+    )
+    exact.squares_add_up_to_one(steps, divisions)
+    constants_are_right()
+    is_the_one_form(total, one, Exact.fraction(1, 1))
+  }
+}
+
 // The constants are what their names say.
 pub proof fn constants_are_right() {
   claim zero.is_form_of(Exact.fraction(0, 1))

@@ -1,9 +1,10 @@
 // What the package's claims mean by a number: any fractional combination of roots of unity, with
 // the schoolbook operations. Nothing here is reduced, and none of it shares code with the package.
-part exact_laws, exact_powers
+part exact_laws, exact_powers, exact_sines
 
 import ./circle { Circle }
 import ./divisibility { divides, lcm, over }
+import ./primes
 
 // Stands for `coefficient` times the point that's this many steps around the circle.
 pub spec data Root { steps: Int, coefficient: Int }
