@@ -23,6 +23,7 @@ const first_precision: Size = 96
 pub fn Cyclotomic.sign(self) -> Int fails NotReal {
   claim fails == not @is_real()
   claim if succeeds { -1 <= result <= 1 and (result == 0) == @is_zero() }
+  claim if succeeds and result != 0 { @has_sign(result) }
 
   if not @is_real() { fail NotReal {} }
   if @is_zero() { return 0 }
@@ -31,6 +32,7 @@ pub fn Cyclotomic.sign(self) -> Int fails NotReal {
   // allow(may-not-terminate): The bounds close in on a number that isn't zero.
   loop {
     range = bounds.real_part(@numerator, bits)
+    proof bounds_show_sign(self, range, bits)
     if range.low.sign() > 0 { return 1 }
     if range.high.sign() < 0 { return -1 }
     bits *= 2
@@ -39,18 +41,33 @@ pub fn Cyclotomic.sign(self) -> Int fails NotReal {
 
 // Returns -1, 0 or 1, as this real number is less than, equal to or greater than another.
 pub fn Cyclotomic.compare(self, other: Cyclotomic) -> Int fails NotReal {
+  claim fails == (not other.is_real() or not @sub(other).is_real())
+  claim if succeeds { result == @sub(other).sign() }
+
   if not other.is_real() { fail NotReal {} }
   @sub(other).sign()
 }
 
 // Returns the float nearest to this real number.
 pub fn Cyclotomic.to_float(self) -> F64 fails NotReal | TooLargeForFloat {
+  claim (fails NotReal) == not @is_real()
+  claim if succeeds { @rounds_to(result) }
+  claim if fails TooLargeForFloat { @rounds_to(none) }
+
   if not @is_real() { fail NotReal {} }
   @nearest_float() else fail TooLargeForFloat {}
 }
 
 // Returns where to draw this number. A coordinate that's exactly zero is 0.0.
 pub fn Cyclotomic.to_point(self) -> Point fails TooLargeForFloat {
+  claim if succeeds {
+    @real_part().rounds_to(result.x) and @imaginary_part().rounds_to(result.y)
+  }
+
+  claim if fails {
+    @real_part().rounds_to(none) or @imaginary_part().rounds_to(none)
+  }
+
   x = @real_part().nearest_float() else fail TooLargeForFloat {}
   y = @imaginary_part().nearest_float() else fail TooLargeForFloat {}
   Point { x, y }
@@ -58,6 +75,8 @@ pub fn Cyclotomic.to_point(self) -> Point fails TooLargeForFloat {
 
 // The number must be real. Returns none if the nearest float is infinite.
 fn Cyclotomic.nearest_float(self) -> F64? {
+  claim @rounds_to(result)
+
   if @to_fraction() is some(value) { return value.numerator.divide_to_float(value.denominator) }
   var bits = first_precision
 
@@ -71,5 +90,33 @@ fn Cyclotomic.nearest_float(self) -> F64? {
     }
 
     bits *= 2
+  }
+}
+
+// Whether some bounds on this number's real part both have this sign.
+spec fn Cyclotomic.has_sign(self, sign: Int) -> Bool {
+  opaque
+  any range: bounds.Bounds, bits: Size {
+    range.hold(@numerator, bits)
+      and if sign > 0 { range.low.value() > 0 } else { range.high.value() < 0 }
+  }
+}
+
+// Whether big's rounding gives this float for the number's own fraction, or else for both of some
+// bounds on its real part.
+spec fn Cyclotomic.rounds_to(self, float: F64?) -> Bool {
+  if @is_rational() {
+    any value: Fraction {
+      @to_fraction() == value
+        and identical(value.numerator.divide_to_float(value.denominator), float)
+    }
+  } else {
+    any range: bounds.Bounds, bits: Size, scale: big.Integer {
+      range.hold(@numerator, bits)
+        and scale.value() == @denominator.value() * big.power(2, bits)
+        and range.low.sign() == range.high.sign()
+        and identical(range.low.divide_to_float(scale), float)
+        and range.high.divide_to_float(scale) == float
+    }
   }
 }

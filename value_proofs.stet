@@ -255,3 +255,11 @@ proof fn cofactor_moves(inverse: Exact, earlier: Exact, rest: Exact, cofactor: E
     Exact.fraction(1, 1),
   )
 }
+
+proof fn bounds_show_sign(number: Cyclotomic, range: bounds.Bounds, bits: Size) {
+  require range.hold(number.numerator, bits)
+  claim if range.low.sign() > 0 { number.has_sign(1) }
+  claim if range.high.sign() < 0 { number.has_sign(-1) }
+
+  prove range.high.is_zero() == (range.high.value() == 0)
+}

@@ -78,3 +78,8 @@ pub spec fn arctangent_from(power: Int, square: Int, degree: Int) -> Int {
   if power <= 0 or square <= 1 { return 0 }
   over(power, degree) - arctangent_from(over(power, square), square, degree + 2)
 }
+
+pub proof fn found_from(roots: [Root], order: Int, low: Int, high: Int, unit: Int, first: Factor) {
+  require unit > 0, lies_between_from(roots, order, low, high, unit, first.size)
+  claim lies_between(roots, order, low, high, unit)
+}

@@ -88,7 +88,7 @@ pub spec fn square_of(part: Int, whole: Int, scale: Int) -> Int {
 pub proof fn angle_range(part: Int, whole: Int, scale: Int) {
   require scale > 0, whole > 0, 0 <= 2 * part <= whole
   claim 0 <= angle_of(part, whole, scale) and 5 * angle_of(part, whole, scale) <= 8 * scale
-  claim 0 <= square_of(part, whole, scale) <= 3 * scale
+  claim 0 <= square_of(part, whole, scale) <= 3 * scale and pi(scale) >= 0
 
   angle = angle_of(part, whole, scale)
   pi_range(scale)
