@@ -3,9 +3,9 @@
 part bounds_proofs
 
 import big
-import /theory/divisibility { over }
-import /theory/exact { Root }
-import /theory/series { Factor }
+import ../theory/divisibility { over }
+import ../theory/exact { Root }
+import ../theory/series { Factor }
 import ./sums { Sum, roots_of }
 import ./whole { Whole }
 

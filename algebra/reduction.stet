@@ -8,16 +8,16 @@
 // a large order, since a few terms can't fill most corners of a large polygon.
 part form_proofs, polygon_proofs, reduction_proofs
 
-import /theory/canonical
-import /theory/circle { Circle }
-import /theory/corner_lists { Group, on_corner }
-import /theory/corners as numbering
-import /theory/divisibility { divides, gcd_of, over, remainder }
-import /theory/exact { Root }
-import /theory/primes { is_prime, power_in, rest_of }
-import /theory/readings { Point, held }
-import /theory/scopes { Scope, has_polygon }
-import /theory/settled as settling
+import ../theory/canonical
+import ../theory/circle { Circle }
+import ../theory/corner_lists { Group, on_corner }
+import ../theory/corners as numbering
+import ../theory/divisibility { divides, gcd_of, over, remainder }
+import ../theory/exact { Root }
+import ../theory/primes { is_prime, power_in, rest_of }
+import ../theory/readings { Point, held }
+import ../theory/scopes { Scope, has_polygon }
+import ../theory/settled as settling
 import ./sums { Sum, Term, exponents_of, roots_of }
 import ./whole { Whole, one, zero }
 

@@ -1,9 +1,9 @@
 // Sums of roots of unity with whole coefficients.
 part sums_proofs
 
-import /theory/circle { Circle }
-import /theory/divisibility { divides, lcm, over }
-import /theory/exact { Division, Exact, Root }
+import ../theory/circle { Circle }
+import ../theory/divisibility { divides, lcm, over }
+import ../theory/exact { Division, Exact, Root }
 import ./whole { Whole, one, zero }
 
 // Stands for `coefficient` times the point that's `exponent / order` of the way around the circle.

@@ -1,7 +1,7 @@
 // Whole numbers of any size. Nearly all coefficients and exponents fit in an Int, and those need no
 // allocation here, as they would in a big.Integer.
 import big
-import /theory/divisibility { divides, gcd, lcm, over, remainder }
+import ../theory/divisibility { divides, gcd, lcm, over, remainder }
 
 // A number has only one form, so `==` compares values and a Whole can be a key.
 pub type Whole = small(Int) | large(Frozen<Large>)
