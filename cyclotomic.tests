@@ -262,6 +262,57 @@ test "a number next to halfway between two floats rounds to its own side" {
   expect halfway.add(speck).to_float() == 1.0 + F64.epsilon()
 }
 
+// Returns the exact value of the float that has these bits, which mustn't be negative.
+fn value_of_bits(bits: u64) -> Cyclotomic {
+  (exponent, digits) = (Int(bits >> 52), Int(bits & ((1 << 52) - 1)))
+  significand = if exponent == 0 { digits } else { digits + (1 << 52) }
+  integer(significand).mul(power_of_two(max(exponent, 1) - 1075))
+}
+
+fn power_of_two(exponent: Int) -> Cyclotomic {
+  integer(2).pow(exponent) catch _ { never }
+}
+
+// Returns the point that's halfway from the float with these bits to the next.
+fn halfway_above(bits: u64) -> Cyclotomic {
+  value_of_bits(bits).add(value_of_bits(bits + 1)).mul(fraction(1, 2))
+}
+
+// These bits are those of a finite float that has a finite one above it.
+type FloatBits = u64 where it < 0x7fef_ffff_ffff_ffff
+
+// The last step of a conversion is big's, which isn't proved.
+test "rounding changes just at the halfway points, and a tie goes to the even float" (
+  bits: FloatBits,
+) {
+  halfway = halfway_above(bits)
+  gap = value_of_bits(bits + 1).sub(value_of_bits(bits))
+  even = bits + bits % 2
+  expect halfway.to_float().bits() == even and halfway.neg().to_float().bits() == even | 1 << 63
+
+  for speck in [gap.mul(fraction(1, 1 << 62)), gap.mul(sin(1, Int.max_value()))] {
+    expect halfway.sub(speck).to_float().bits() == bits
+    expect halfway.add(speck).to_float().bits() == bits + 1
+    expect speck.sub(halfway).to_float().bits() == bits | 1 << 63
+  }
+}
+
+test "a number that's too small for a float keeps its sign" {
+  for speck in [golden_ratio().pow(-2000), power_of_two(-2000)] {
+    expect speck.to_float().bits() == 0 and speck.neg().to_float().bits() == 1 << 63
+  }
+
+  expect zero.neg().to_float().bits() == 0
+}
+
+test "a number is too large for a float just when it would round to infinity" {
+  edge = halfway_above(F64.max_value().bits())
+  expect edge.to_float() fails TooLargeForFloat {}
+  expect edge.add(cos(1, 7)).neg().to_float() fails TooLargeForFloat {}
+  expect edge.sub(one).to_float() == F64.max_value()
+  expect edge.sub(cos(1, 7)).neg().to_float() == -F64.max_value()
+}
+
 test "points and signs agree with a sum of floats" (seed: u64) {
   [model] = random_models(seed, 1) else never
   var x = 0.0, y = 0.0
@@ -309,6 +360,25 @@ test "a number can be rebuilt from its terms" (seed: u64, steps: Int, n: Denomin
   expect sum([x, y, z]) == x.add(y).add(z)
 }
 
+test "a number's terms rise, are in lowest terms, and have no zeros" (
+  seed: u64,
+  steps: Int,
+  n: Denominator,
+) {
+  [x, y] = random_numbers(seed, 2) else never
+  var last_turn = integer(-1)
+  for term in x.add(y.mul(fraction(steps, n)).rotate(steps, n)).terms() {
+    turn = from_fraction(term.turn)
+    expect turn.compare(last_turn) == 1 and turn.sign() >= 0 and turn.compare(one) == -1
+    expect not term.coefficient.numerator.is_zero()
+    for part in [term.coefficient, term.turn] {
+      expect part.numerator.magnitude.gcd(part.denominator.magnitude).to_u64() == 1
+    }
+
+    last_turn = turn
+  }
+}
+
 fn raw_fraction(numerator: Int, denominator: Int) -> Fraction {
   Fraction {
     numerator: big.Integer.from_int(numerator),
@@ -351,6 +421,17 @@ test "every sum or difference of two roots of a small order has an inverse" {
       if not x.is_zero() { expect x.inverse().mul(x) == one }
     }
   }
+}
+
+// Quotients are proved right, but only for calls that return.
+test "division ends, even if a number's roots share a turn that's too fine for an Int" (
+  seed: u64,
+  steps: Int,
+  n: Denominator,
+) {
+  [x] = random_numbers(seed, 1) else never
+  divisor = x.mul(fraction(Int.max_value(), n)).rotate(steps, n).rotate(1, Int.max_value())
+  if not x.is_zero() { expect divisor.inverse().mul(divisor) == one }
 }
 
 test "the tangent of a fine angle is quick" {
