@@ -112,7 +112,6 @@ pub fn Cyclotomic.is_rational(self) -> Bool {
   claim result == (@value().order == 1)
 
   proof if @is_canonical() { canonical.rational_has_order_one(@value()) }
-  proof @numerator.order.equals_by_value(whole.one)
   @numerator.order == whole.one
 }
 
@@ -135,11 +134,6 @@ pub fn sum(numbers: [Cyclotomic]) -> Cyclotomic {
 
   var denominator = whole.one
   for at, number in numbers {
-    invariant denominator.value() > 0
-    invariant every earlier in numbers[..at] {
-      divides(earlier.denominator.value(), denominator.value())
-    }
-
     spec next = lcm(denominator.value(), number.denominator.value())
     prove every earlier in numbers[..at] { divides(earlier.denominator.value(), next) } by {
       divisibility.divides_in_turn(earlier.denominator.value(), denominator.value(), next)
@@ -167,7 +161,6 @@ pub fn Cyclotomic.neg(self) -> Cyclotomic {
   claim if @is_canonical() { result.is_canonical() }
 
   numerator = @numerator.scaled(:small(-1))
-  proof numerator_negates(self, numerator)
   proof if @is_canonical() {
     canonical.negating_stays_canonical(numerator.over(@denominator.value()), @value())
   }

@@ -66,7 +66,6 @@ pub fn Cyclotomic.inverse(self) -> Cyclotomic fails DivisionByZero {
 
   // The later cofactors tend to have fewer terms, so they're multiplied first.
   for at, cofactor in reverse cofactors {
-    invariant inverse.is_canonical()
     invariant if @is_canonical() {
       inverse.value().times(times_all(@value(), cofactors[..at])).is_one()
     }

@@ -10,27 +10,6 @@ proof fn factor_cancels(numerator: Sum, denominator: Int, sum: Sum, factor: Int)
   }
 
   claim numerator.over(denominator).equals(sum.over(denominator * factor))
-
-  divisibility.is_multiple(sum.order.value(), sum.order.value(), 1)
-  exact.equal_by_heights(
-    numerator.over(denominator),
-    sum.over(denominator * factor),
-    sum.order.value(),
-  )
-}
-
-proof fn numerator_negates(number: Cyclotomic, negated: Sum) {
-  require negated.order == number.numerator.order
-  require every heights: Circle { negated.height(heights) == -number.numerator.height(heights) }
-  claim negated.over(number.denominator.value()).equals(number.value().negated())
-
-  (left, right) = (negated.over(number.denominator.value()), number.value().negated())
-  prove every heights: Circle { left.is_level_with(right, heights) } by {
-    exact.height_of_negated(number.value(), heights, 0)
-  }
-
-  divisibility.is_multiple(left.order, left.order, 1)
-  exact.equal_by_heights(left, right, left.order)
 }
 
 proof fn numerator_mirrors(number: Cyclotomic, mirrored: Sum) {
@@ -49,9 +28,6 @@ proof fn numerator_mirrors(number: Cyclotomic, mirrored: Sum) {
   } by {
     exact.height_of_mirrored(number.value(), heights)
   }
-
-  divisibility.is_multiple(left.order, left.order, 1)
-  exact.equal_by_heights(left, right, left.order)
 }
 
 proof fn numerators_multiply(a: Cyclotomic, b: Cyclotomic, product: Sum) {
@@ -70,13 +46,10 @@ proof fn numerators_multiply(a: Cyclotomic, b: Cyclotomic, product: Sum) {
   prove every heights: Circle {
     if product.fits(heights) { left.is_level_with(right, heights) }
   } by {
-    divisibility.lcm_divides(a.value().order, b.value().order, heights.order())
     exact.height_of_times(a.value(), b.value(), heights, 0)
-    exact.applied_ignores_denominator(b.value(), b.numerator.over(1), heights)
   }
 
   divisibility.is_multiple(left.order, left.order, 1)
-  exact.equal_by_heights(left, right, left.order)
 }
 
 // Whether a sum over this denominator is the number, term for term.
@@ -113,8 +86,6 @@ proof fn numerators_of_two_add(
   prove every heights: Circle {
     if total.fits(heights) { left.is_level_with(right, heights) }
   } by {
-    divisibility.divides_in_turn(a.value().order, left.order, heights.order())
-    divisibility.divides_in_turn(b.value().order, left.order, heights.order())
     exact.height_of_plus(a.value(), b.value(), heights, 0)
     over_common_denominator(
       first.height(heights),
@@ -150,8 +121,6 @@ proof fn numerators_add(numbers: [Cyclotomic], numerators: [Sum], total: Sum, de
   (left, right) =
     (total.over(denominator.value()), Exact.sum(numbers.map(number => number.value())))
   height_of_sum(numbers, numerators, denominator, left.order)
-  divisibility.is_multiple(left.order, left.order, 1)
-  exact.equal_by_heights(left, right, left.order)
 }
 
 spec fn are_numerators_of(
@@ -182,8 +151,6 @@ proof fn height_of_sum(numbers: [Cyclotomic], numerators: [Sum], denominator: Wh
   if numbers.last() is some(last) {
     count = numbers.size - 1
     height_of_sum(numbers[..count], numerators[..count], denominator, order)
-    prove numbers.map(number => number.value())[..count]
-      == numbers[..count].map(number => number.value())
     rest = Exact.sum(numbers[..count].map(number => number.value()))
     prove all == rest.plus(last.value())
     prove is_numerator_of(numerators[count], denominator, last)
@@ -194,8 +161,6 @@ proof fn height_of_sum(numbers: [Cyclotomic], numerators: [Sum], denominator: Wh
           == all.height(heights, 0) * denominator.value()
       }
     } by {
-      divisibility.divides_in_turn(rest.order, order, heights.order())
-      divisibility.divides_in_turn(last.value().order, order, heights.order())
       exact.height_of_plus(rest, last.value(), heights, 0)
       over_common_denominator(
         numerators[..count].sum(sum => sum.height(heights)),
@@ -231,11 +196,6 @@ proof fn rational_is_inverted(inverse: Cyclotomic, number: Cyclotomic, value: Ex
   exact.fractions_are_inverses(if top < 0 { -bottom } else { bottom }, top.abs(), top, bottom)
   exact.equals_both_ways(number.value(), value)
   exact.times_respects(inverse.value(), flipped, value, number.value())
-  exact.equals_in_turn(
-    inverse.value().times(value),
-    flipped.times(number.value()),
-    Exact.fraction(1, 1),
-  )
 }
 
 proof fn cofactor_moves(inverse: Exact, earlier: Exact, rest: Exact, cofactor: Exact) {
@@ -244,16 +204,6 @@ proof fn cofactor_moves(inverse: Exact, earlier: Exact, rest: Exact, cofactor: E
 
   exact.times_respects(inverse, earlier.times(cofactor), rest, rest)
   exact.factor_moves(earlier, rest, cofactor)
-  exact.equals_in_turn(
-    inverse.times(rest),
-    earlier.times(cofactor).times(rest),
-    earlier.times(rest.times(cofactor)),
-  )
-  exact.equals_in_turn(
-    inverse.times(rest),
-    earlier.times(rest.times(cofactor)),
-    Exact.fraction(1, 1),
-  )
 }
 
 proof fn bounds_show_sign(number: Cyclotomic, range: bounds.Bounds, bits: Size) {

@@ -94,7 +94,6 @@ fn scaled_cosine(steps: Whole, order: Whole, pi: big.Integer, bits: Size) -> big
 
   // allow(may-not-terminate): The square is below 2.5 and the divisors grow, so the terms reach 0.
   while not term.is_zero() {
-    invariant degree >= 0 and (degree > 0 or term.value() == scale)
     invariant total.value() + terms_after(term.value(), square.value(), scale, degree)
       == scale + terms_after(scale, square.value(), scale, 0)
 

@@ -15,8 +15,6 @@ proof fn arctangent_step(power: Int, square: Int, degree: Int) {
     == next / (degree + 2) + powers_after(next, square, degree + 2)
 
   prove next == if power < 0 { over(-power, square) } else { -over(power, square) }
-  prove next / (degree + 2)
-    == if next < 0 { -over(-next, degree + 2) } else { over(next, degree + 2) }
 }
 
 // What the terms after this one add to a cosine.
@@ -70,18 +68,13 @@ proof fn cosine_is_rounded(total: Int, square: Int, part: Int, whole: Int, bits:
     series.cosine_error(part, whole, bits, zoom.size)
   }
 
-  series.angle_range(part, whole, scale)
-  divisibility.is_multiple(scale * square, scale, square)
   prove terms_after(0, square, scale, degree) == 0
-  prove total == series.rounded_cosine(part, whole, scale)
 }
 
 proof fn margin_is_enough(bits: Int, extra: Int) {
   require bits >= 0, extra >= 16, bits < big.power(2, extra - 16)
   claim 128 * (bits + extra + 1) <= big.power(2, extra)
 
-  big.exponents_add(2, 16, extra - 16)
-  big.power_of_two_is_shift(16)
   power_outgrows_exponent(extra - 16)
 }
 
@@ -147,7 +140,6 @@ proof fn next_root_adds(
     prove series.real_part(roots, order, scale)
       == series.real_part(roots[..roots.size - 1], order, scale) + last.coefficient * fine
     series.product_bound(rounded - cosine * unit, unit, zoom.size, zoom.size)
-    prove 128 * (bits + extra + 1) * zoom.size <= unit * zoom.size
     series.product_bound(
       last.coefficient,
       last.coefficient.abs(),

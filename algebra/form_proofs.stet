@@ -119,14 +119,8 @@ proof fn folding_works(point: Int, order: Int) {
     is_folded(remainder(point, order), order)
   }
 
-  primes.two_is_prime()
   wrapping_keeps_corner(point, order)
-  wrapping_keeps_corner(point + over(order, 2), order)
-  if divides(2, order) {
-    numbering.corner_after_steps(order, 2, point, 1)
-  } else {
-    numbering.no_polygon_no_corner(order, 2, point)
-  }
+  if divides(2, order) { numbering.corner_after_steps(order, 2, point, 1) }
 }
 
 proof fn wrapping_keeps_corner(point: Int, order: Int) {
@@ -134,9 +128,6 @@ proof fn wrapping_keeps_corner(point: Int, order: Int) {
   claim numbering.corner(order, 2, remainder(point, order)) == numbering.corner(order, 2, point)
 
   scope = Scope { order, limit: 0 }
-  primes.two_is_prime()
-  divisibility.is_multiple(point - remainder(point, order), order, over(point, order))
-  scope.turns_stay_in_group(point, remainder(point, order))
   scope.group_shares_corner(2, point, remainder(point, order))
 }
 
@@ -154,7 +145,6 @@ proof fn spacing_is_right(polygons: [Polygon], scope: Scope) {
   scope.spacing_fits()
   if polygons.size > 0 {
     spacing_is_right(polygons[..polygons.size - 1], scope.smaller())
-    divisibility.is_multiple(scope.smaller().spacing(), scope.sides(), scope.spacing())
   }
 }
 
@@ -192,37 +182,14 @@ proof fn sorting_makes_tidy(sorted: [Term], by_group: [Term], terms: [Term], sco
   claim canonical.is_tidy(roots_of(sorted), scope.order)
 
   roots = roots_of(sorted)
-  prove every point: Point {
-    held(roots_of(by_group), scope.order, point.steps) == held(roots, scope.order, point.steps)
-  } by {
-    held_by_terms(sorted, scope.order, point.steps)
-    held_by_terms(by_group, scope.order, point.steps)
-  }
 
   settling.reordering_stays_settled(roots_of(by_group), roots, scope)
-  prove every i in 0..roots.size { roots_of(by_group).has(roots[i]) } by {
-    prove by_group.has(sorted[i])
-  }
+  prove every i in 0..roots.size { roots_of(by_group).has(roots[i]) }
 
-  prove by_group.all_distinct(term => term.exponent.value()) by {
-    prove every i in 0..by_group.size {
-      roots_of(by_group)[i].steps == by_group[i].exponent.value()
-    }
-  }
+  prove by_group.all_distinct(term => term.exponent.value())
 
   permutation_distinct(sorted, by_group, term => term.exponent.value())
-  prove canonical.are_rising(roots)
-  prove are_settled_groups(roots, terms, scope)
   other_polygons_are_settled(roots, terms, scope)
-}
-
-proof fn held_by_terms(terms: [Term], order: Int, point: Int) {
-  claim held(roots_of(terms), order, point)
-    == terms.sum(term => if divides(order, term.exponent.value() - point) {
-      term.coefficient.value()
-    } else {
-      0
-    })
 }
 
 // Settling doesn't change a root's corner on the polygons that it leaves out. So the opposite
@@ -234,22 +201,16 @@ proof fn other_polygons_are_settled(roots: [Root], terms: [Term], scope: Scope) 
   claim settling.is_settled(roots, settling.whole_circle(scope.order))
   claim every root in roots { numbering.corner(scope.order, 2, root.steps) == 0 }
 
-  primes.two_is_prime()
   prove every root in roots { numbering.corner(scope.order, 2, root.steps) == 0 } by {
     corner_was_used(root, terms, scope, 2)
   }
 
   settling.settled_on_each(roots, scope)
-  settling.settled_on_each(roots, settling.whole_circle(scope.order))
   prove every sides in 3..scope.order + 1 { settling.is_settled_on(roots, scope.order, sides) } by {
     if sides >= scope.limit {
       large = scope.below(sides + 1)
       used = terms.map(term => numbering.corner(scope.order, sides, term.exponent.value()))
-      prove large.sides() == sides
-      if sides == scope.limit {
-        divisibility.is_multiple(sides, 2, terms.size)
-        primes.only_divisors(sides, 2)
-      }
+      if sides == scope.limit { divisibility.is_multiple(sides, 2, terms.size) }
 
       prove every root in roots { used.has(large.corner(root.steps)) } by {
         corner_was_used(root, terms, scope, sides)
@@ -273,8 +234,6 @@ proof fn corner_was_used(root: Root, terms: [Term], scope: Scope, prime: Int) {
   if terms.find_where(term => scope.group(term.exponent.value()) == scope.group(root.steps))
       is some(i) {
     scope.group_shares_corner(prime, terms[i].exponent.value(), root.steps)
-    prove terms.map(term => numbering.corner(scope.order, prime, term.exponent.value()))[i]
-      == numbering.corner(scope.order, prime, root.steps)
   }
 }
 
@@ -363,7 +322,6 @@ proof fn subtraction_step(
   root = roots_of(common)[at]
   divisibility.is_multiple(scope.order, polygon.sides, polygon.step.value())
   corner_lists.negatives_stay_in_group(root, group, polygon.sides)
-  prove roots_of(common[..at + 1]) == roots_of(common[..at]) + [root]
   prove every point: Point {
     held(next, scope.order, point.steps)
       == held(before, scope.order, point.steps)
@@ -394,7 +352,6 @@ proof fn same_readings(a: [Term], b: [Term], polygons: [Polygon], scope: Scope) 
       probe.view_balances(scope.order, 1, -point.steps, polygon.sides)
     }
 
-    prove total(a, turned) == total(b, turned)
     total_of_roots(a, turned)
     total_of_roots(b, turned)
     exact.total_in_view(roots_of(a), probe, scope.order, 1, -point.steps, 1)

@@ -11,7 +11,6 @@ proof fn corner_by_inverse(polygon: Polygon, point: Int) {
     (polygon.power.value(), rest_of(order, polygon.sides), polygon.inverse.value())
   turns = over(point * inverse, power) * rest - point * over(inverse * rest - 1, power)
   numbering.share_is(order, polygon.sides, point, numerator, turns)
-  divisibility.is_multiple(order, polygon.sides, polygon.step.value())
   numbering.corner_by_division(order, polygon.sides, point)
 }
 
@@ -48,45 +47,18 @@ proof fn factoring_step(n: Int, order: Int, sides: Int, limit: Int) {
   claim scope.below(sides + 1).sides()
     == if sides > 2 and divides(sides, n) { sides } else { scope.sides() }
 
-  prove every prime in sides..limit {
-    if is_prime(prime) { divides(prime, n) == divides(prime, order) }
-  } by {
-    same_power_same_factor(n, order, prime)
-  }
-
-  if n == 1 {
-    prove every prime in sides..limit { not divides(prime, 1) } by {
-      divisibility.division_is(1, prime, 0, 1)
-    }
-  }
-
   if divides(sides, n) {
-    prove every divisor in 2..sides { not divides(divisor, sides) } by {
-      divisibility.divides_in_turn(divisor, sides, n)
-    }
-
-    prove is_prime(sides)
     (power, rest) = (power_in(n, sides), rest_of(n, sides))
     primes.splits(n, sides)
-    prove every divisor in 2..sides + 1 { not divides(divisor, rest) } by {
-      divisibility.divides_multiple(divisor, rest, power)
-    }
+    prove every divisor in 2..sides + 1 { not divides(divisor, rest) }
 
     prove every prime in sides + 1..1 << 64 {
       if is_prime(prime) { power_in(rest, prime) == power_in(order, prime) }
     } by {
-      if divides(sides, prime) { primes.only_divisors(prime, sides) }
       primes.power_is_coprime(n, sides, prime)
-      divisibility.is_multiple(prime, prime, 1)
       divisibility.divides_gcd(prime, power, prime)
       divisibility.division_is(1, prime, 0, 1)
-      prove power_in(power, prime) == 1
       primes.power_of_product(power, rest, prime)
     }
   }
-}
-
-proof fn same_power_same_factor(a: Int, b: Int, prime: Int) {
-  require a > 0, b > 0, prime > 1, power_in(a, prime) == power_in(b, prime)
-  claim divides(prime, a) == divides(prime, b)
 }

@@ -122,9 +122,9 @@ fn odd_polygons(order: Whole, limit: Int) -> List<Polygon> {
 
   var polygons = List<Polygon>(), unfactored = order
   for sides in 2..limit {
+    // What's left has no smaller factor, so any `sides` that divides it is prime.
     invariant is_unfactored(unfactored.value(), order.value(), sides)
     invariant are_polygons_of(polygons, Scope { order: order.value(), limit: sides })
-    invariant every polygon in polygons { polygon.fits(order.value()) }
 
     proof factoring_step(unfactored.value(), order.value(), sides, limit)
     if unfactored == one { break }
@@ -197,6 +197,7 @@ fn settled_terms(sum: Sum) -> List<Term> {
   settled
 }
 
+// A key is worked out before the sort, which is only proved to sort if its comparison can't panic.
 data Keyed { key: Whole, term: Term }
 
 // Returns the terms for each key, in the order of the keys.
@@ -217,13 +218,10 @@ fn folded_terms(sum: Sum) -> List<Term> {
     and every term in result { is_folded(term.exponent.value(), sum.order.value()) }
   claim have_same_value(result, sum.terms, sum.order)
 
-  proof primes.two_is_prime()
   diameter = Polygon.of(2, sum.order)
   var folded = List<Term>()
   for at, term in sum.terms {
     invariant have_same_value(folded, sum.terms[..at], sum.order)
-    invariant folded.size == at
-      and every done in folded { is_folded(done.exponent.value(), sum.order.value()) }
 
     proof folding_works(term.exponent.value(), sum.order.value())
     proof height_repeats(term.exponent, sum.order)
@@ -243,7 +241,8 @@ fn folded_terms(sum: Sum) -> List<Term> {
   folded
 }
 
-// Appends the settled form of some terms that steps along `polygons` link to each other.
+// Appends the settled form of some terms that steps along `polygons` link to each other. Only
+// the proofs read `group`, which says where those terms are.
 // allow(deep-input): Each level is another prime factor of the order.
 fn settle(terms: [Term], polygons: [Polygon], edit out: List<Term>, group: ProofOnly<Group>) {
   proved require are_polygons_of(polygons, group.scope), group.has_all(roots_of(terms))
@@ -275,7 +274,6 @@ fn settle(terms: [Term], polygons: [Polygon], edit out: List<Term>, group: Proof
     settled = settle_corners(settled, polygon, smaller, group)
     proof {
       same_readings(subtracted, before, polygons, group.scope)
-      same_readings(settled, subtracted, smaller, group.scope.smaller())
       corner_lists.subtraction_settles(
         roots_of(before),
         roots_of(subtracted),
@@ -338,13 +336,8 @@ fn settle_corners(
   proof runs_by_rank(corners, items, terms, term => group.scope.corner(term.exponent.value()))
   proof settling.lone_root_is_settled([], group.scope.smaller())
   for at, corner in corners {
+    // The corners come in order, so each one's terms can follow those before it.
     invariant group.has_settled_corners(roots_of(settled))
-    invariant every root in roots_of(settled) {
-      every later in at..corners.size {
-        group.scope.corner(root.steps) < group.scope.corner(corners[later][0].exponent.value())
-      }
-    }
-
     invariant every heights: Circle {
       if balances_all(heights, smaller) {
         total(settled, heights) == total_of_pieces(corners[..at], heights)
@@ -418,6 +411,7 @@ fn commonest_corner(terms: [Term], polygon: Polygon, group: ProofOnly<Group>) ->
   corners.swap_remove(commonest)
 }
 
+// Takes what one corner holds off every corner.
 fn subtract_everywhere(
   common: [Term],
   polygon: Polygon,
@@ -441,14 +435,6 @@ fn subtract_everywhere(
   }
 
   for at, term in common {
-    invariant group.has_all(roots_of(terms))
-    invariant corner_lists.is_less_at_corners(
-      roots_of(terms),
-      roots_of(old terms),
-      roots_of(common[..at]),
-      group.scope,
-    )
-
     proof subtraction_step(roots_of(terms), roots_of(old terms), common, at, polygon, group)
     subtract_from_corners(term, polygon, edit terms)
   }

@@ -6,8 +6,6 @@ proof fn height_repeats(exponent: Whole, order: Whole) {
     if heights.order() == order.value() {
       heights.at(exponent.value().floor_mod(order.value())) == heights.at(exponent.value())
     }
-  } by {
-    heights.wraps(exponent.value())
   }
 }
 
@@ -16,10 +14,6 @@ proof fn all_are_balanced(polygons: [Polygon], order: Whole) {
   claim every heights: Circle {
     if heights.is_balanced() and heights.order() == order.value() {
       balances_all(heights, polygons)
-    }
-  } by {
-    prove every polygon in polygons { heights.balances(polygon.sides) } by {
-      divisibility.is_multiple(order.value(), polygon.sides, polygon.step.value())
     }
   }
 }
@@ -41,7 +35,6 @@ proof fn opposites_cancel(start: Whole, diameter: Polygon) {
       heights.at(start.value() + diameter.step.value()) == -heights.at(start.value())
     }
   } by {
-    divisibility.is_multiple(heights.order(), 2, diameter.step.value())
     heights.polygon_cancels(start.value(), diameter.step.value(), 2)
   }
 }

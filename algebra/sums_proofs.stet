@@ -97,7 +97,6 @@ proof fn exponent_wraps(order: Int, exponent: Int, heights: Circle) {
     == heights.at(exponent * stretch)
 
   wrapped = divisibility.remainder(exponent, order) * stretch
-  divisibility.is_multiple(exponent * stretch - wrapped, heights.order(), over(exponent, order))
   heights.repeats(exponent * stretch, wrapped)
 }
 
@@ -128,8 +127,6 @@ proof fn mirroring_reflects(mirrored: [Term], terms: [Term], order: Whole) {
         terms[i].exponent.value() * over(heights.order(), order.value()),
       )
     }
-
-    same_worths(order, mirrored, heights, order, terms, view)
   }
 }
 
@@ -183,7 +180,6 @@ proof fn row_is_applied(order: Whole, a: Term, others: [Term], other: Sum) {
     )
     prove other.over(1).height(heights, turn) == other.over(1).height(turned, 0)
     stretching_keeps_height(others, order, other.terms, other.order)
-    prove other.height(turned) == height_in(order, others, turned)
     prove every b in others {
       worth_of_product(order, a, b, heights)
         == a.coefficient.value() * worth(order, b.exponent, b.coefficient, turned)
@@ -210,7 +206,6 @@ pub proof fn roots_tell_terms_apart(a: [Term], b: [Term]) {
 
   if roots_of(a) == roots_of(b) {
     prove every i in 0..a.size { a[i] == b[i] } by {
-      prove roots_of(a)[i] == roots_of(b)[i]
       a[i].exponent.equals_by_value(b[i].exponent)
       a[i].coefficient.equals_by_value(b[i].coefficient)
     }

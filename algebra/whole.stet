@@ -178,8 +178,6 @@ fn skip_ahead(a: big.Integer, b: big.Integer) -> (big.Integer, big.Integer)? {
   // Each of x and y is a combination of the two that they started as.
   var in_x = (1, 0), in_y = (0, 1)
   while y.abs() >= 1 << 31 {
-    invariant gcd(in_x.0 * a.value() + in_x.1 * b.value(), in_y.0 * a.value() + in_y.1 * b.value())
-      == gcd(a.value(), b.value())
     decreases y.abs()
 
     times = x / y
@@ -201,11 +199,6 @@ proof fn int_gcd_is_right(a: Int, b: Int) {
 
   if a == 0 and b == 0 { return }
   divisibility.gcd_divides(a, b)
-  divisibility.divisor_is_no_larger(gcd(a, b), if b == 0 { a } else { b })
-  divisibility.is_multiple(a, a.gcd(b), a / a.gcd(b))
-  divisibility.is_multiple(b, a.gcd(b), b / a.gcd(b))
-  prove a % gcd(a, b) == 0 and b % gcd(a, b) == 0
-  divisibility.is_multiple(a.gcd(b), gcd(a, b), a.gcd(b) / gcd(a, b))
   divisibility.gcd_is(a, b, a.gcd(b))
 }
 

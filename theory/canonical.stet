@@ -57,21 +57,10 @@ pub proof fn scaling_stays_tidy(
   claim is_tidy(fine, order * stretch) == is_tidy(coarse, order)
 
   settled.scaling_stays_settled(fine, coarse, stretch, factor, order)
-  primes.two_is_prime()
   prove every i in 0..fine.size {
     corner(order * stretch, 2, fine[i].steps) == corner(order, 2, coarse[i].steps)
   } by {
     corners.corner_in_finer_circle(order, 2, coarse[i].steps, stretch)
-  }
-
-  prove every i in 0..fine.size {
-    is_in_range(fine[i], order * stretch) == is_in_range(coarse[i], order)
-  }
-
-  prove every j in 0..fine.size {
-    every i in 0..j {
-      (fine[i].steps < fine[j].steps) == (coarse[i].steps < coarse[j].steps)
-    }
   }
 }
 
@@ -86,18 +75,15 @@ pub proof fn canonical_is_unique(a: Exact, b: Exact) {
     // Write both over one denominator, in one circle whose order is even.
     order = 2 * division.order
     is_multiple(order, division.order, 2)
-    exact.finer_agrees(a, b, division.order, order)
     left = written_in(a, order, b.denominator)
     right = written_in(b, order, a.denominator)
     scaling_stays_tidy(left, a.roots, over(order, a.order), b.denominator, a.order)
     scaling_stays_tidy(right, b.roots, over(order, b.order), a.denominator, b.order)
-    is_multiple(order, order, 1)
     prove every heights: Circle {
       if heights.is_balanced() and heights.order() == order {
         exact.total(left, heights, 1, 0) == exact.total(right, heights, 1, 0)
       }
     } by {
-      prove a.is_level_with(b, heights)
       height_when_written_in(a, b.denominator, heights)
       height_when_written_in(b, a.denominator, heights)
     }
@@ -106,14 +92,10 @@ pub proof fn canonical_is_unique(a: Exact, b: Exact) {
     written_in_keeps_gcds(a, order, b.denominator)
     written_in_keeps_gcds(b, order, a.denominator)
     prove a.denominator == b.denominator and over(order, a.order) == over(order, b.order)
-    divisibility.same_multiple(over(order, a.order), a.order, b.order)
     prove every i in 0..left.size { a.roots[i] == b.roots[i] } by {
-      prove left[i] == right[i]
       divisibility.same_multiple(over(order, a.order), a.roots[i].steps, b.roots[i].steps)
       divisibility.same_multiple(a.denominator, a.roots[i].coefficient, b.roots[i].coefficient)
     }
-
-    prove a.roots == b.roots
   }
 }
 
@@ -170,23 +152,16 @@ proof fn tidy_is_unique(a: [Root], b: [Root], half: Int) {
     // The opposite points' readings differ by the same in both, and one of the two points reads
     // zero.
     probe.view_is_balanced(order, 1, -point.steps)
-    prove exact.total(a, probe.view(order, 1, -point.steps), 1, 0)
-      == exact.total(b, probe.view(order, 1, -point.steps), 1, 0)
     exact.total_in_view(a, probe, order, 1, -point.steps, 1)
     exact.total_in_view(b, probe, order, 1, -point.steps, 1)
     readings.total_of_differences(a, readings.probe(scope), half, -point.steps)
     readings.total_of_differences(b, readings.probe(scope), half, -point.steps)
-    prove reading(a, scope, point.steps + half) - reading(a, scope, point.steps)
-      == reading(b, scope, point.steps + half) - reading(b, scope, point.steps)
-    primes.two_is_prime()
-    is_multiple(order, 2, half)
     corners.corner_after_steps(order, 2, point.steps, 1)
     unused = if corner(order, 2, point.steps) == 1 { point.steps } else { point.steps + half }
     far_side_reads_zero(a, order, unused)
     far_side_reads_zero(b, order, unused)
   }
 
-  scope.is_unmoved_by_nothing()
   prove every point in 0..order { held(a, order, point) == held(b, order, point) } by {
     settled.settled_is_unique(a, b, scope, point, 0)
   }
@@ -216,7 +191,6 @@ proof fn far_side_reads_zero(roots: [Root], order: Int, point: Int) {
   claim reading(roots, whole_circle(order), point) == 0
 
   scope = whole_circle(order)
-  primes.two_is_prime()
   prove every root in roots { scope.group(root.steps) != scope.group(point) } by {
     scope.group_shares_corner(2, root.steps, point)
   }
@@ -228,7 +202,6 @@ proof fn far_side_reads_zero(roots: [Root], order: Int, point: Int) {
   }
 
   readings.reading_is_local(roots, [], scope, point, 0)
-  readings.reading_of_nothing(scope, point)
 }
 
 // Whether each root is in range, and has a point to itself.
@@ -246,9 +219,6 @@ pub proof fn same_roots(a: [Root], b: [Root], order: Int) {
     holds_its_root(a, order, a[i])
     other = readings.root_at(b, order, a[i].steps)
     holds_its_root(b, order, other)
-    if other.steps != a[i].steps {
-      divisibility.divisor_is_no_larger(order, other.steps - a[i].steps)
-    }
   }
 }
 
@@ -257,17 +227,6 @@ proof fn holds_its_root(roots: [Root], order: Int, root: Root) {
   claim held(roots, order, root.steps) == root.coefficient
 
   (rest, last) = (roots[..roots.size - 1], roots[roots.size - 1])
-  readings.held_by_last(roots, order, root.steps)
-  is_multiple(0, order, 0)
-  prove every other in roots {
-    other.steps == root.steps or not divides(order, other.steps - root.steps)
-  } by {
-    divisibility.divisor_is_no_larger(order, other.steps - root.steps)
-  }
 
-  if last == root {
-    prove every other in rest { not divides(order, other.steps - root.steps) }
-  } else {
-    holds_its_root(rest, order, root)
-  }
+  if last != root { holds_its_root(rest, order, root) }
 }

@@ -9,7 +9,6 @@ pub proof fn dividing_makes_canonical(divided: Exact, number: Exact, factor: Int
   claim is_canonical(divided)
 
   scaling_stays_tidy(number.roots, divided.roots, 1, factor, number.order)
-  prove positions(divided.roots) == positions(number.roots)
   divisibility.gcd_of_scales(
     divided.denominator,
     coefficients(divided.roots),
@@ -26,7 +25,6 @@ pub proof fn negating_stays_canonical(negated: Exact, number: Exact) {
   claim is_canonical(negated)
 
   scaling_stays_tidy(negated.roots, number.roots, 1, -1, number.order)
-  prove positions(negated.roots) == positions(number.roots)
   signs_are_ignored(number.denominator, coefficients(number.roots), coefficients(negated.roots))
 }
 
@@ -82,11 +80,7 @@ pub proof fn zero_has_no_roots(number: Exact) {
     fraction_is_in_lowest_terms(number, Ratio { numerator: 0, denominator: 1 })
   }
 
-  if number.roots.size == 0 {
-    is_multiple(1, 1, 1)
-    prove every heights: Circle { number.is_level_with(Exact.fraction(0, 1), heights) }
-    exact.equal_by_heights(number, Exact.fraction(0, 1), 1)
-  }
+  if number.roots.size == 0 { is_multiple(1, 1, 1) }
 }
 
 pub proof fn rational_has_order_one(number: Exact) {
@@ -99,18 +93,7 @@ pub proof fn rational_has_order_one(number: Exact) {
     fraction_is_in_lowest_terms(number, ratio)
   }
 
-  if number.order == 1 {
-    order_one_is_a_fraction(number)
-    is_a_fraction(number, Ratio {
-      numerator: coefficients(number.roots).sum(),
-      denominator: number.denominator,
-    })
-  }
-}
-
-proof fn is_a_fraction(number: Exact, ratio: Ratio) {
-  require number.equals(Exact.fraction(ratio.numerator, ratio.denominator))
-  claim number.is_rational()
+  if number.order == 1 { order_one_is_a_fraction(number) }
 }
 
 pub proof fn order_one_is_a_fraction(number: Exact) {
@@ -122,26 +105,10 @@ pub proof fn order_one_is_a_fraction(number: Exact) {
 
   claim number.equals(Exact.fraction(coefficients(number.roots).sum(), number.denominator))
 
-  prove are_rising(number.roots) and every root in number.roots { is_in_range(root, 1) }
-
-  if number.roots.size > 1 { prove number.roots[0].steps < number.roots[1].steps }
   zero_has_no_roots(number)
-  exact.equals_itself(number)
 }
 
 pub proof fn simplest_forms() {
   claim is_canonical(Exact { order: 1, roots: [], denominator: 1 })
   claim is_canonical(Exact.fraction(1, 1)) and is_canonical(Exact.root(1, 4))
-
-  primes.two_is_prime()
-  is_multiple(4, 2, 2)
-  is_multiple(2, 2, 1)
-  divisibility.division_is(1, 2, 0, 1)
-  prove primes.power_in(1, 2) == 1 and primes.power_in(2, 2) == 2 and primes.power_in(4, 2) == 4
-  corners.share_is(4, 2, 1, 1, 0)
-  corners.corner_by_division(4, 2, 1)
-  corners.no_polygon_no_corner(1, 2, 0)
-  settled.lone_root_is_settled([], whole_circle(1))
-  settled.lone_root_is_settled(Exact.fraction(1, 1).roots, whole_circle(1))
-  settled.lone_root_is_settled(Exact.root(1, 4).roots, whole_circle(4))
 }

@@ -51,7 +51,6 @@ pub proof fn Circle.polygon_cancels(self, start: Int, step: Int, sides: Int) {
   claim @around(start, step, sides) == 0
 
   divisibility.is_multiple(@order(), sides, step)
-  divisibility.is_multiple(start - remainder(start, @order()), @order(), over(start, @order()))
   @around_repeats(start, remainder(start, @order()), step, sides)
 }
 
@@ -79,12 +78,6 @@ pub proof fn Circle.view_at(self, order: Int, stretch: Int, start: Int, point: I
   require order > 0, order * stretch.abs() == @order()
   claim @view(order, stretch, start).at(point) == @at(point * stretch + start)
 
-  turns = over(point, order)
-  divisibility.is_multiple(
-    order * stretch * turns,
-    @order(),
-    if stretch < 0 { -turns } else { turns },
-  )
   @repeats(point * stretch + start, remainder(point, order) * stretch + start)
 }
 
@@ -96,7 +89,6 @@ pub proof fn Circle.view_is_balanced(self, order: Int, stretch: Int, start: Int)
   prove every sides in 2..order + 1 {
     if is_prime(sides) and divides(sides, order) { @view(order, stretch, start).balances(sides) }
   } by {
-    divisibility.is_multiple(@order(), sides, over(order, sides) * stretch.abs())
     @view_balances(order, stretch, start, sides)
   }
 }

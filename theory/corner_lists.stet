@@ -55,7 +55,6 @@ proof fn precedes_when_moved(scope: Scope, a: Int, a_move: Int, b: Int, b_move: 
   if not scope.is_empty() {
     precedes_when_moved(scope.smaller(), a, a_move, b, b_move)
     corners.corner_is_kept(scope.order, scope.sides(), a, a_move)
-    corners.corner_is_kept(scope.order, scope.sides(), b, b_move)
   }
 }
 
@@ -86,7 +85,6 @@ pub proof fn held_on_corner(roots: [Root], scope: Scope, corner: Int, point: Int
 
   if roots.last() is some(last) {
     held_on_corner(roots[..roots.size - 1], scope, corner, point)
-    readings.held_by_last(roots, scope.order, scope.at_corner(point, corner))
     same_point_on_corner(scope, corner, last.steps, point)
   }
 }
@@ -98,11 +96,7 @@ proof fn same_point_on_corner(scope: Scope, corner: Int, a: Int, b: Int) {
 
   (step, there) = (scope.step(), scope.at_corner(b, corner))
   scope.reaches_corner(b, corner)
-  is_multiple(a - there - (remainder(a, step) - b), step, over(a, step) - corner + scope.corner(b))
   divisibility.divides_sum(step, a - there - (remainder(a, step) - b), remainder(a, step) - b)
-  if divides(scope.order, a - there) {
-    is_multiple(a - there, step, over(a - there, scope.order) * scope.sides())
-  }
 
   if divides(step, a - there) {
     steps = over(a - there, step)
@@ -126,7 +120,6 @@ pub proof fn corner_list_is_arranged(roots: [Root], group: Group, corner: Int) {
     rest = roots[..roots.size - 1]
     corner_list_is_arranged(rest, group, corner)
     scope.steps_stay_in_group(last.steps, -over(last.steps, scope.step()))
-    prove scope.step() <= scope.order
     if scope.corner(last.steps) == corner { corner_list_precedes(rest, scope, last.steps) }
   }
 }
@@ -172,11 +165,8 @@ pub proof fn lists_show_likeness(roots: [Root], group: Group, i: Int, j: Int) {
     } by {
       held_on_corner(roots, scope, i, point)
       held_on_corner(roots, scope, j, point)
-      if scope.group(point) == scope.group(group.point) {
-        settled.alike_at(roots, scope, group.point, i, j, Point { steps: point })
-      } else {
+      if scope.group(point) != scope.group(group.point) {
         scope.reaches_corner(point, i)
-        scope.reaches_corner(point, j)
         settled.nothing_in_other_groups(roots, scope, scope.at_corner(point, i))
         settled.nothing_in_other_groups(roots, scope, scope.at_corner(point, j))
       }
@@ -224,7 +214,6 @@ pub proof fn held_around(root: Root, group: Group, count: Int, point: Int) {
   (step, place) = (scope.step(), remainder(point, scope.order))
   last = root.steps + step * (count - 1)
   held_around(root, group, count - 1, point)
-  prove 0 <= last < scope.order
   divisibility.division_is(last, scope.order, 0, last)
   divisibility.same_remainder(scope.order, last, point)
   divisibility.division_is(root.steps, step, 0, root.steps)
@@ -250,7 +239,6 @@ pub proof fn negatives_stay_in_group(root: Root, group: Group, count: Int) {
   if count > 0 {
     negatives_stay_in_group(root, group, count - 1)
     group.scope.steps_stay_in_group(root.steps, count - 1)
-    prove 0 <= root.steps + group.scope.step() * (count - 1) < group.scope.order
   }
 }
 
@@ -271,17 +259,6 @@ pub spec fn have_same_readings(a: [Root], b: [Root], scope: Scope) -> Bool {
   every point: Point {
     reading(a, scope, point.steps) == reading(b, scope, point.steps)
   }
-}
-
-proof fn same_readings_at(a: [Root], b: [Root], scope: Scope, point: Point) {
-  require have_same_readings(a, b, scope)
-  claim reading(a, scope, point.steps) == reading(b, scope, point.steps)
-}
-
-proof fn less_at(after: [Root], before: [Root], common: [Root], scope: Scope, point: Point) {
-  require is_less_at_corners(after, before, common, scope)
-  claim held(after, scope.order, point.steps)
-    == held(before, scope.order, point.steps) - held(common, scope.step(), point.steps)
 }
 
 // The subtraction empties the commonest corner, and doesn't change which one that is.
@@ -311,18 +288,14 @@ pub proof fn subtraction_settles(
   } by {
     readings.reading_by_largest(subtracted, scope, other.steps)
     readings.reading_by_largest(after, scope, other.steps)
-    same_readings_at(after, subtracted, smaller, Point { steps: other.steps + scope.step() })
   }
 
-  scope.is_unmoved_by_nothing()
   settled.readings_decide_commonest(before, after, scope, point, 0)
   prove every other: Point {
     held(subtracted, scope.order, scope.at_corner(other.steps, corner)) == 0
   } by {
     there = scope.at_corner(other.steps, corner)
-    scope.reaches_corner(other.steps, corner)
     held_on_corner(before, scope, corner, there)
-    less_at(subtracted, before, on_corner(before, scope, corner), scope, Point { steps: there })
   }
 
   prove every other: Point {
@@ -339,7 +312,6 @@ pub proof fn subtraction_settles(
     } by {
       scope.group_splits(near.steps, there)
       settled.bare_reads_zero(subtracted, scope, point, near.steps)
-      readings.reading_of_nothing(smaller, near.steps)
     }
 
     settled.lone_root_is_settled([], smaller)
@@ -359,12 +331,6 @@ pub proof fn settled_group_is_settled(roots: [Root], group: Group) {
 
   prove every point: Point { is_settled_at(roots, scope, point.steps) } by {
     if scope.group(point.steps) == scope.group(group.point) {
-      prove every i in 0..scope.sides() {
-        every j in 0..scope.sides() {
-          are_alike(roots, scope, point.steps, i, j) == are_alike(roots, scope, group.point, i, j)
-        }
-      }
-
       settled.same_commonest(roots, scope, point.steps, roots, scope, group.point)
     } else {
       settled.empty_group_is_settled(roots, scope, point.steps)
@@ -410,13 +376,4 @@ pub proof fn next_corner_joins(earlier: [Root], next: [Root], group: Group, poin
   }
 
   settled.joining_stays_settled(earlier, next, scope.smaller())
-  all = earlier + next
-  prove every j in 0..all.size {
-    every i in 0..j { precedes(scope, all[i].steps, all[j].steps) }
-  } by {
-    prove scope.corner(all[j].steps) == scope.corner(point) or j < earlier.size
-    if i >= earlier.size {
-      prove precedes(scope.smaller(), next[i - earlier.size].steps, next[j - earlier.size].steps)
-    }
-  }
 }

@@ -29,12 +29,6 @@ proof fn share_is_right(order: Int, prime: Int, point: Int) {
   (power, rest) = (power_in(order, prime), rest_of(order, prime))
   splits(order, prime)
   primes.power_is_coprime(order, prime, rest)
-  (x, y) = bezout(power, rest)
-  is_multiple(
-    point - share(order, prime, point) * rest,
-    power,
-    point * x + over(point * y, power) * rest,
-  )
 }
 
 // Any numerator that leaves the other primes' fractions is the share.
@@ -50,10 +44,7 @@ pub proof fn share_is(order: Int, prime: Int, point: Int, numerator: Int, turns:
   error = share(order, prime, point) - numerator
   splits(order, prime)
   primes.power_is_coprime(order, prime, rest)
-  share_is_right(order, prime, point)
-  is_multiple(rest * error, power, turns - turns_of(order, prime, point))
   divisibility.coprime_factor_is_ignored(power, rest, error)
-  if error != 0 { divisibility.divisor_is_no_larger(power, error) }
 }
 
 spec fn turns_of(order: Int, prime: Int, point: Int) -> Int {
@@ -78,7 +69,6 @@ pub proof fn corner_by_division(order: Int, prime: Int, point: Int) {
   claim corner(order, prime, point) == over(share(order, prime, point), lower)
 
   numerator = share(order, prime, point)
-  prove power_in(order, prime) == prime * lower
   division_is(
     numerator * prime,
     prime * lower,
@@ -102,9 +92,7 @@ pub proof fn corner_after_steps(order: Int, prime: Int, point: Int, steps: Int) 
   corner_by_division(order, prime, there)
   is_multiple(order, prime, lower * rest)
   next = remainder(digit, prime) * lower + remainder(numerator, lower)
-  prove next == numerator + steps * lower - over(digit, prime) * prime * lower
   share_is(order, prime, there, next, turns_of(order, prime, point) + over(digit, prime) * rest)
-  division_is(next, lower, remainder(digit, prime), remainder(numerator, lower))
 }
 
 // A point has the same corner in a finer circle.
@@ -137,6 +125,4 @@ pub proof fn corner_in_finer_circle(order: Int, prime: Int, point: Int, factor: 
 pub proof fn no_polygon_no_corner(order: Int, prime: Int, point: Int) {
   require not divides(prime, order)
   claim corner(order, prime, point) == 0
-
-  prove power_in(order, prime) == 1
 }

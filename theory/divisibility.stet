@@ -36,8 +36,6 @@ pub proof fn division_is(n: Int, divisor: Int, quotient: Int, rest: Int) {
 pub proof fn is_multiple(n: Int, divisor: Int, times: Int) {
   require divisor > 0, n == times * divisor
   claim divides(divisor, n) and over(n, divisor) == times
-
-  division_is(n, divisor, times, 0)
 }
 
 pub proof fn divides_sum(divisor: Int, a: Int, b: Int) {
@@ -47,21 +45,16 @@ pub proof fn divides_sum(divisor: Int, a: Int, b: Int) {
   claim remainder(a + b, divisor) == remainder(b, divisor)
 
   division_is(a + b, divisor, over(a, divisor) + over(b, divisor), remainder(b, divisor))
-  division_is(b - a, divisor, over(b, divisor) - over(a, divisor), remainder(b, divisor))
 }
 
 pub proof fn divides_multiple(divisor: Int, n: Int, factor: Int) {
   require divides(divisor, n)
   claim divides(divisor, n * factor)
-
-  is_multiple(n * factor, divisor, over(n, divisor) * factor)
 }
 
 pub proof fn divides_in_turn(a: Int, b: Int, c: Int) {
   require divides(a, b), divides(b, c)
   claim divides(a, c) and over(c, a) == over(c, b) * over(b, a)
-
-  is_multiple(c, a, over(c, b) * over(b, a))
 }
 
 pub proof fn divisor_is_no_larger(divisor: Int, n: Int) {
@@ -100,30 +93,20 @@ pub proof fn divides_gcd(divisor: Int, a: Int, b: Int) {
   claim divides(divisor, gcd(a, b)) == (divides(divisor, a) and divides(divisor, b))
 
   if divisor <= 0 { return }
-  is_multiple(0, divisor, 0)
-  divides_sum(divisor, 0, a)
-  sign_is_ignored(divisor, a)
   sign_is_ignored(divisor, b)
   if b == 0 { return }
   divides_gcd(divisor, b.abs(), remainder(a, b.abs()))
-  if divides(divisor, b) {
-    divides_multiple(divisor, b.abs(), over(a, b.abs()))
-    divides_sum(divisor, b.abs() * over(a, b.abs()), a)
-  }
+  if divides(divisor, b) { divides_sum(divisor, b.abs() * over(a, b.abs()), a) }
 }
 
 pub proof fn sign_is_ignored(divisor: Int, n: Int) {
   claim divides(divisor, -n) == divides(divisor, n)
-
-  if divides(divisor, n) { divides_multiple(divisor, n, -1) }
-  if divides(divisor, -n) { divides_multiple(divisor, -n, -1) }
 }
 
 pub proof fn gcd_divides(a: Int, b: Int) {
   require a != 0 or b != 0
   claim divides(gcd(a, b), a) and divides(gcd(a, b), b)
 
-  is_multiple(gcd(a, b), gcd(a, b), 1)
   divides_gcd(gcd(a, b), a, b)
 }
 
@@ -133,8 +116,6 @@ pub proof fn gcd_is(a: Int, b: Int, divisor: Int) {
   claim gcd(a, b) == divisor
 
   divides_gcd(divisor, a, b)
-  divisor_is_no_larger(divisor, gcd(a, b))
-  divisor_is_no_larger(gcd(a, b), divisor)
 }
 
 // Euclid's lemma.
@@ -152,12 +133,9 @@ pub proof fn euclid_step(a: Int, b: Int, times: Int) {
   if a == 0 and b == 0 { return }
   rest = a - times * b
   gcd_divides(a, b)
-  divides_multiple(gcd(a, b), b, times)
   divides_sum(gcd(a, b), b * times, a)
   divides_gcd(gcd(a, b), b, rest)
   gcd_divides(b, rest)
-  divides_multiple(gcd(b, rest), b, times)
-  divides_sum(gcd(b, rest), b * times, rest)
   gcd_is(a, b, gcd(b, rest))
 }
 
@@ -211,33 +189,21 @@ pub proof fn gcd_of_divides(first: Int, numbers: [Int]) {
   claim divides(gcd_of(first, numbers), first)
   claim every n in numbers { divides(gcd_of(first, numbers), n) }
 
-  is_multiple(first, first, 1)
   if numbers.last() is some(last) {
     rest = numbers[..numbers.size - 1]
     gcd_of_divides(first, rest)
     gcd_divides(gcd_of(first, rest), last)
-    divides_in_turn(gcd_of(first, numbers), gcd_of(first, rest), first)
-    prove every n in rest { divides(gcd_of(first, numbers), n) } by {
-      divides_in_turn(gcd_of(first, numbers), gcd_of(first, rest), n)
-    }
   }
 }
 
 pub proof fn same_remainder(divisor: Int, a: Int, b: Int) {
   require divisor > 0
   claim (remainder(a, divisor) == remainder(b, divisor)) == divides(divisor, a - b)
-
-  if divides(divisor, a - b) { divides_sum(divisor, a - b, b) }
-  if remainder(a, divisor) == remainder(b, divisor) {
-    is_multiple(a - b, divisor, over(a, divisor) - over(b, divisor))
-  }
 }
 
 pub proof fn factor_cancels(divisor: Int, n: Int, factor: Int) {
   require divisor > 0, factor > 0
   claim divides(divisor * factor, n * factor) == divides(divisor, n)
-
-  division_is(n * factor, divisor * factor, over(n, divisor), remainder(n, divisor) * factor)
 }
 
 pub proof fn same_multiple(factor: Int, a: Int, b: Int) {

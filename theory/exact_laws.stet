@@ -50,8 +50,6 @@ pub proof fn height_of_plus(a: Exact, b: Exact, heights: Circle, turn: Int) {
 
 pub proof fn height_of_negated(a: Exact, heights: Circle, turn: Int) {
   claim a.negated().height(heights, turn) == -a.height(heights, turn)
-
-  total_of_moved(a.roots, 1, 0, -1, heights, over(heights.order(), a.order), turn)
 }
 
 // Gives each point the height of this number's product with it.
@@ -83,9 +81,7 @@ pub proof fn height_of_times(a: Exact, b: Exact, heights: Circle, turn: Int) {
   claim a.times(b).height(heights, turn) == a.height(b.applied_to(heights), turn)
 
   order = lcm(a.order, b.order)
-  divisibility.lcm_divides(a.order, b.order, heights.order())
   divisibility.divides_in_turn(a.order, order, heights.order())
-  divisibility.divides_in_turn(b.order, order, heights.order())
   total_of_products(
     a.roots,
     over(order, a.order),
@@ -112,7 +108,6 @@ proof fn total_of_products(
 
   if left.last() is some(last) {
     total_of_products(left[..left.size - 1], left_stretch, b, right_stretch, heights, stretch, turn)
-    total_by_last(left, b.applied_to(heights), left_stretch * stretch, turn)
     total_of_moved(
       b.roots,
       right_stretch,
@@ -158,15 +153,6 @@ pub proof fn height_of_mirrored(a: Exact, heights: Circle) {
 pub proof fn equal_by_heights(a: Exact, b: Exact, order: Int) {
   require a.agrees_with(b, order)
   claim a.equals(b)
-
-  prove a.agrees_with(b, Division { order }.order)
-
-  found(a, b, Division { order })
-}
-
-proof fn found(a: Exact, b: Exact, division: Division) {
-  require a.agrees_with(b, division.order)
-  claim a.equals(b)
 }
 
 pub proof fn equals_itself(a: Exact) {
@@ -174,18 +160,11 @@ pub proof fn equals_itself(a: Exact) {
   claim a.equals(a)
 
   divisibility.is_multiple(a.order, a.order, 1)
-  equal_by_heights(a, a, a.order)
 }
 
 pub proof fn equals_both_ways(a: Exact, b: Exact) {
   require a.equals(b)
   claim b.equals(a)
-
-  prove every division: Division {
-    if a.agrees_with(b, division.order) { b.equals(a) }
-  } by {
-    equal_by_heights(b, a, division.order)
-  }
 }
 
 pub proof fn equals_in_turn(a: Exact, b: Exact, c: Exact) {
@@ -199,16 +178,12 @@ pub proof fn equals_in_turn(a: Exact, b: Exact, c: Exact) {
   } by {
     order = lcm(first.order, second.order)
     divisibility.divides_in_turn(a.order, first.order, order)
-    divisibility.divides_in_turn(c.order, second.order, order)
     prove every heights: Circle {
       if heights.is_balanced() and divides(order, heights.order()) { a.is_level_with(c, heights) }
     } by {
-      divisibility.lcm_divides(first.order, second.order, heights.order())
       prove a.height(heights, 0) * c.denominator * b.denominator
         == c.height(heights, 0) * a.denominator * b.denominator
     }
-
-    equal_by_heights(a, c, order)
   }
 }
 
@@ -233,19 +208,7 @@ pub proof fn plus_respects(a: Exact, b: Exact, c: Exact, d: Exact) {
     } by {
       finer_agrees(a, b, order, heights.order())
       finer_agrees(c, d, order, heights.order())
-      prove a.is_level_with(b, heights) and c.is_level_with(d, heights)
       height_of_plus(a, c, heights, 0)
-      height_of_plus(b, d, heights, 0)
-      fractions_add(
-        a.height(heights, 0),
-        a.denominator,
-        b.height(heights, 0),
-        b.denominator,
-        c.height(heights, 0),
-        c.denominator,
-        d.height(heights, 0),
-        d.denominator,
-      )
     }
 
     divisibility.lcm_divides(a.order, c.order, order)
@@ -254,22 +217,9 @@ pub proof fn plus_respects(a: Exact, b: Exact, c: Exact, d: Exact) {
   }
 }
 
-proof fn fractions_add(a: Int, p: Int, b: Int, q: Int, c: Int, r: Int, d: Int, s: Int) {
-  require a * q == b * p, c * s == d * r
-  claim (a * r + c * p) * (q * s) == (b * s + d * q) * (p * r)
-}
-
 pub proof fn finer_agrees(a: Exact, b: Exact, order: Int, finer: Int) {
   require a.agrees_with(b, order), divides(order, finer), finer > 0
   claim a.agrees_with(b, finer)
-
-  divisibility.divides_in_turn(a.order, order, finer)
-  divisibility.divides_in_turn(b.order, order, finer)
-  prove every heights: Circle {
-    if divides(finer, heights.order()) { divides(order, heights.order()) }
-  } by {
-    divisibility.divides_in_turn(order, finer, heights.order())
-  }
 }
 
 pub proof fn negated_respects(a: Exact, b: Exact) {
@@ -283,10 +233,7 @@ pub proof fn negated_respects(a: Exact, b: Exact) {
       if a.is_level_with(b, heights) { a.negated().is_level_with(b.negated(), heights) }
     } by {
       height_of_negated(a, heights, 0)
-      height_of_negated(b, heights, 0)
     }
-
-    equal_by_heights(a.negated(), b.negated(), division.order)
   }
 }
 
@@ -303,12 +250,9 @@ pub proof fn mirrored_respects(a: Exact, b: Exact) {
       }
     } by {
       heights.view_is_balanced(heights.order(), -1, 0)
-      prove a.is_level_with(b, heights.view(heights.order(), -1, 0))
       height_of_mirrored(a, heights)
       height_of_mirrored(b, heights)
     }
-
-    equal_by_heights(a.mirrored(), b.mirrored(), division.order)
   }
 }
 
@@ -316,13 +260,8 @@ pub proof fn times_respects(a: Exact, b: Exact, c: Exact, d: Exact) {
   require a.equals(b), c.equals(d)
   claim a.times(c).equals(b.times(d))
 
-  same_multiple(a, c, d)
   times_commutes(a, d)
-  equals_in_turn(a.times(c), a.times(d), d.times(a))
   same_multiple(d, a, b)
-  equals_in_turn(a.times(c), d.times(a), d.times(b))
-  times_commutes(d, b)
-  equals_in_turn(a.times(c), d.times(b), b.times(d))
 }
 
 proof fn same_multiple(factor: Exact, a: Exact, b: Exact) {
@@ -387,7 +326,6 @@ pub proof fn times_commutes(a: Exact, b: Exact) {
     if divides(order, heights.order()) { a.times(b).is_level_with(b.times(a), heights) }
   } by {
     height_of_times(a, b, heights, 0)
-    height_of_times(b, a, heights, 0)
     heights_commute(a, b, heights)
   }
 
@@ -446,26 +384,19 @@ pub proof fn times_associates(a: Exact, b: Exact, c: Exact) {
       a.times(b).times(c).is_level_with(a.times(b.times(c)), heights)
     }
   } by {
-    divisibility.lcm_divides(lcm(a.order, b.order), c.order, heights.order())
-    divisibility.lcm_divides(a.order, b.order, heights.order())
     divisibility.lcm_divides(b.order, c.order, heights.order())
     height_of_times(a.times(b), c, heights, 0)
     height_of_times(a, b, c.applied_to(heights), 0)
     height_of_times(a, b.times(c), heights, 0)
     prove every turn in 0..heights.order() {
       b.times(c).height(heights, turn) == b.height(c.applied_to(heights), turn)
-    } by {
-      height_of_times(b, c, heights, turn)
     }
 
     prove b.times(c).applied_to(heights) == b.applied_to(c.applied_to(heights))
   }
 
   divisibility.is_multiple(order, order, 1)
-  divisibility.lcm_divides(a.order, b.order, order)
-  divisibility.lcm_divides(b.order, c.order, order)
   divisibility.lcm_divides(a.order, lcm(b.order, c.order), order)
-  equal_by_heights(a.times(b).times(c), a.times(b.times(c)), order)
 }
 
 pub proof fn height_of_fraction(numerator: Int, denominator: Int, heights: Circle, turn: Int) {
@@ -485,8 +416,6 @@ pub proof fn times_one(a: Exact) {
     height_of_fraction(1, 1, a.applied_to(heights), 0)
     applied_at(a, heights, 0)
   }
-
-  equal_by_heights(one.times(a), a, order)
 }
 
 pub proof fn real_part_respects(a: Exact, b: Exact) {
@@ -495,7 +424,6 @@ pub proof fn real_part_respects(a: Exact, b: Exact) {
 
   mirrored_respects(a, b)
   plus_respects(a, b, a.mirrored(), b.mirrored())
-  equals_itself(Exact.fraction(1, 2))
   times_respects(
     a.plus(a.mirrored()),
     b.plus(b.mirrored()),
@@ -515,8 +443,6 @@ pub proof fn imaginary_part_respects(a: Exact, b: Exact) {
 pub proof fn applied_ignores_denominator(a: Exact, b: Exact, heights: Circle) {
   require a.order == b.order, a.roots == b.roots
   claim a.applied_to(heights) == b.applied_to(heights)
-
-  prove every turn in 0..heights.order() { a.height(heights, turn) == b.height(heights, turn) }
 }
 
 pub proof fn sum_respects(a: [Exact], b: [Exact]) {
@@ -545,9 +471,5 @@ pub proof fn fraction_cancels(numerator: Int, denominator: Int) {
   )
   prove every heights: Circle { fraction.is_level_with(lowest, heights) } by {
     height_of_fraction(numerator, denominator, heights, 0)
-    height_of_fraction(over(numerator, factor), lowest.denominator, heights, 0)
   }
-
-  divisibility.is_multiple(1, 1, 1)
-  equal_by_heights(fraction, lowest, 1)
 }

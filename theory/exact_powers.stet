@@ -8,7 +8,6 @@ pub proof fn factor_moves(a: Exact, b: Exact, factor: Exact) {
   times_associates(a, factor, b)
   times_commutes(factor, b)
   times_respects(a, a, factor.times(b), b.times(factor))
-  equals_in_turn(a.times(factor).times(b), a.times(factor.times(b)), a.times(b.times(factor)))
 }
 
 pub proof fn one_on_the_right(a: Exact, one: Exact) {
@@ -18,8 +17,6 @@ pub proof fn one_on_the_right(a: Exact, one: Exact) {
   times_commutes(a, one)
   times_respects(one, Exact.fraction(1, 1), a, a)
   times_one(a)
-  equals_in_turn(one.times(a), Exact.fraction(1, 1).times(a), a)
-  equals_in_turn(a.times(one), one.times(a), a)
 }
 
 pub proof fn fractions_are_inverses(a: Int, b: Int, c: Int, d: Int) {
@@ -40,8 +37,6 @@ pub proof fn fractions_are_inverses(a: Int, b: Int, c: Int, d: Int) {
     height_of_fraction(c, d, heights, 0)
     height_of_fraction(1, 1, heights, 0)
   }
-
-  equal_by_heights(left.times(right), Exact.fraction(1, 1), 1)
 }
 
 pub proof fn quotient_multiplies_back(
@@ -56,12 +51,6 @@ pub proof fn quotient_multiplies_back(
   times_respects(quotient, dividend.times(inverse), divisor, divisor)
   times_associates(dividend, inverse, divisor)
   one_on_the_right(dividend, inverse.times(divisor))
-  equals_in_turn(
-    quotient.times(divisor),
-    dividend.times(inverse).times(divisor),
-    dividend.times(inverse.times(divisor)),
-  )
-  equals_in_turn(quotient.times(divisor), dividend.times(inverse.times(divisor)), dividend)
 }
 
 pub proof fn power_of_product(product: Exact, a: Exact, b: Exact, exponent: Int) {
@@ -78,11 +67,6 @@ pub proof fn power_of_product(product: Exact, a: Exact, b: Exact, exponent: Int)
   power_of_product(product, a, b, exponent - 1)
   times_respects(product.power(exponent - 1), x.times(y), product, a.times(b))
   middle_factors_swap(x, y, a, b)
-  equals_in_turn(
-    product.power(exponent),
-    x.times(y).times(a.times(b)),
-    x.times(a).times(y.times(b)),
-  )
 }
 
 proof fn middle_factors_swap(a: Exact, b: Exact, c: Exact, d: Exact) {
@@ -93,16 +77,6 @@ proof fn middle_factors_swap(a: Exact, b: Exact, c: Exact, d: Exact) {
   times_respects(a, a, c.times(d).times(b), c.times(b.times(d)))
   times_associates(a, c, b.times(d))
   equals_both_ways(a.times(c).times(b.times(d)), a.times(c.times(b.times(d))))
-  equals_in_turn(
-    a.times(b).times(c.times(d)),
-    a.times(c.times(d).times(b)),
-    a.times(c.times(b.times(d))),
-  )
-  equals_in_turn(
-    a.times(b).times(c.times(d)),
-    a.times(c.times(b.times(d))),
-    a.times(c).times(b.times(d)),
-  )
 }
 
 proof fn exponents_add(a: Exact, m: Int, n: Int) {
@@ -119,11 +93,6 @@ proof fn exponents_add(a: Exact, m: Int, n: Int) {
   times_associates(a.power(m), a.power(n - 1), a)
   equals_both_ways(a.power(m).times(a.power(n - 1)).times(a), a.power(m).times(a.power(n)))
   times_respects(a.power(m).times(a.power(n - 1)), a.power(m + n - 1), a, a)
-  equals_in_turn(
-    a.power(m).times(a.power(n)),
-    a.power(m).times(a.power(n - 1)).times(a),
-    a.power(m + n),
-  )
 }
 
 // `product` is what the code made from two numbers that are powers of a base.
@@ -137,8 +106,6 @@ pub proof fn powers_multiply(product: Exact, a: Exact, b: Exact, base: Exact, m:
 
   times_respects(a, base.power(m), b, base.power(n))
   exponents_add(base, m, n)
-  equals_in_turn(product, a.times(b), base.power(m).times(base.power(n)))
-  equals_in_turn(product, base.power(m).times(base.power(n)), base.power(m + n))
 }
 
 pub proof fn first_power(a: Exact) {
@@ -155,11 +122,8 @@ pub proof fn powers_are_inverses(power: Exact, inverse: Exact, a: Exact, exponen
   (one, product) = (Exact.fraction(1, 1), inverse.power(exponent).times(a.power(exponent)))
   equals_both_ways(inverse.times(a), one)
   power_of_product(one, inverse, a, exponent)
-  equals_both_ways(one.power(exponent), product)
   power_of_one(exponent)
   times_respects(power, inverse.power(exponent), a.power(exponent), a.power(exponent))
-  equals_in_turn(product, one.power(exponent), one)
-  equals_in_turn(power.times(a.power(exponent)), product, one)
 }
 
 proof fn power_of_one(exponent: Int) {
@@ -169,6 +133,5 @@ proof fn power_of_one(exponent: Int) {
   if exponent > 0 {
     power_of_one(exponent - 1)
     one_on_the_right(one.power(exponent - 1), one)
-    equals_in_turn(one.power(exponent), one.power(exponent - 1), one)
   }
 }

@@ -10,19 +10,14 @@ pub proof fn squares_add_up_to_one(steps: Int, order: Int) {
 
   both = sine.times(sine).plus(cosine.times(cosine))
   fine = lcm(both.order, lcm(order, 4))
-  divisibility.is_multiple(fine, 1, fine)
   prove every heights: Circle {
     if heights.is_balanced() and divides(fine, heights.order()) {
       both.is_level_with(Exact.fraction(1, 1), heights)
     }
   } by {
-    divisibility.lcm_divides(both.order, lcm(order, 4), heights.order())
-    divisibility.lcm_divides(order, 4, heights.order())
     divisibility.lcm_divides(sine.times(sine).order, cosine.times(cosine).order, heights.order())
     (point, turned) = (Exact.root(steps, order), Exact.root(steps, order).times(Exact.root(-1, 4)))
     (angle, quarter) = (steps * over(heights.order(), order), over(heights.order(), 4))
-    root_is_at(steps, order, heights)
-    root_is_at(-1, 4, heights)
     turns_add(point, angle, Exact.root(-1, 4), -quarter, heights.order())
     square_of_real_part(point, angle, heights)
     square_of_real_part(turned, angle - quarter, heights)
@@ -41,8 +36,6 @@ proof fn opposites_cancel(heights: Circle, point: Int, half: Int) {
   require heights.is_balanced(), 2 * half == heights.order()
   claim heights.at(point) + heights.at(point + half) == 0
 
-  primes.two_is_prime()
-  divisibility.is_multiple(heights.order(), 2, half)
   heights.polygon_cancels(point, half, 2)
 }
 
@@ -53,11 +46,6 @@ spec fn is_at(number: Exact, point: Int, order: Int) -> Bool {
     and number.roots.size == 1
     and number.roots[0].coefficient == 1
     and number.roots[0].steps * over(order, number.order) == point
-}
-
-proof fn root_is_at(steps: Int, order: Int, heights: Circle) {
-  require divides(order, heights.order())
-  claim is_at(Exact.root(steps, order), steps * over(heights.order(), order), heights.order())
 }
 
 proof fn turns_add(a: Exact, a_point: Int, b: Exact, b_point: Int, order: Int) {
@@ -80,15 +68,11 @@ proof fn height_of_real_part(number: Exact, point: Int, heights: Circle, turn: I
 
   (twice, half) = (number.plus(number.mirrored()), Exact.fraction(1, 2))
   halved = half.applied_to(heights)
-  divisibility.is_multiple(heights.order(), 1, heights.order())
-  divisibility.lcm_divides(number.order, number.order, heights.order())
   divisibility.lcm_divides(twice.order, 1, heights.order())
   height_of_times(twice, half, heights, turn)
   height_of_plus(number, number.mirrored(), halved, turn)
   total_by_last(number.roots, halved, over(heights.order(), number.order), turn)
   total_by_last(number.mirrored().roots, halved, over(heights.order(), number.order), turn)
-  prove number.height(halved, turn) == halved.at(turn + point)
-  prove number.mirrored().height(halved, turn) == halved.at(turn - point)
   applied_at(half, heights, turn + point)
   applied_at(half, heights, turn - point)
   height_of_fraction(1, 2, heights, turn + point)

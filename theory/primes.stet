@@ -16,8 +16,6 @@ pub proof fn two_is_prime() { claim is_prime(2) }
 pub proof fn only_divisors(prime: Int, divisor: Int) {
   require is_prime(prime), divides(divisor, prime)
   claim divisor == 1 or divisor == prime
-
-  divisor_is_no_larger(divisor, prime)
 }
 
 pub proof fn prime_is_coprime(prime: Int, n: Int) {
@@ -25,17 +23,13 @@ pub proof fn prime_is_coprime(prime: Int, n: Int) {
   claim gcd(prime, n) == 1
 
   gcd_divides(prime, n)
-  only_divisors(prime, gcd(prime, n))
 }
 
 pub proof fn prime_divides_product(prime: Int, a: Int, b: Int) {
   require is_prime(prime)
   claim divides(prime, a * b) == (divides(prime, a) or divides(prime, b))
 
-  if divides(prime, b) { divides_multiple(prime, b, a) }
-  if divides(prime, a) {
-    divides_multiple(prime, a, b)
-  } else {
+  if not divides(prime, a) {
     prime_is_coprime(prime, a)
     if divides(prime, a * b) { divisibility.coprime_factor_is_ignored(prime, a, b) }
   }
@@ -64,12 +58,7 @@ pub proof fn splits(n: Int, prime: Int) {
   claim n == power_in(n, prime) * rest_of(n, prime) and divides(power_in(n, prime), n)
   claim rest_of(n, prime) > 0 and not divides(prime, rest_of(n, prime))
 
-  if divides(prime, n) {
-    splits(over(n, prime), prime)
-    is_multiple(n, power_in(n, prime), rest_of(over(n, prime), prime))
-  } else {
-    is_multiple(n, 1, n)
-  }
+  if divides(prime, n) { splits(over(n, prime), prime) }
 }
 
 pub proof fn power_of_product(a: Int, b: Int, prime: Int) {
@@ -99,8 +88,6 @@ pub proof fn power_is_coprime(n: Int, prime: Int, other: Int) {
     (a, b) = bezout(lower, other)
     (c, d) = bezout(prime, other)
     combination_is_one(prime * lower, a * c, other, b + a * lower * d)
-  } else {
-    combination_is_one(1, 1, other, 0)
   }
 }
 
@@ -110,7 +97,6 @@ proof fn combination_is_one(a: Int, x: Int, b: Int, y: Int) {
 
   gcd_divides(a, b)
   is_multiple(1, gcd(a, b), over(a, gcd(a, b)) * x + over(b, gcd(a, b)) * y)
-  divisor_is_no_larger(gcd(a, b), 1)
 }
 
 pub proof fn rest_is_coprime(n: Int, prime: Int) {

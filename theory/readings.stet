@@ -52,9 +52,7 @@ proof fn differences_at(heights: Circle, step: Int, point: Int) {
 
   rest = remainder(point, heights.order())
   heights.wraps(point)
-  is_multiple(point - rest, heights.order(), over(point, heights.order()))
   heights.repeats(point - step, rest - step)
-  prove differences(heights, step).at(point) == differences(heights, step).values[rest]
 }
 
 proof fn differences_around(heights: Circle, step: Int, start: Int, stride: Int, count: Int) {
@@ -83,9 +81,7 @@ pub proof fn differences_balance(heights: Circle, step: Int, sides: Int) {
     differences_around(heights, step, start, stride, sides)
     if heights.balances(sides) {
       heights.polygon_cancels(start, stride, sides)
-      heights.polygon_cancels(start - step, stride, sides)
     } else {
-      is_multiple(heights.order(), heights.order(), 1)
       heights.repeats(start + step * (sides - 1), start - step)
     }
   }
@@ -107,9 +103,6 @@ pub proof fn total_of_differences(roots: [Root], heights: Circle, step: Int, tur
   if roots.last() is some(last) {
     total_of_differences(roots[..roots.size - 1], heights, step, turn)
     differences_at(heights, step, last.steps + turn)
-    exact.total_by_last(roots, differences(heights, step), 1, turn)
-    exact.total_by_last(roots, heights, 1, turn - step)
-    exact.total_by_last(roots, heights, 1, turn)
   }
 }
 
@@ -158,9 +151,7 @@ pub proof fn reading_is_local(a: [Root], b: [Root], scope: Scope, point: Int, mo
 
   reading_by_largest(a, scope, point)
   reading_by_largest(b, scope, point + move)
-  if scope.is_empty() {
-    same_at(a, b, scope, point, move, Point { steps: point })
-  } else {
+  if not scope.is_empty() {
     next = point + scope.step()
     scope.steps_stay_in_group(point, 1)
     prove every other: Point {

@@ -72,11 +72,9 @@ proof fn Scope.span_leaves_out(self, prime: Int) {
   claim not divides(prime, @span())
 
   @span_by_largest()
-  if divides(prime, 1) { divisibility.divisor_is_no_larger(prime, 1) }
   if not @is_empty() {
     @smaller().span_leaves_out(prime)
     primes.prime_divides_product(prime, @smaller().span(), @sides())
-    if divides(prime, @sides()) { primes.only_divisors(@sides(), prime) }
   }
 }
 
@@ -90,7 +88,6 @@ pub proof fn Scope.spacing_fits(self) {
   }
 
   @span_by_largest()
-  is_multiple(@order, 1, @order)
   if not @is_empty() {
     smaller = @smaller()
     smaller.spacing_fits()
@@ -120,7 +117,6 @@ pub proof fn Scope.steps_stay_in_group(self, point: Int, steps: Int) {
 
   @spacing_fits()
   @span_by_largest()
-  is_multiple(@order, @sides(), @spacing() * @smaller().span())
   is_multiple(steps * @step(), @spacing(), steps * @smaller().span())
   @same_group(point + steps * @step(), point)
 }
@@ -141,12 +137,10 @@ pub proof fn Scope.group_shares_corner(self, prime: Int, a: Int, b: Int) {
 
   power = power_in(@order, prime)
   @spacing_fits()
-  @same_group(a, b)
   @span_leaves_out(prime)
   primes.splits(@order, prime)
   primes.power_is_coprime(@order, prime, @span())
   divisibility.coprime_factor_is_ignored(power, @span(), @spacing())
-  divides_in_turn(power, @spacing(), a - b)
   corners.corner_is_kept(@order, prime, b, a - b)
 }
 
@@ -178,7 +172,6 @@ pub proof fn Scope.group_splits(self, a: Int, b: Int) {
     corners.corner_after_steps(@order, sides, b, count * y)
     turns = over(@corner(b) + count * y, sides)
     prove count * y == turns * sides
-    is_multiple(between - b, @order, turns)
     smaller.turns_stay_in_group(between, b)
   }
 }
@@ -189,7 +182,6 @@ pub proof fn Scope.reaches_corner(self, point: Int, to: Int) {
 
   @steps_stay_in_group(point, to - @corner(point))
   corners.corner_after_steps(@order, @sides(), point, to - @corner(point))
-  divisibility.division_is(to, @sides(), 0, to)
 }
 
 // Whether a move leaves the corners of all the polygons alone.
@@ -199,13 +191,7 @@ pub spec fn Scope.is_unmoved_by(self, move: Int) -> Bool {
   }
 }
 
-pub proof fn Scope.is_unmoved_by_nothing(self) {
-  claim @is_unmoved_by(0)
-
-  prove every sides in 3..@limit { divides(power_in(@order, sides), 0) } by {
-    is_multiple(0, power_in(@order, sides), 0)
-  }
-}
+pub proof fn Scope.is_unmoved_by_nothing(self) { claim @is_unmoved_by(0) }
 
 pub proof fn Scope.steps_keep_smaller_corners(self, steps: Int) {
   require not @is_empty()
@@ -214,11 +200,9 @@ pub proof fn Scope.steps_keep_smaller_corners(self, steps: Int) {
   prove every sides in 3..@sides() {
     if has_polygon(@order, sides) { divides(power_in(@order, sides), steps * @step()) }
   } by {
-    if divides(sides, @sides()) { primes.only_divisors(@sides(), sides) }
     primes.splits(@order, sides)
     primes.power_is_coprime(@order, sides, @sides())
     divisibility.coprime_factor_is_ignored(power_in(@order, sides), @sides(), @step())
-    divides_multiple(power_in(@order, sides), @step(), steps)
   }
 }
 
@@ -258,8 +242,6 @@ proof fn Scope.extra_sides_are_ignored(self, factor: Int, move: Int) {
   if has_polygon(@order * factor, sides) and not has_polygon(@order, sides) {
     product = move * below.finer(factor).span()
     primes.prime_is_coprime(sides, @order)
-    divisibility.euclid_step(@order, sides, 0)
-    if divides(@order, product) { divides_multiple(@order, product, sides) }
     if divides(@order, sides * product) {
       divisibility.coprime_factor_is_ignored(@order, sides, product)
     }

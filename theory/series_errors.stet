@@ -16,9 +16,6 @@ proof fn division_rounds_alike(fine: Int, coarse: Int, zoom: Int, divisor: Int) 
 
   (large, small) = (over(fine, divisor), over(coarse, divisor))
   prove small * divisor * zoom <= coarse * zoom
-  prove (coarse + 1) * zoom <= (small + 1) * divisor * zoom
-  prove small * zoom * divisor < (large + 1) * divisor
-  prove large * divisor < (small + 1) * zoom * divisor
 }
 
 proof fn arctangent_range(power: Int, square: Int, degree: Int) {
@@ -29,7 +26,6 @@ proof fn arctangent_range(power: Int, square: Int, degree: Int) {
   if power > 0 {
     next = over(power, square)
     arctangent_range(next, square, degree + 2)
-    prove over(next, degree + 2) * degree <= power
   }
 }
 
@@ -51,9 +47,7 @@ proof fn arctangent_error(fine: Int, coarse: Int, zoom: Int, square: Int, degree
 
   arctangent_range(fine, square, degree)
   if coarse > 0 {
-    division_rounds_alike(fine, coarse, zoom, square)
     division_rounds_alike(fine, coarse, zoom, degree)
-    prove 2 * over(coarse, square) <= coarse
     arctangent_error(over(fine, square), over(coarse, square), zoom, square, degree + 2, bits - 1)
   }
 }
@@ -64,8 +58,6 @@ proof fn pi_error(bits: Int, zoom: Int) {
   spec scale = big.power(2, bits)
   claim is_near(pi(scale * zoom), pi(scale), zoom, 20 * (bits + 1))
 
-  division_rounds_alike(scale * zoom, scale, zoom, 5)
-  division_rounds_alike(scale * zoom, scale, zoom, 239)
   arctangent_error(over(scale * zoom, 5), over(scale, 5), zoom, 25, 1, bits)
   arctangent_error(over(scale * zoom, 239), over(scale, 239), zoom, 239 * 239, 1, bits)
 }
@@ -75,8 +67,6 @@ proof fn pi_range(scale: Int) {
   claim 0 <= pi(scale) and 5 * pi(scale) <= 16 * scale
 
   arctangent_range(over(scale, 5), 25, 1)
-  arctangent_range(over(over(scale, 5), 25), 25, 3)
-  arctangent_range(over(scale, 239), 239 * 239, 1)
 }
 
 pub spec fn angle_of(part: Int, whole: Int, scale: Int) -> Int { over(pi(scale) * part, whole) }
@@ -90,12 +80,7 @@ pub proof fn angle_range(part: Int, whole: Int, scale: Int) {
   claim 0 <= angle_of(part, whole, scale) and 5 * angle_of(part, whole, scale) <= 8 * scale
   claim 0 <= square_of(part, whole, scale) <= 3 * scale and pi(scale) >= 0
 
-  angle = angle_of(part, whole, scale)
   pi_range(scale)
-  prove 2 * angle * whole <= pi(scale) * whole
-  prove 0 <= angle and 5 * angle <= 8 * scale
-  prove 25 * angle * angle <= 64 * scale * scale
-  prove square_of(part, whole, scale) * scale <= 3 * scale * scale
 }
 
 proof fn angle_error(fine: Int, coarse: Int, zoom: Int, error: Int, part: Int, whole: Int) {
@@ -104,10 +89,7 @@ proof fn angle_error(fine: Int, coarse: Int, zoom: Int, error: Int, part: Int, w
 
   (large, small) = (over(fine * part, whole), over(coarse * part, whole))
   product_bound(fine - coarse * zoom, 2 * error * zoom, 2 * part, whole)
-  product_bound(coarse * part - small * whole, whole, zoom, zoom)
   prove 0 <= (coarse * part - small * whole) * zoom
-  prove whole <= whole * zoom
-  quotient_bound(large - small * zoom, whole, (error + 1) * zoom)
 }
 
 proof fn square_error(fine: Int, coarse: Int, zoom: Int, error: Int, scale: Int) {
@@ -119,11 +101,7 @@ proof fn square_error(fine: Int, coarse: Int, zoom: Int, error: Int, scale: Int)
   claim is_near(over(fine * fine, scale * zoom), over(coarse * coarse, scale), zoom, 4 * error + 1)
 
   (large, small) = (over(fine * fine, scale * zoom), over(coarse * coarse, scale))
-  prove 0 <= coarse * zoom <= 2 * scale * zoom
   product_bound(fine - coarse * zoom, error * zoom, fine + coarse * zoom, 4 * scale * zoom)
-  product_bound(coarse * coarse - small * scale, scale, zoom * zoom, zoom * zoom)
-  prove 0 <= (coarse * coarse - small * scale) * (zoom * zoom)
-  prove scale * zoom <= scale * zoom * zoom
   quotient_bound(large - small * zoom, scale * zoom, (4 * error + 1) * zoom)
 }
 
@@ -161,10 +139,6 @@ pub proof fn terms_shrink(term: Int, square: Int, scale: Int, degree: Int) {
   claim (next * (scale * divisor) + term * square).abs() <= scale * divisor
 
   product = over(term * square, scale)
-  prove divisor >= 12
-  product_bound(term, term.abs(), square, 3 * scale)
-  quotient_bound(product, scale, 3 * term.abs() + 1)
-  prove 12 * next.abs() <= product.abs()
   product_bound(next * divisor + product, divisor - 1, scale, scale)
 }
 
@@ -199,20 +173,15 @@ proof fn term_error(
   (unit, next_gap) = (scale * zoom * divisor, fine_next - next * zoom)
   carried = fine * error + 3 * scale * gap
   product_bound(fine, fine, fine_square - square * zoom, error * zoom)
-  product_bound(fine - coarse * zoom, gap, square * zoom, 3 * scale * zoom)
   product_bound(
     next * (scale * divisor) - coarse * square,
     scale * divisor,
     zoom * zoom,
     zoom * zoom,
   )
-  prove unit <= unit * zoom
-  prove (next_gap * unit).abs() <= carried * zoom + 2 * unit * zoom
   quotient_bound(next_gap * scale * divisor, zoom, carried + 2 * unit)
   excess = scale * next_gap.abs() - 2 * scale * zoom
   prove excess * divisor <= carried
-  prove carried >= 0
-  if excess > 0 { prove 12 * excess <= excess * divisor }
 }
 
 proof fn taylor_error(
@@ -245,7 +214,6 @@ proof fn taylor_error(
   claim scale * drift.abs()
     <= 2 * scale * (fine - signed(term, sign) * zoom).abs() + fine * error + 4 * scale * zoom * bits
 
-  prove fine * error >= 0 and scale * zoom * bits >= 0
   if term == 0 { return }
   divisor = (degree + 1) * (degree + 2)
   (fine_next, next) =
@@ -282,7 +250,6 @@ proof fn taylor_error(
   prove drift == gap - later
   prove scale * drift.abs() <= scale * gap.abs() + scale * later.abs()
   prove 4 * fine_next * error <= fine * error
-  prove scale * gap.abs() >= 0
 }
 
 spec fn signed(n: Int, sign: Int) -> Int {
@@ -297,12 +264,6 @@ proof fn fine_terms_shrink(term: Int, square: Int, scale: Int, degree: Int) {
   claim 0 <= 4 * next <= term
   claim taylor_from(term, square, scale, degree)
     == term - taylor_from(next, square, scale, degree + 2)
-
-  prove (degree + 1) * (degree + 2) >= 12
-  prove next >= 0
-  prove next * scale * 12 <= next * scale * ((degree + 1) * (degree + 2))
-  prove term * square <= term * 3 * scale
-  quotient_bound(4 * next, scale, term)
 }
 
 pub spec fn rounded_cosine(part: Int, whole: Int, scale: Int) -> Int {
@@ -337,11 +298,8 @@ pub proof fn cosine_error(part: Int, whole: Int, bits: Int, zoom: Int) {
   (first, fine_first) = (over(square, 2), over(fine_square, 2))
   taylor_error(fine_first, fine_square, -first, -1, square, scale, zoom, error, 2, bits + 1)
   gap = (fine_first - first * zoom).abs()
-  prove 2 * gap <= (error + 1) * zoom
   prove 2 * gap * scale <= (error + 1) * zoom * scale
   prove 2 * fine_first * error <= 3 * scale * zoom * error
   drift = acute_cosine(part, whole, scale * zoom) - rounded_cosine(part, whole, scale) * zoom
   prove 2 * scale * drift.abs() <= scale * zoom * (5 * error + 2 + 8 * (bits + 1))
-  prove scale * zoom * bits >= 0
-  quotient_bound(drift, scale, 128 * (bits + 1) * zoom)
 }

@@ -115,6 +115,4 @@ pub proof fn same_commonest(
       tally(a, a_scope, a_point, corner, end) == tally(b, b_scope, b_point, corner, end)
     }
   }
-
-  prove tallies(a, a_scope, a_point) == tallies(b, b_scope, b_point)
 }

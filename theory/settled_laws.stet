@@ -37,10 +37,7 @@ pub proof fn settled_on_each(roots: [Root], scope: Scope) {
   if scope.is_empty() { return }
   tight = scope.below(scope.sides() + 1)
   settled_on_each(roots, scope.smaller())
-  prove tight.sides() == scope.sides()
   if is_settled_on_largest(roots, scope) { limit_is_ignored(roots, scope, tight) }
-  if is_settled_on_largest(roots, tight) { limit_is_ignored(roots, tight, scope) }
-  prove is_settled_on(roots, scope.order, scope.sides()) == is_settled_on_largest(roots, scope)
 }
 
 // Sparse sums
@@ -83,7 +80,6 @@ proof fn most_are_bare(roots: [Root], scope: Scope, point: Int, used: [Int]) {
 
   winner = commonest(roots, scope, point)
   bare_count_is_large(roots, scope, point, used, scope.sides())
-  few_are_used(used, scope.sides())
   bare_corners_compete(roots, scope, point, scope.sides())
   tally_against_bare(roots, scope, point, winner, scope.sides())
   tally_grows(roots, scope, point, winner, winner + 1, scope.sides())
@@ -102,15 +98,7 @@ proof fn bare_count_is_large(roots: [Root], scope: Scope, point: Int, used: [Int
     every corner in 0..end { used.has(corner) or is_bare(roots, scope, point, corner) }
   claim bare_count(roots, scope, point, end) + used.count(corner => 0 <= corner < end) >= end
 
-  if end > 0 {
-    bare_count_is_large(roots, scope, point, used, end - 1)
-    prove used.count(corner => 0 <= corner < end)
-      == used.count(corner => 0 <= corner < end - 1) + used.count_of(end - 1)
-  }
-}
-
-proof fn few_are_used(used: [Int], end: Int) {
-  claim used.count(corner => 0 <= corner < end) <= used.size
+  if end > 0 { bare_count_is_large(roots, scope, point, used, end - 1) }
 }
 
 proof fn tally_against_bare(roots: [Root], scope: Scope, point: Int, corner: Int, end: Int) {
@@ -121,17 +109,7 @@ proof fn tally_against_bare(roots: [Root], scope: Scope, point: Int, corner: Int
     tally(roots, scope, point, corner, end) + bare_count(roots, scope, point, end) <= end
   }
 
-  if end > 0 {
-    tally_against_bare(roots, scope, point, corner, end - 1)
-    if is_bare(roots, scope, point, end - 1) {
-      like_bare_is_bare(roots, scope, point, end - 1, corner)
-    }
-  }
-}
-
-proof fn like_bare_is_bare(roots: [Root], scope: Scope, point: Int, bare: Int, corner: Int) {
-  require is_bare(roots, scope, point, bare)
-  claim are_alike(roots, scope, point, bare, corner) == is_bare(roots, scope, point, corner)
+  if end > 0 { tally_against_bare(roots, scope, point, corner, end - 1) }
 }
 
 proof fn tally_grows(roots: [Root], scope: Scope, point: Int, corner: Int, end: Int, later: Int) {
@@ -150,16 +128,6 @@ proof fn bare_corners_compete(roots: [Root], scope: Scope, point: Int, end: Int)
   if end > 0 {
     bare_corners_compete(roots, scope, point, end - 1)
     tally_against_bare(roots, scope, point, end - 1, end)
-    prove tallies(roots, scope, point)[end - 1] == tally(roots, scope, point, end - 1, end)
-  } else {
-    tally_grows(
-      roots,
-      scope,
-      point,
-      commonest(roots, scope, point),
-      0,
-      commonest(roots, scope, point) + 1,
-    )
   }
 }
 
@@ -214,7 +182,6 @@ pub proof fn settled_is_local(a: [Root], b: [Root], scope: Scope, point: Int) {
     }
   } by {
     scope.reaches_corner(other.steps, corner)
-    readings.same_at(a, b, scope, point, 0, Point { steps: scope.at_corner(other.steps, corner) })
   }
 
   prove every i in 0..scope.sides() {
@@ -238,7 +205,6 @@ pub proof fn reordering_stays_settled(a: [Root], b: [Root], scope: Scope) {
   if scope.is_empty() { return }
   reordering_stays_settled(a, b, scope.smaller())
   prove every point: Point { is_settled_at(b, scope, point.steps) } by {
-    settled_at(a, scope, point)
     settled_is_local(a, b, scope, point.steps)
   }
 }
@@ -266,7 +232,6 @@ pub proof fn joining_stays_settled(a: [Root], b: [Root], scope: Scope) {
   prove every point: Point { is_settled_at(a + b, scope, point.steps) } by {
     is_left = any root in a { scope.group(root.steps) == scope.group(point.steps) }
     (own, rest) = if is_left { (a, b) } else { (b, a) }
-    prove every root in rest { scope.group(root.steps) != scope.group(point.steps) }
     prove every other: Point {
       if scope.group(other.steps) == scope.group(point.steps) {
         held(own, scope.order, other.steps) == held(a + b, scope.order, other.steps)
@@ -275,7 +240,6 @@ pub proof fn joining_stays_settled(a: [Root], b: [Root], scope: Scope) {
       nothing_in_other_groups(rest, scope, other.steps)
     }
 
-    settled_at(own, scope, point)
     settled_is_local(own, a + b, scope, point.steps)
   }
 }

@@ -28,17 +28,12 @@ pub proof fn scaling_stays_settled(
   claim is_settled(fine, whole_circle(order * stretch)) == is_settled(coarse, whole_circle(order))
 
   settled_on_each(fine, whole_circle(order * stretch))
-  settled_on_each(coarse, whole_circle(order))
-  prove order <= order * stretch
   prove every sides in 3..order * stretch + 1 {
     is_settled_on(fine, order * stretch, sides) == is_settled_on(coarse, order, sides)
       and (sides <= order or not has_polygon(order, sides))
   } by {
     scope = Scope { order, limit: sides + 1 }
     if has_polygon(order, sides) {
-      divisibility.divisor_is_no_larger(sides, order)
-      divisibility.divides_multiple(sides, order, stretch)
-      prove scope.sides() == sides and scope.finer(stretch).sides() == sides
       scaling_on_largest(fine, coarse, stretch, factor, scope)
     } else if has_polygon(order * stretch, sides) {
       // Only the finer circle has this polygon, so every root is at its first corner.
@@ -62,7 +57,6 @@ proof fn scaling_on_largest(fine: [Root], coarse: [Root], stretch: Int, factor: 
   finer = scope.finer(stretch)
   if is_settled_on_largest(fine, finer) {
     prove every point: Point { is_settled_at(coarse, scope, point.steps) } by {
-      settled_at(fine, finer, Point { steps: point.steps * stretch })
       scaling_at(fine, coarse, stretch, factor, scope, point.steps * stretch, point.steps)
     }
   }
@@ -70,7 +64,6 @@ proof fn scaling_on_largest(fine: [Root], coarse: [Root], stretch: Int, factor: 
   if is_settled_on_largest(coarse, scope) {
     prove every point: Point { is_settled_at(fine, finer, point.steps) } by {
       if fine.find_where(root => finer.group(root.steps) == finer.group(point.steps)) is some(i) {
-        settled_at(coarse, scope, Point { steps: coarse[i].steps })
         scaling_at(fine, coarse, stretch, factor, scope, point.steps, coarse[i].steps)
       } else {
         empty_group_is_settled(fine, finer, point.steps)
@@ -109,7 +102,6 @@ proof fn scaling_at(
       } by {
         scope.groups_in_finer_circle(stretch, other.steps, point)
         alike_at(fine, finer, fine_point, i, j, Point { steps: other.steps * stretch })
-        is_multiple(other.steps * stretch, stretch, other.steps)
         scaled_corner(fine, coarse, stretch, factor, scope, other.steps * stretch, i)
         scaled_corner(fine, coarse, stretch, factor, scope, other.steps * stretch, j)
         at_i = held(coarse, scope.order, scope.at_corner(other.steps, i))
@@ -181,7 +173,6 @@ proof fn scaling_keeps_bare(
     } by {
       scaled_corner(fine, coarse, stretch, factor, scope, other.steps, corner)
       scope.groups_in_finer_circle(stretch, over(other.steps, stretch), point)
-      bare_at(coarse, scope, point, corner, Point { steps: over(other.steps, stretch) })
     }
   }
 }
@@ -209,8 +200,6 @@ proof fn scaled_corner(
   finer = scope.finer(stretch)
   there = finer.at_corner(point, corner)
   is_multiple(finer.order, scope.sides(), scope.step() * stretch)
-  is_multiple(there - point, stretch, (corner - finer.corner(point)) * scope.step())
-  divisibility.divides_sum(stretch, there - point, point)
   scaled_point(fine, coarse, stretch, factor, scope.order, there)
   if divides(stretch, point) {
     corners.corner_in_finer_circle(scope.order, scope.sides(), over(point, stretch), stretch)
@@ -233,14 +222,5 @@ proof fn scaled_point(
   if fine.size == 0 { return }
   last = fine.size - 1
   scaled_point(fine[..last], coarse[..last], stretch, factor, order, point)
-  readings.held_by_last(fine, order * stretch, point)
-  readings.held_by_last(coarse, order, over(point, stretch))
   divisibility.factor_cancels(order, coarse[last].steps - over(point, stretch), stretch)
-  if divides(order * stretch, fine[last].steps - point) {
-    is_multiple(
-      point,
-      stretch,
-      coarse[last].steps - over(fine[last].steps - point, order * stretch) * order,
-    )
-  }
 }

@@ -14,11 +14,6 @@ pub spec fn read_the_same(a: [Root], b: [Root], scope: Scope, point: Int, move: 
   }
 }
 
-proof fn same_reading_at(a: [Root], b: [Root], scope: Scope, point: Int, move: Int, other: Point) {
-  require read_the_same(a, b, scope, point, move), scope.group(other.steps) == scope.group(point)
-  claim reading(a, scope, other.steps) == reading(b, scope, other.steps + move)
-}
-
 pub proof fn settled_is_unique(a: [Root], b: [Root], scope: Scope, point: Int, move: Int) {
   require is_settled(a, scope), is_settled(b, scope)
   require scope.is_unmoved_by(move), read_the_same(a, b, scope, point, move)
@@ -26,7 +21,6 @@ pub proof fn settled_is_unique(a: [Root], b: [Root], scope: Scope, point: Int, m
   claim held(a, scope.order, point) == held(b, scope.order, point + move)
 
   if scope.is_empty() {
-    same_reading_at(a, b, scope, point, move, Point { steps: point })
     readings.reading_by_largest(a, scope, point)
     readings.reading_by_largest(b, scope, point + move)
     return
@@ -35,8 +29,6 @@ pub proof fn settled_is_unique(a: [Root], b: [Root], scope: Scope, point: Int, m
   smaller = scope.smaller()
   readings_decide_commonest(a, b, scope, point, move)
   bare = commonest(a, scope, point)
-  settled_at(a, scope, Point { steps: point })
-  settled_at(b, scope, Point { steps: point + move })
   prove every other: Point {
     if smaller.group(other.steps) == smaller.group(point) {
       reading(a, smaller, other.steps) == reading(b, smaller, other.steps + move)
@@ -124,8 +116,6 @@ proof fn reads_the_same_back(a: [Root], b: [Root], scope: Scope, point: Int, mov
 
   prove every sides in 3..scope.limit {
     if has_polygon(scope.order, sides) { divides(primes.power_in(scope.order, sides), -move) }
-  } by {
-    divisibility.sign_is_ignored(primes.power_in(scope.order, sides), move)
   }
 
   prove every other: Point {
@@ -134,7 +124,6 @@ proof fn reads_the_same_back(a: [Root], b: [Root], scope: Scope, point: Int, mov
     }
   } by {
     scope.groups_move_together(other.steps - move, point, move)
-    same_reading_at(a, b, scope, point, move, Point { steps: other.steps - move })
   }
 }
 
@@ -162,7 +151,6 @@ proof fn gap_is_constant(
   gap_is_constant(a, b, scope, point, move, start, fewer)
   lower = start + min(steps, fewer) * scope.step()
   scope.steps_stay_in_group(start, min(steps, fewer))
-  same_reading_at(a, b, scope, point, move, Point { steps: lower })
   readings.reading_by_largest(a, scope, lower)
   readings.reading_by_largest(b, scope, lower + move)
 }
@@ -178,11 +166,9 @@ pub proof fn bare_reads_zero(roots: [Root], scope: Scope, point: Int, there: Int
     }
   } by {
     scope.group_splits(near.steps, there)
-    bare_at(roots, scope, point, scope.corner(there), near)
   }
 
   readings.reading_is_local(roots, [], scope.smaller(), there, 0)
-  readings.reading_of_nothing(scope.smaller(), there)
 }
 
 proof fn alike_reads_the_same(roots: [Root], scope: Scope, point: Int, there: Int, corner: Int) {
@@ -198,7 +184,6 @@ proof fn alike_reads_the_same(roots: [Root], scope: Scope, point: Int, there: In
     }
   } by {
     scope.group_splits(near.steps, there)
-    alike_at(roots, scope, point, scope.corner(there), corner, near)
   }
 
   readings.reading_is_local(roots, roots, scope.smaller(), there, across)
