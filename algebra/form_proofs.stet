@@ -13,6 +13,10 @@ proof fn roots_of_parts(all: [Term], start: [Term]) {
 
 // Runs
 
+spec fn runs_in(keyed: [Keyed]) -> [[Term]] {
+  keyed.chunks_by(item => item.key).map(run => run.map(item => item.term))
+}
+
 spec fn are_runs_of(runs: [[Term]], keyed: [Keyed]) -> Bool {
   (every run in runs { run.size > 0 })
     and (any keys: Keys { are_keys_of(keys.rising, runs, keyed) })

@@ -157,14 +157,14 @@ fn settled_terms(sum: Sum) -> List<Term> {
   proof spacing_is_right(polygons, scope)
   proof settling.lone_root_is_settled([], scope)
 
-  terms = folded_terms(sum)
-  keyed = terms.map(term => Keyed { key: term.exponent.floor_mod(spacing), term })
-  spec items = keyed
-  groups = runs_of(keyed)
+  var keyed = folded_terms(sum).map(term => Keyed { key: term.exponent.floor_mod(spacing), term })
+  spec (items, terms) = (keyed, keyed.map(item => item.term))
+  sort_by_key(edit keyed)
+  spec groups = runs_in(keyed)
   var settled = List<Term>()
   proof all_are_balanced(polygons, sum.order)
   proof runs_by_rank(groups, items, terms, term => scope.group(term.exponent.value()))
-  for at, linked in groups {
+  for at, run in keyed.chunks_by(item => item.key) {
     invariant are_settled_groups(roots_of(settled), terms, scope)
     invariant every root in roots_of(settled) {
       every later in at..groups.size {
@@ -178,6 +178,8 @@ fn settled_terms(sum: Sum) -> List<Term> {
       }
     }
 
+    linked = run.map(item => item.term)
+    prove linked == groups[at]
     spec (earlier, group) = (settled, Group { scope, point: linked[0].exponent.value() })
     settle(linked, polygons, edit settled, proof_only(group))
     proof roots_of_parts(settled, earlier)
@@ -200,15 +202,11 @@ fn settled_terms(sum: Sum) -> List<Term> {
 // A key is worked out before the sort, which is only proved to sort if its comparison can't panic.
 data Keyed { key: Whole, term: Term }
 
-// Returns the terms for each key, in the order of the keys.
-fn runs_of(take keyed: List<Keyed>) -> List<List<Term>> {
-  claim are_runs_of(result, keyed)
+fn sort_by_key(edit keyed: List<Keyed>) {
+  claim are_runs_of(runs_in(keyed), old keyed)
 
-  spec unsorted = keyed
   keyed.sort_with((a, b) => a.key.is_less_than(b.key))
-  runs = keyed.chunks_by(item => item.key).map(run => run.map(item => item.term))
-  proof sorted_chunks_are_runs(runs, keyed, unsorted)
-  runs
+  proof sorted_chunks_are_runs(runs_in(keyed), keyed, old keyed)
 }
 
 // Brings the exponents into range. Opposite roots are each other's negatives, so of each such pair,
@@ -329,13 +327,14 @@ fn settle_corners(
 
   decreases 2 * smaller.size + 1
 
-  keyed = terms.map(term => Keyed { key: :small(polygon.corner(term.exponent)), term })
+  var keyed = terms.map(term => Keyed { key: :small(polygon.corner(term.exponent)), term })
   spec items = keyed
-  corners = runs_of(keyed)
+  sort_by_key(edit keyed)
+  spec corners = runs_in(keyed)
   var settled = List<Term>()
   proof runs_by_rank(corners, items, terms, term => group.scope.corner(term.exponent.value()))
   proof settling.lone_root_is_settled([], group.scope.smaller())
-  for at, corner in corners {
+  for at, run in keyed.chunks_by(item => item.key) {
     // The corners come in order, so each one's terms can follow those before it.
     invariant group.has_settled_corners(roots_of(settled))
     invariant every heights: Circle {
@@ -344,6 +343,8 @@ fn settle_corners(
       }
     }
 
+    corner = run.map(item => item.term)
+    prove corner == corners[at]
     spec (earlier, point) = (settled, corner[0].exponent.value())
     proof corner_is_a_group(corner, group)
     settle(corner, smaller, edit settled, proof_only(group.part_with(point)))
