@@ -51,19 +51,32 @@ Time and memory follow the number of terms, and not the division, so `cos(1, 1_0
 | Order | `add` | `mul` | `div` | `to_point` |
 |-|-|-|-|-|
 | 5 | 0.7 µs | 1.3 µs | 11 µs | 16 µs |
-| 360 | 40 µs | 0.2 ms | 5 ms | 0.5 ms |
+| 360 | 30 µs | 0.2 ms | 5 ms | 0.5 ms |
 | 1009 | 0.2 ms | 11 ms | 4 s | 3 ms |
 
 Division is the call to watch. The inverse of even two terms can have nearly as many terms as its order, so dividing by `cos(1, 1_000_000_007)` would run out of memory. The package sets no limits, so limit the divisions and exponents that strangers choose.
 
 ## What's proved, and what's tested
-These are proved, for calls that return:
-- Adding, subtracting, multiplying, dividing and comparing the whole numbers inside a value is exact at any size. Their greatest common divisors are only tested.
-- The step that gathers and cancels a sum's terms never changes its value. That it only merges terms of the same root is checked on every call. Dividing out common factors afterward is only tested.
-- `div`, `inverse` and a negative `pow` fail exactly when `is_zero` is true of the divisor. `sign` fails exactly when `is_real` is false, and otherwise gives 0 exactly when `is_zero` is true. That those two tests are right is only tested.
+These are proved at any order and for coefficients of any size, for calls that return:
+- **Arithmetic is exact.** Each call that makes a number, and each under Calculate, gives the number that schoolbook arithmetic does. A quotient times its divisor is what you started with, and a power is repeated multiplication. Sine squared plus cosine squared is `==` to `one` for every angle.
+- **Equal numbers have one stored form,** so they're `==` and have the same hash, however they were made. Different numbers are never `==`.
+- **The stored division is the coarsest.** If `from_terms` can build a number from points of some division, the number's `order` divides that division.
+- **`is_zero`, `is_real` and `is_rational` are true exactly when they should be,** and `to_fraction` gives a rational number's value. `div`, `inverse` and a negative `pow` fail exactly when the divisor is zero.
+- **`sign` is right,** and fails exactly when the number isn't real. `compare` gives the sign of the exact difference.
+- **A float comes from the exact fraction, or from two bounds that enclose the exact value** and round to the same float.
+
+The proofs stop here:
+- They have no real numbers. theory/exact.stet and theory/circle.stet say when two sums of roots are equal, and it's a textbook theorem, not proved here, that this is equality of complex numbers. In the same way, theory/series.stet takes pi and cosines to be the limits of Machin's and Taylor's series, with the cosine's usual symmetries.
+- The rules about stored forms, tests and division are for numbers in canonical form. Each call that returns a number is proved to give one, if it's given them. The type doesn't enforce that, so a new call has to claim it too.
+- They assume the claims of Stet's big and std.
+
+That the reduction only merges terms of the same root is checked on every call.
 
 The rest is only tested:
-- Sums, products, conjugates, the coarsest division, and what's zero, real or rational are compared with a plain model that shares no code with the package.
-- That equal numbers have one stored form is tested by writing values in finer circles with disguised zeros added, and on every subset of the points of each circle up to order 12.
-- Quotients are multiplied back, and sine squared plus cosine squared is tried on angles from the whole range of an Int.
-- Floats are compared with sums of floats, and with values that mpmath worked out to 3,000 digits.
+- That calls return, and don't panic or run forever. That matters most for division, which is tried on every small order, and on random numbers with very fine turns.
+- That a fraction is rounded to the nearest float, which big does. It's tried on both sides of the halfway points, across the range of floats.
+- What `terms` lists, how a number prints, and that `to_fraction` is in lowest terms.
+
+The tests also check the proofs' definitions. They compare the arithmetic with a plain model that shares no code with the package, and floats with values that mpmath worked out to 3,000 digits.
+
+The claims are on the calls themselves and in laws.stet. theory/ has the mathematics behind them, and none of it is compiled into a program.
