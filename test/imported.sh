@@ -14,9 +14,10 @@ cat > src/main.stet <<'STET'
 import me/cyclotomic { Cyclotomic, cos, integer, one }
 
 const golden: Cyclotomic = cos(36, 360).mul(integer(2))
+const lucas: Cyclotomic = golden.pow(100).add(golden.pow(-100))
 
-fn main() { Console.print("{one.div(golden) == golden.sub(one)} {golden.to_float()}") }
+fn main() { Console.print("{one.div(golden) == golden.sub(one)} {golden.to_float()} {lucas}") }
 STET
 
 stet prove
-test "$(stet run src/main.stet)" = "true 1.618033988749895"
+test "$(stet run src/main.stet)" = "true 1.618033988749895 792070839848372253127"
