@@ -111,6 +111,26 @@ test "turns can add up to a division that's too fine for an Int" {
   expect heading == one
 }
 
+// Returns numbers whose coefficients, denominators, orders and exponents go from small to far
+// beyond an Int.
+fn numbers_of_every_size() -> List<Cyclotomic> {
+  [0, 62, 63, 64, 200].flat_map(bits => {
+    (unit, power) = (big.Integer.from_int(1), big.Integer.from_int(1).shl(bits))
+    large = Fraction { numerator: power, denominator: unit }
+    tiny = Fraction { numerator: unit, denominator: power }
+    turned = from_terms([Term { coefficient: large, turn: tiny }])
+    [from_fraction(large).neg(), from_fraction(tiny), turned, turned.conjugate()]
+  })
+}
+
+const constants: List<Cyclotomic> = numbers_of_every_size()
+
+test "a number of any size can be a constant, and is the same key as one made later" {
+  keys = Set.of(numbers_of_every_size())
+  expect constants == numbers_of_every_size()
+  expect constants.all(number => keys.has(number))
+}
+
 test "sine squared plus cosine squared is one, for each angle of the small divisions" {
   n = each(1..=48)
   for k in 0..n {
