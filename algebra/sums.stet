@@ -21,7 +21,7 @@ pub fn Sum.scaled(self, factor: Whole) -> Sum {
 
   terms = @terms.map(term => Term { ..term, coefficient: term.coefficient.mul(factor) })
   proof totals_in_proportion(terms, 1, @terms, factor.value())
-  Sum { order: @order, terms }
+  Sum { order: copy @order, terms }
 }
 
 // Writes the terms for a finer circle, whose order must be a multiple of this one's.

@@ -3,8 +3,9 @@
 import big
 import ../theory/divisibility { divides, gcd, lcm, over, remainder }
 
-// A number has only one form, so `==` compares values and a Whole can be a key.
-pub type Whole = small(Int) | large(Frozen<Large>)
+// A number has only one form, so `==` compares values and a Whole can be a key. A large one isn't
+// shared by a Frozen, since a caller's constant couldn't hold that.
+pub type Whole = small(Int) | large(Box<Large>)
 
 type Large = big.Integer where it.to_int() is none
 
@@ -31,7 +32,7 @@ pub proof fn Whole.equals_by_value(self, other: Whole) {
 pub fn Whole.from_big(take n: big.Integer) -> Whole {
   claim result.value() == (old n).value()
 
-  if n.to_int() is some(small) { :small(small) } else { :large(Frozen.of(Large(n))) }
+  if n.to_int() is some(small) { :small(small) } else { :large(Box.of(Large(n))) }
 }
 
 pub fn Whole.to_big(self) -> big.Integer {
