@@ -372,6 +372,52 @@ test "a number prints its stored form" {
   expect "{fraction(1, 2).add(i).add(root(1, 7))}" == "1/2 + root(1, 7) + root(1, 4)"
 }
 
+fn parse_integer(text: Str) -> big.Integer {
+  big.Integer.parse_decimal(text) else panic("not an integer: {text}")
+}
+
+fn parse_fraction(text: Str, separator: Str) -> Fraction {
+  (top, bottom) = text.cut_text(separator)
+  Fraction { numerator: parse_integer(top), denominator: parse_integer(bottom else "1") }
+}
+
+// Reads a term such as `3`, `-root(1, 4)` or `2/3*root(1, 5)`.
+fn parse_term(text: Str) -> Term {
+  (size, angle) = text.cut_text("root(")
+  coefficient = if size == "" or size == "-" { "{size}1" } else { "{size.trim_suffix("*")}" }
+  Term {
+    coefficient: parse_fraction(coefficient, "/"),
+    turn: parse_fraction((angle else "0").trim_suffix(")"), ", "),
+  }
+}
+
+fn parse_number(text: Str) -> Cyclotomic {
+  from_terms(text.replace(" - ", " + -").split_text(" + ").map(parse_term))
+}
+
+// Returns a number with up to a few hundred terms, whose parts may be of any size.
+fn long_number(seed: u64) -> Cyclotomic {
+  var rng = random.new(seed)
+  roots = List.filled_by(rng.below(300), _ => {
+    fraction(rng.below(41) - 20, 1 + rng.below(12)).rotate(rng.below(1009), 1009)
+  })
+
+  sum(roots).mul(rng.choice(constants) else never).add(rng.choice(constants) else never)
+}
+
+test "a number's text reads back as that number" (seed: u64) {
+  number = long_number(seed)
+  expect parse_number("{number}") == number
+}
+
+test "a change to any term changes the hash" (seed: u64, place: u16) {
+  number = long_number(seed)
+  terms = number.terms()
+  if terms.is_empty() { return }
+  changed = number.add(from_terms([terms[Int(place) % terms.size]]))
+  expect changed.hash() != number.hash()
+}
+
 test "a number can be rebuilt from its terms" (seed: u64, steps: Int, n: Denominator) {
   [x, y] = random_numbers(seed, 2) else never
   z = y.mul(fraction(steps, n)).rotate(steps, n)
