@@ -61,7 +61,8 @@ These are proved at any order and for coefficients of any size, for calls that r
 - **Arithmetic is exact.** Each call that makes a number, and each under Calculate, gives the number that schoolbook arithmetic does. A quotient times its divisor is what you started with, and a power is repeated multiplication. Sine squared plus cosine squared is `==` to `one` for every angle.
 - **Equal numbers have one stored form,** so they're `==` and have the same hash, however they were made. Different numbers are never `==`.
 - **The stored division is the coarsest.** If `from_terms` can build a number from points of some division, the number's `order` divides that division.
-- **`is_zero`, `is_real` and `is_rational` are true exactly when they should be,** and `to_fraction` gives a rational number's value. `div`, `inverse` and a negative `pow` fail exactly when the divisor is zero.
+- **`is_zero`, `is_real` and `is_rational` are true exactly when they should be,** and `to_fraction` gives a rational number's value in lowest terms. `div`, `inverse` and a negative `pow` fail exactly when the divisor is zero.
+- **What `terms` lists adds up to the number,** and each of its fractions is in lowest terms.
 - **`sign` is right,** and fails exactly when the number isn't real. `compare` gives the sign of the exact difference.
 - **A float comes from the exact fraction, or from two bounds that enclose the exact value** and round to the same float.
 
@@ -75,7 +76,8 @@ That the reduction only merges terms of the same root is checked on every call.
 The rest is only tested:
 - That calls return, and don't panic or run forever. That matters most for division, which is tried on every small order, and on random numbers with very fine turns.
 - That a fraction is rounded to the nearest float, which big does. It's tried on both sides of the halfway points, across the range of floats.
-- What `terms` lists, how a number prints, and that `to_fraction` is in lowest terms.
+- That the turns in `terms` rise from 0 to below 1, and that no coefficient is zero.
+- That a number's text reads back as that number, and that each of its terms counts in the hash.
 
 The tests also check the proofs' definitions. They compare the arithmetic with a plain model that shares no code with the package, and floats with values that mpmath worked out to 3,000 digits.
 

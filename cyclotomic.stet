@@ -12,7 +12,7 @@ import ./algebra/sums { Sum, coefficients_of }
 import ./algebra/whole { Whole }
 import ./theory/canonical
 import ./theory/circle { Circle }
-import ./theory/divisibility { divides, gcd_of, lcm, over }
+import ./theory/divisibility { divides, gcd, gcd_of, lcm, over }
 import ./theory/exact { Division, Exact }
 
 // A complex number that's exact. Equal numbers have identical fields, so `==` compares values, and

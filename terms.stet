@@ -9,6 +9,8 @@ pub data Term { coefficient: Fraction, turn: Fraction }
 
 spec fn Fraction.value(self) -> Exact { Exact.fraction(@numerator.value(), @denominator.value()) }
 
+spec fn Fraction.is_lowest(self) -> Bool { gcd(@numerator.value(), @denominator.value()) == 1 }
+
 spec fn Term.value(self) -> Exact {
   root = exact.Root { steps: @turn.numerator.value(), coefficient: @coefficient.numerator.value() }
   Exact {
@@ -53,6 +55,7 @@ pub fn from_fraction(value: Fraction) -> Cyclotomic {
 pub fn Cyclotomic.to_fraction(self) -> Fraction? {
   claim if @is_canonical() { (result is not none) == @value().is_rational() }
   claim if @is_canonical() and result is some(fraction) { @equals(fraction.value()) }
+  claim if result is some(fraction) { fraction.is_lowest() }
 
   if not @is_rational() { return none }
   proof if @is_canonical() { canonical.order_one_is_a_fraction(@value()) }
@@ -77,15 +80,32 @@ pub fn from_terms(terms: [Term]) -> Cyclotomic {
 // Returns the stored form, which equal numbers share. The turns rise from 0 and are below 1, and no
 // coefficient is zero.
 pub fn Cyclotomic.terms(self) -> List<Term> {
-  @numerator.terms.map(term => Term {
-    coefficient: lowest_terms(term.coefficient, @denominator),
-    turn: lowest_terms(term.exponent, @numerator.order),
-  })
+  claim Exact.sum(result.map(term => term.value())).equals(@value())
+  claim every term in result { term.coefficient.is_lowest() and term.turn.is_lowest() }
+
+  terms = @numerator.terms.map(term => @listed(term))
+  proof exact.parts_add_up(terms.map(term => term.value()), @value())
+  terms
 }
 
 // Returns a hash that equal numbers share, in every run. A Map or a Set doesn't need it. Anyone can
 // find different numbers that have the same hash.
 pub fn Cyclotomic.hash(self) -> u64 { fnv.hash_64("{self}".bytes) }
+
+// Returns one of the numerator's terms, as callers see it.
+fn Cyclotomic.listed(self, term: sums.Term) -> Term {
+  spec root = exact.Root { steps: term.exponent.value(), coefficient: term.coefficient.value() }
+  claim result.value().equals(@value().with_roots([root]))
+  claim result.coefficient.is_lowest() and result.turn.is_lowest()
+
+  listed = Term {
+    coefficient: lowest_terms(term.coefficient, @denominator),
+    turn: lowest_terms(term.exponent, @numerator.order),
+  }
+
+  proof exact.lone_roots_are_equal(listed.value(), @value().with_roots([root]))
+  listed
+}
 
 fn Term.number(self) -> Cyclotomic {
   claim result.is_form_of(@value())
@@ -113,6 +133,9 @@ fn Term.unsigned_text(self) -> Text {
 fn lowest_terms(numerator: Whole, denominator: Whole) -> Fraction {
   claim if denominator.value() > 0 {
     Exact.fraction(numerator.value(), denominator.value()).equals(result.value())
+      and numerator.value() * result.denominator.value()
+        == result.numerator.value() * denominator.value()
+      and result.is_lowest()
   }
 
   proof if denominator.value() > 0 {

@@ -463,8 +463,11 @@ pub proof fn fraction_cancels(numerator: Int, denominator: Int) {
   claim over(denominator, factor) > 0
     and Exact.fraction(numerator, denominator)
       .equals(Exact.fraction(over(numerator, factor), over(denominator, factor)))
+  claim divisibility.gcd(over(numerator, factor), over(denominator, factor)) == 1
+  claim numerator * over(denominator, factor) == over(numerator, factor) * denominator
 
   divisibility.gcd_divides(numerator, denominator)
+  divisibility.gcd_scales(over(numerator, factor), over(denominator, factor), factor)
   (fraction, lowest) = (
     Exact.fraction(numerator, denominator),
     Exact.fraction(over(numerator, factor), over(denominator, factor)),
