@@ -68,7 +68,7 @@ These are proved at any order and for coefficients of any size, for calls that r
 
 The proofs stop here:
 - They have no real numbers. theory/exact.stet and theory/circle.stet say when two sums of roots are equal, and it's a textbook theorem, not proved here, that this is equality of complex numbers. In the same way, theory/series.stet takes pi and cosines to be the limits of Machin's and Taylor's series, with the cosine's usual symmetries.
-- The rules about stored forms, tests and division are for numbers in canonical form. Each call that returns a number is proved to give one, if it's given them. The type doesn't enforce that, so a new call has to claim it too.
+- The rules about stored forms, tests and division are for numbers in canonical form. Each call that returns a number is proved to give one, if it's given them. Only algebra/forms.stet can build a stored form, so a new call elsewhere can't break that. A new function in that file has to claim it too.
 - They assume the claims of Stet's big and std.
 
 That the reduction only merges terms of the same root is checked on every call.

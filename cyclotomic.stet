@@ -7,29 +7,27 @@ part division, laws, measuring, terms, value_proofs
 import big
 import fnv
 import ./algebra/bounds
-import ./algebra/reduction { reduced }
-import ./algebra/sums { Sum, coefficients_of }
+import ./algebra/forms { Form }
+import ./algebra/sums { Sum }
 import ./algebra/whole { Whole }
 import ./theory/canonical
 import ./theory/circle { Circle }
-import ./theory/divisibility { divides, gcd, gcd_of, lcm, over }
+import ./theory/divisibility { divides, gcd, lcm, over }
 import ./theory/exact { Division, Exact }
 
 // A complex number that's exact. Equal numbers have identical fields, so `==` compares values, and
 // a number can be a key in a Map or a Set.
-pub type Cyclotomic { numerator: Sum, denominator: Whole }
-  claim @denominator.value() > 0
+pub type Cyclotomic { form: Form }
 
 Cyclotomic is Equal
 
 // The complex number that this stands for, as claims see it.
-spec fn Cyclotomic.value(self) -> Exact { @numerator.over(@denominator.value()) }
+spec fn Cyclotomic.value(self) -> Exact { @form.value() }
 
 spec fn Cyclotomic.equals(self, number: Exact) -> Bool { @value().equals(number) }
 
-// Whether the numerator is reduced, and the fraction is in lowest terms. Every function that
-// returns a number has to claim this. It can't be a claim on the type, since a caller would then
-// have to prove it afresh for each of their constants.
+// Whether the numerator is reduced, and the fraction is in lowest terms. That's so of every Form,
+// but a proof only knows it from the claims of the call that made the number.
 spec fn Cyclotomic.is_canonical(self) -> Bool { canonical.is_canonical(@value()) }
 
 spec fn Cyclotomic.is_form_of(self, number: Exact) -> Bool { @is_canonical() and @equals(number) }
@@ -89,14 +87,14 @@ pub fn sin(steps: Int, divisions: Denominator) -> Cyclotomic {
 pub fn Cyclotomic.order(self) -> big.Integer {
   claim result.value() == @value().order
 
-  @numerator.order.to_big()
+  @form.numerator.order.to_big()
 }
 
 pub fn Cyclotomic.is_zero(self) -> Bool {
   claim if @is_canonical() { result == @equals(Exact.fraction(0, 1)) }
 
   proof if @is_canonical() { canonical.zero_has_no_roots(@value()) }
-  @numerator.terms.is_empty()
+  @form.numerator.terms.is_empty()
 }
 
 pub fn Cyclotomic.is_real(self) -> Bool {
@@ -112,13 +110,13 @@ pub fn Cyclotomic.is_rational(self) -> Bool {
   claim result == (@value().order == 1)
 
   proof if @is_canonical() { canonical.rational_has_order_one(@value()) }
-  @numerator.order == whole.one
+  @form.numerator.order == whole.one
 }
 
 pub fn Cyclotomic.add(self, other: Cyclotomic) -> Cyclotomic {
   claim result.is_form_of(@value().plus(other.value()))
 
-  denominator = @denominator.lcm(other.denominator)
+  denominator = @form.denominator.lcm(other.form.denominator)
   numerators = [@numerator_over(denominator), other.numerator_over(denominator)]
   total = Sum.total(numerators)
   proof numerators_of_two_add(self, other, numerators[0], numerators[1], total, denominator)
@@ -134,12 +132,12 @@ pub fn sum(numbers: [Cyclotomic]) -> Cyclotomic {
 
   var denominator = whole.one
   for at, number in numbers {
-    spec next = lcm(denominator.value(), number.denominator.value())
-    prove every earlier in numbers[..at] { divides(earlier.denominator.value(), next) } by {
-      divisibility.divides_in_turn(earlier.denominator.value(), denominator.value(), next)
+    spec next = lcm(denominator.value(), number.form.denominator.value())
+    prove every earlier in numbers[..at] { divides(earlier.form.denominator.value(), next) } by {
+      divisibility.divides_in_turn(earlier.form.denominator.value(), denominator.value(), next)
     }
 
-    denominator = denominator.lcm(number.denominator)
+    denominator = denominator.lcm(number.form.denominator)
   }
 
   numerators = numbers.map(number => number.numerator_over(denominator))
@@ -160,20 +158,15 @@ pub fn Cyclotomic.neg(self) -> Cyclotomic {
   claim result.equals(@value().negated())
   claim if @is_canonical() { result.is_canonical() }
 
-  numerator = @numerator.scaled(:small(-1))
-  proof if @is_canonical() {
-    canonical.negating_stays_canonical(numerator.over(@denominator.value()), @value())
-  }
-
-  Cyclotomic { numerator, denominator: @denominator }
+  Cyclotomic { form: @form.neg() }
 }
 
 pub fn Cyclotomic.mul(self, other: Cyclotomic) -> Cyclotomic {
   claim result.is_form_of(@value().times(other.value()))
 
-  product = @numerator.mul(other.numerator)
+  product = @form.numerator.mul(other.form.numerator)
   proof numerators_multiply(self, other, product)
-  quotient(product, @denominator.mul(other.denominator))
+  quotient(product, @form.denominator.mul(other.form.denominator))
 }
 
 // Turns this point counterclockwise around zero, by `steps / divisions` of a turn.
@@ -229,18 +222,18 @@ fn Cyclotomic.with_roots_raised(self, power: Whole) -> Cyclotomic {
   claim result.is_canonical()
   claim if power.value() == -1 { result.equals(@value().mirrored()) }
 
-  raised = @numerator.with_roots_raised(power)
+  raised = @form.numerator.with_roots_raised(power)
   proof if power.value() == -1 { numerator_mirrors(self, raised) }
-  quotient(raised, @denominator)
+  quotient(raised, @form.denominator)
 }
 
 // Returns what the numerator would be with this denominator, which must be a multiple of its own.
 fn Cyclotomic.numerator_over(self, denominator: Whole) -> Sum {
-  claim if divides(@denominator.value(), denominator.value()) {
+  claim if divides(@form.denominator.value(), denominator.value()) {
     is_numerator_of(result, denominator, self)
   }
 
-  @numerator.scaled(denominator.floor_div(@denominator))
+  @form.numerator.scaled(denominator.floor_div(@form.denominator))
 }
 
 fn rational(numerator: Whole, denominator: Whole) -> Cyclotomic {
@@ -259,31 +252,5 @@ fn quotient(sum: Sum, denominator: Whole) -> Cyclotomic {
     if divides(sum.order.value(), division.order) { result.fits(division) }
   }
 
-  var numerator = reduced(sum), factor = denominator
-  spec undivided = numerator
-  for at, term in numerator.terms {
-    invariant factor.value() == gcd_of(denominator.value(), coefficients_of(numerator.terms)[..at])
-
-    factor = factor.gcd(term.coefficient)
-  }
-
-  proof divisibility.gcd_of_divides(denominator.value(), coefficients_of(numerator.terms))
-  for edit term in numerator.terms { term.coefficient = term.coefficient.floor_div(factor) }
-  lowest = denominator.floor_div(factor)
-  proof sums.totals_in_proportion(numerator.terms, factor.value(), undivided.terms, 1)
-  proof factor_cancels(numerator, lowest.value(), sum, factor.value())
-  proof canonical.dividing_makes_canonical(
-    numerator.over(lowest.value()),
-    undivided.over(denominator.value()),
-    factor.value(),
-  )
-  prove every division: Division {
-    if divides(sum.order.value(), division.order) {
-      divides(numerator.order.value(), division.order)
-    }
-  } by {
-    divisibility.divides_in_turn(numerator.order.value(), sum.order.value(), division.order)
-  }
-
-  Cyclotomic { numerator, denominator: lowest }
+  Cyclotomic { form: Form.of(sum, denominator) }
 }

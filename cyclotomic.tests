@@ -7,8 +7,8 @@ fn int_of(n: Whole) -> Int {
 }
 
 fn Cyclotomic.model(self) -> Model {
-  terms = @numerator.terms.map(term => (int_of(term.exponent), int_of(term.coefficient)))
-  Model.new(int_of(@numerator.order), terms, int_of(@denominator))
+  terms = @form.numerator.terms.map(term => (int_of(term.exponent), int_of(term.coefficient)))
+  Model.new(int_of(@form.numerator.order), terms, int_of(@form.denominator))
 }
 
 fn number_of(model: Model) -> Cyclotomic {

@@ -53,11 +53,11 @@ pub fn Cyclotomic.inverse(self) -> Cyclotomic fails DivisionByZero {
     cofactors.push(cofactor)
   }
 
-  [term] = product.numerator.terms else panic("no image of a nonzero number is zero")
+  [term] = product.form.numerator.terms else panic("no image of a nonzero number is zero")
   var inverse = if term.coefficient.is_less_than(whole.zero) {
-    rational(product.denominator.neg(), term.coefficient.neg())
+    rational(product.form.denominator.neg(), term.coefficient.neg())
   } else {
-    rational(product.denominator, term.coefficient)
+    rational(product.form.denominator, term.coefficient)
   }
 
   proof if @is_canonical() {
@@ -143,12 +143,12 @@ fn Cyclotomic.cofactor(self) -> Cyclotomic {
 // has order m, that times (w + 2w^2 + … + (m - 1)w^(m - 1)) / u is -m, which takes time in
 // proportion to m and not its square. Returns none for any other number.
 fn Cyclotomic.chord_cofactor(self) -> Cyclotomic? {
-  [a, b] = @numerator.terms else return none
+  [a, b] = @form.numerator.terms else return none
   is_sum = a.coefficient == b.coefficient
   if not is_sum and a.coefficient != b.coefficient.neg() { return none }
 
   // In a circle of twice the order, half a turn makes a sum into a difference.
-  half_turn = @numerator.order
+  half_turn = @form.numerator.order
   order = half_turn.mul(:small(2))
   start = a.exponent.mul(:small(2))
   step = b.exponent.mul(:small(2)).sub(start).add(if is_sum { half_turn } else { whole.zero })
@@ -163,7 +163,7 @@ fn Cyclotomic.chord_cofactor(self) -> Cyclotomic? {
 // Returns 1, k, k^2 and so on, until they'd give this irrational number again, for the least k
 // whose image is different.
 fn Cyclotomic.cycle_of_powers(self) -> List<Whole> {
-  order = @numerator.order
+  order = @form.numerator.order
   var k = whole.one
 
   // allow(may-not-terminate): Only a rational number is its own image for every k below its order.
@@ -182,7 +182,7 @@ fn Cyclotomic.cycle_of_powers(self) -> List<Whole> {
 
 // Returns the product of the images for k, k^2, … k^count, by doubling.
 fn Cyclotomic.product_of_images(self, k: Whole, count: Int) -> Cyclotomic {
-  order = @numerator.order
+  order = @form.numerator.order
 
   // The product has the images up to this power of k.
   var product = one, power = whole.one

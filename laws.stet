@@ -9,9 +9,9 @@ pub proof fn equal_means_identical(a: Cyclotomic, b: Cyclotomic) {
 
   if a.equals(b.value()) {
     canonical.canonical_is_unique(a.value(), b.value())
-    sums.roots_tell_terms_apart(a.numerator.terms, b.numerator.terms)
-    a.numerator.order.equals_by_value(b.numerator.order)
-    a.denominator.equals_by_value(b.denominator)
+    sums.roots_tell_terms_apart(a.form.numerator.terms, b.form.numerator.terms)
+    a.form.numerator.order.equals_by_value(b.form.numerator.order)
+    a.form.denominator.equals_by_value(b.form.denominator)
   }
 }
 

@@ -31,7 +31,7 @@ pub fn Cyclotomic.sign(self) -> Int fails NotReal {
 
   // allow(may-not-terminate): The bounds close in on a number that isn't zero.
   loop {
-    range = bounds.real_part(@numerator, bits)
+    range = bounds.real_part(@form.numerator, bits)
     proof bounds_show_sign(self, range, bits)
     if range.low.sign() > 0 { return 1 }
     if range.high.sign() < 0 { return -1 }
@@ -82,8 +82,8 @@ fn Cyclotomic.nearest_float(self) -> F64? {
 
   // allow(may-not-terminate): An irrational number is never halfway between two floats.
   loop {
-    range = bounds.real_part(@numerator, bits)
-    scale = @denominator.to_big().shl(bits)
+    range = bounds.real_part(@form.numerator, bits)
+    scale = @form.denominator.to_big().shl(bits)
     nearest = range.low.divide_to_float(scale)
     if range.low.sign() == range.high.sign() and nearest == range.high.divide_to_float(scale) {
       return nearest
@@ -97,7 +97,7 @@ fn Cyclotomic.nearest_float(self) -> F64? {
 spec fn Cyclotomic.has_sign(self, sign: Int) -> Bool {
   opaque
   any range: bounds.Bounds, bits: Size {
-    range.hold(@numerator, bits)
+    range.hold(@form.numerator, bits)
       and if sign > 0 { range.low.value() > 0 } else { range.high.value() < 0 }
   }
 }
@@ -112,8 +112,8 @@ spec fn Cyclotomic.rounds_to(self, float: F64?) -> Bool {
     }
   } else {
     any range: bounds.Bounds, bits: Size, scale: big.Integer {
-      range.hold(@numerator, bits)
-        and scale.value() == @denominator.value() * big.power(2, bits)
+      range.hold(@form.numerator, bits)
+        and scale.value() == @form.denominator.value() * big.power(2, bits)
         and range.low.sign() == range.high.sign()
         and identical(range.low.divide_to_float(scale), float)
         and range.high.divide_to_float(scale) == float

@@ -59,8 +59,8 @@ pub fn Cyclotomic.to_fraction(self) -> Fraction? {
 
   if not @is_rational() { return none }
   proof if @is_canonical() { canonical.order_one_is_a_fraction(@value()) }
-  numerator = if @numerator.terms is [term] { term.coefficient } else { whole.zero }
-  lowest_terms(numerator, @denominator)
+  numerator = if @form.numerator.terms is [term] { term.coefficient } else { whole.zero }
+  lowest_terms(numerator, @form.denominator)
 }
 
 // Adds up any terms, which may repeat and needn't be in lowest terms.
@@ -83,7 +83,7 @@ pub fn Cyclotomic.terms(self) -> List<Term> {
   claim Exact.sum(result.map(term => term.value())).equals(@value())
   claim every term in result { term.coefficient.is_lowest() and term.turn.is_lowest() }
 
-  terms = @numerator.terms.map(term => @listed(term))
+  terms = @form.numerator.terms.map(term => @listed(term))
   proof exact.parts_add_up(terms.map(term => term.value()), @value())
   terms
 }
@@ -99,8 +99,8 @@ fn Cyclotomic.listed(self, term: sums.Term) -> Term {
   claim result.coefficient.is_lowest() and result.turn.is_lowest()
 
   listed = Term {
-    coefficient: lowest_terms(term.coefficient, @denominator),
-    turn: lowest_terms(term.exponent, @numerator.order),
+    coefficient: lowest_terms(term.coefficient, @form.denominator),
+    turn: lowest_terms(term.exponent, @form.numerator.order),
   }
 
   proof exact.lone_roots_are_equal(listed.value(), @value().with_roots([root]))

@@ -1,28 +1,17 @@
 // Lemmas that take the claims about sums to claims about numbers, which have denominators too.
 part of cyclotomic
 
-proof fn factor_cancels(numerator: Sum, denominator: Int, sum: Sum, factor: Int) {
-  require denominator > 0, factor > 0, divides(numerator.order.value(), sum.order.value())
-  require every heights: Circle {
-    if heights.is_balanced() and sum.fits(heights) {
-      numerator.height(heights) * factor == sum.height(heights)
-    }
-  }
-
-  claim numerator.over(denominator).equals(sum.over(denominator * factor))
-}
-
 proof fn numerator_mirrors(number: Cyclotomic, mirrored: Sum) {
-  require mirrored.order == number.numerator.order
+  require mirrored.order == number.form.numerator.order
   require every heights: Circle {
     if mirrored.fits(heights) {
-      mirrored.height(heights) == number.numerator.height(heights.view(heights.order(), -1, 0))
+      mirrored.height(heights) == number.form.numerator.height(heights.view(heights.order(), -1, 0))
     }
   }
 
-  claim mirrored.over(number.denominator.value()).equals(number.value().mirrored())
+  claim mirrored.over(number.form.denominator.value()).equals(number.value().mirrored())
 
-  (left, right) = (mirrored.over(number.denominator.value()), number.value().mirrored())
+  (left, right) = (mirrored.over(number.form.denominator.value()), number.value().mirrored())
   prove every heights: Circle {
     if mirrored.fits(heights) { left.is_level_with(right, heights) }
   } by {
@@ -31,18 +20,22 @@ proof fn numerator_mirrors(number: Cyclotomic, mirrored: Sum) {
 }
 
 proof fn numerators_multiply(a: Cyclotomic, b: Cyclotomic, product: Sum) {
-  require product.order.value() == lcm(a.numerator.order.value(), b.numerator.order.value())
+  require product.order.value()
+    == lcm(a.form.numerator.order.value(), b.form.numerator.order.value())
   require every heights: Circle {
     if product.fits(heights) {
-      product.height(heights) == a.numerator.height(b.numerator.over(1).applied_to(heights))
+      product.height(heights)
+        == a.form.numerator.height(b.form.numerator.over(1).applied_to(heights))
     }
   }
 
-  claim product.over(a.denominator.value() * b.denominator.value())
+  claim product.over(a.form.denominator.value() * b.form.denominator.value())
     .equals(a.value().times(b.value()))
 
-  (left, right) =
-    (product.over(a.denominator.value() * b.denominator.value()), a.value().times(b.value()))
+  (left, right) = (
+    product.over(a.form.denominator.value() * b.form.denominator.value()),
+    a.value().times(b.value()),
+  )
   prove every heights: Circle {
     if product.fits(heights) { left.is_level_with(right, heights) }
   } by {
@@ -54,9 +47,9 @@ proof fn numerators_multiply(a: Cyclotomic, b: Cyclotomic, product: Sum) {
 
 // Whether a sum over this denominator is the number, term for term.
 spec fn is_numerator_of(numerator: Sum, denominator: Whole, number: Cyclotomic) -> Bool {
-  numerator.order == number.numerator.order and every heights: Circle {
-    numerator.height(heights) * number.denominator.value()
-      == number.numerator.height(heights) * denominator.value()
+  numerator.order == number.form.numerator.order and every heights: Circle {
+    numerator.height(heights) * number.form.denominator.value()
+      == number.form.numerator.height(heights) * denominator.value()
   }
 }
 
@@ -181,10 +174,10 @@ spec fn times_all(first: Exact, factors: [Cyclotomic]) -> Exact {
 }
 
 proof fn rational_is_inverted(inverse: Cyclotomic, number: Cyclotomic, value: Exact) {
-  require number.is_form_of(value), number.value().order == 1, number.numerator.terms.size == 1
+  require number.is_form_of(value), number.value().order == 1, number.form.numerator.terms.size == 1
 
-  spec top = number.numerator.terms[0].coefficient.value()
-  spec bottom = number.denominator.value()
+  spec top = number.form.numerator.terms[0].coefficient.value()
+  spec bottom = number.form.denominator.value()
 
   require top != 0,
     inverse.equals(Exact.fraction(if top < 0 { -bottom } else { bottom }, top.abs()))
@@ -207,7 +200,7 @@ proof fn cofactor_moves(inverse: Exact, earlier: Exact, rest: Exact, cofactor: E
 }
 
 proof fn bounds_show_sign(number: Cyclotomic, range: bounds.Bounds, bits: Size) {
-  require range.hold(number.numerator, bits)
+  require range.hold(number.form.numerator, bits)
   claim if range.low.sign() > 0 { number.has_sign(1) }
   claim if range.high.sign() < 0 { number.has_sign(-1) }
 
