@@ -13,14 +13,11 @@ pub proof fn lone_roots_are_equal(a: Exact, b: Exact) {
   prove every heights: Circle {
     if divides(order, heights.order()) { a.is_level_with(b, heights) }
   } by {
-    divisibility.lcm_divides(a.order, b.order, heights.order())
     (j, k) = (over(heights.order(), a.order), over(heights.order(), b.order))
     divisibility.same_multiple(a.order, a.roots[0].steps * j, b.roots[0].steps * k)
     total_by_last(a.roots, heights, j, 0)
     total_by_last(b.roots, heights, k, 0)
   }
-
-  equal_by_heights(a, b, order)
 }
 
 pub proof fn parts_add_up(parts: [Exact], number: Exact) {
