@@ -505,6 +505,17 @@ test "the tangent of a fine angle is quick" {
   expect tangent.mul(cos(1, 10007)) == sin(1, 10007)
 }
 
+fn three_cosines() -> Cyclotomic { sum([cos(1, 97), cos(1, 101), cos(1, 103)]) }
+
+test "a rational quotient is found, though the divisor's inverse wouldn't fit in memory" {
+  x = cos(1, 1_000_000_007)
+  expect x.div(x) == one and zero.div(x) == zero and x.pow(0) == one
+  expect x.div(zero) fails DivisionByZero {}
+
+  y = three_cosines()
+  expect fraction(-3, 7).mul(y).div(y) == fraction(-3, 7)
+}
+
 test "each failure says what went wrong" {
   expect "{DivisionByZero {}}" == "can't divide by zero"
   expect "{NotReal {}}" == "the number isn't real"
