@@ -516,6 +516,26 @@ test "a rational quotient is found, though the divisor's inverse wouldn't fit in
   expect fraction(-3, 7).mul(y).div(y) == fraction(-3, 7)
 }
 
+// Returns a number with up to a few hundred terms, which may be any distance apart.
+fn fine_number(seed: u64, steps: Int, n: Denominator) -> Cyclotomic {
+  [x, y] = random_numbers(seed, 2) else never
+  x.rotate(steps, n).add(if seed % 2 == 0 { y } else { long_number(seed) })
+}
+
+test "any rational multiple of any number can be divided by that number" (
+  seed: u64,
+  steps: Int,
+  n: Denominator,
+  top: Int,
+  bottom: Denominator,
+) {
+  divisor = fine_number(seed, steps, n)
+  if divisor.is_zero() { return }
+  for ratio in [zero, fraction(top, bottom), fraction(top, bottom).pow(3)] {
+    expect ratio.mul(divisor).div(divisor) == ratio
+  }
+}
+
 test "each failure says what went wrong" {
   expect "{DivisionByZero {}}" == "can't divide by zero"
   expect "{NotReal {}}" == "the number isn't real"
