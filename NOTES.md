@@ -2,7 +2,6 @@
 
 ## Open questions about the spec
 - It names no limit on how finely the circle is divided, so there is none. Would the owner rather have a limit, for numbers that come from strangers? Dividing by a sum of roots of order n can give nearly n terms, and running out of memory stops the program. With a limit, `div` could fail in a way that a caller can catch.
-- Does a division have to work when the quotient is short but the divisor's inverse is too long for memory? Today `x.div(x)` stops the program for `x = cos(1, 1_000_000_007)`. The alternative is a second way to divide, which searches for a short quotient.
 - Does the stored form have to be short? Today one `rotate` can take 62 terms to 1.7 million, if the order has seven odd primes (see Costs in README.md). The reduction could choose by the length of its result, and not by the commonest corner. That would slow down ordinary sums, and change some numbers' text and hashes.
 - "The coarsest division that expresses them" is taken to allow negative coefficients. So -1 has order 1, a sixth of a turn has order 3, and an order is never twice an odd number.
 

@@ -55,7 +55,7 @@ Time and memory follow the number of terms in the arguments and in the result, a
 | 1009 | 0.2 ms | 11 ms | 4 s | 3 ms |
 
 The package sets no limits, so limit the orders and exponents that strangers choose. A number never has more terms than its order, but orders combine by their least common multiple, so it isn't enough to limit each angle. These are the costs to watch:
-- **Division.** The inverse of even two terms can have nearly as many terms as its order, and `div` works out that inverse however simple the quotient is. So dividing anything by `cos(1, 1_000_000_007)` runs out of memory, even zero or that same cosine.
+- **Division.** The inverse of even two terms can have nearly as many terms as its order, and `div` works out that inverse unless the quotient is rational. So dividing 1 by `cos(1, 1_000_000_007)` runs out of memory.
 - **An order with many small primes.** The stored form isn't always the shortest way to write a number, so even `rotate` or `sum` can give far more terms than it was given. The sum of `k * root(k, p)`, for each k below each odd prime p up to 19, has 62 terms. Turned back by one step of each p, it has 1,658,880.
 - **Terms that nearly cancel.** A sign or a float has to work through all the digits that cancel, in time that grows faster than their square. For the golden ratio to the power -100,000, that's 8 s.
 

@@ -536,6 +536,20 @@ test "any rational multiple of any number can be divided by that number" (
   }
 }
 
+test "a quotient that only looks rational is still exact" {
+  divisor = sum([one, integer(2).rotate(1, 7), integer(3).rotate(2, 7)])
+
+  // The last has the divisor's remainders, by the prime that the first comparison uses.
+  for last in [
+    integer(3).rotate(3, 7),
+    integer(-3).rotate(2, 7),
+    integer(3 + 3_037_000_493).rotate(2, 7),
+  ] {
+    dividend = sum([one, integer(2).rotate(1, 7), last])
+    expect dividend.div(divisor).mul(divisor) == dividend
+  }
+}
+
 test "each failure says what went wrong" {
   expect "{DivisionByZero {}}" == "can't divide by zero"
   expect "{NotReal {}}" == "the number isn't real"

@@ -17,6 +17,9 @@ pub fn Cyclotomic.div(self, divisor: Cyclotomic) -> Cyclotomic fails DivisionByZ
     result.is_canonical() and result.value().times(divisor.value()).equals(@value())
   }
 
+  if divisor.is_zero() { fail DivisionByZero {} }
+  if @rational_quotient(divisor) is some(ratio) { return ratio }
+
   inverse = divisor.inverse()
   ratio = @mul(inverse)
   proof if divisor.is_canonical() {
@@ -125,6 +128,29 @@ pub fn Cyclotomic.pow(self, exponent: Int) -> Cyclotomic fails DivisionByZero {
   }
 
   power
+}
+
+// Returns the quotient if it's rational, in about the time that adding would take. The divisor
+// mustn't be zero.
+fn Cyclotomic.rational_quotient(self, divisor: Cyclotomic) -> Cyclotomic? {
+  claim if result is some(ratio) {
+    ratio.is_canonical() and ratio.value().times(divisor.value()).equals(@value())
+  }
+
+  claim if @is_canonical() and divisor.is_canonical() {
+    (result is not none) == @value().is_rational_multiple_of(divisor.value())
+  }
+
+  if @is_zero() {
+    proof zero_is_a_multiple(self, divisor.value())
+    return zero
+  }
+
+  proof if @is_canonical() and divisor.is_canonical() { multiples_are_in_proportion(self, divisor) }
+  (top, bottom) = try @form.numerator.ratio_to(divisor.form.numerator)
+  ratio = rational(top.mul(divisor.form.denominator), bottom.mul(@form.denominator))
+  proof proportion_gives_quotient(ratio.value(), self, divisor, top.value(), bottom.value())
+  ratio
 }
 
 // Returns a nonzero number whose product with this irrational one has fewer images.

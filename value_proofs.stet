@@ -168,6 +168,73 @@ proof fn height_of_sum(numbers: [Cyclotomic], numerators: [Sum], denominator: Wh
   }
 }
 
+proof fn multiples_are_in_proportion(a: Cyclotomic, b: Cyclotomic) {
+  require a.is_canonical(), b.is_canonical(), a.form.numerator.terms.size > 0
+  claim if a.value().is_rational_multiple_of(b.value()) {
+    a.form.numerator.is_in_proportion_to(b.form.numerator)
+  }
+
+  (left, right) = (a.form.numerator, b.form.numerator)
+  prove every ratio: exact.Ratio {
+    if Exact.fraction(ratio.numerator, ratio.denominator).times(b.value()).equals(a.value()) {
+      left.is_in_proportion_to(right)
+    }
+  } by {
+    canonical.multiple_has_same_roots(a.value(), ratio, b.value())
+    left.order.equals_by_value(right.order)
+    prove every k in 0..left.terms.size { left.terms[k].exponent == right.terms[k].exponent } by {
+      prove a.value().roots[k].steps == b.value().roots[k].steps
+      left.terms[k].exponent.equals_by_value(right.terms[k].exponent)
+    }
+  }
+}
+
+proof fn proportion_gives_quotient(
+  quotient: Exact,
+  a: Cyclotomic,
+  b: Cyclotomic,
+  top: Int,
+  bottom: Int,
+) {
+  require a.form.numerator.order == b.form.numerator.order, bottom > 0
+  require sums.are_in_proportion(a.form.numerator.terms, bottom, b.form.numerator.terms, top)
+  require quotient.equals(
+    Exact.fraction(top * b.value().denominator, bottom * a.value().denominator)
+  )
+  claim quotient.times(b.value()).equals(a.value()) and a.value().is_rational_multiple_of(b.value())
+
+  ratio = exact.Ratio {
+    numerator: top * b.value().denominator,
+    denominator: bottom * a.value().denominator,
+  }
+
+  sums.totals_in_proportion(a.form.numerator.terms, bottom, b.form.numerator.terms, top)
+  prove every heights: Circle {
+    a.value().height(heights, 0) * (ratio.denominator * b.value().denominator)
+      == ratio.numerator * b.value().height(heights, 0) * a.value().denominator
+  } by {
+    prove a.value().height(heights, 0) * bottom == b.value().height(heights, 0) * top
+  }
+
+  exact.multiple_by_heights(a.value(), ratio, b.value())
+  exact.times_respects(
+    quotient,
+    Exact.fraction(ratio.numerator, ratio.denominator),
+    b.value(),
+    b.value(),
+  )
+}
+
+proof fn zero_is_a_multiple(nothing: Cyclotomic, number: Exact) {
+  require nothing.form.numerator.terms.is_empty()
+  claim zero.is_canonical() and zero.value().times(number).equals(nothing.value())
+  claim nothing.value().is_rational_multiple_of(number)
+
+  constants_are_right()
+  exact.multiple_by_heights(nothing.value(), exact.Ratio { numerator: 0, denominator: 1 }, number)
+  exact.times_respects(zero.value(), Exact.fraction(0, 1), number, number)
+}
+
 spec fn times_all(first: Exact, factors: [Cyclotomic]) -> Exact {
   last = factors.last() else return first
   times_all(first, factors[..factors.size - 1]).times(last.value())

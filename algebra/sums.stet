@@ -164,6 +164,67 @@ pub fn Sum.with_roots_raised(self, power: Whole) -> Sum {
   Sum { order: @order, terms }
 }
 
+// Returns the numerator and denominator of the fraction that takes each of the other sum's terms to
+// this one's, if there is one. Both sums must be reduced, and not zero.
+pub fn Sum.ratio_to(self, other: Sum) -> (Whole, Whole)? {
+  claim if result is some((top, bottom)) {
+    @order == other.order and are_in_proportion(@terms, bottom.value(), other.terms, top.value())
+  }
+
+  claim if @is_in_proportion_to(other) { result is not none }
+
+  if @order != other.order or @terms.size != other.terms.size { return none }
+  (a, b) = (@terms[0].coefficient, other.terms[0].coefficient)
+
+  // The gcd of two long, unrelated numbers takes far longer than adding them, so this comes first.
+  if not may_be_in_proportion(@terms, b, other.terms, a) { return none }
+
+  factor = a.gcd(b)
+  var top = a.floor_div(factor), bottom = b.floor_div(factor)
+  if not bottom.is_positive() { (top, bottom) = (top.neg(), bottom.neg()) }
+  proof divisibility.gcd_divides(a.value(), b.value())
+  proof if @is_in_proportion_to(other) {
+    proportion_cancels(
+      @terms,
+      bottom.value(),
+      other.terms,
+      top.value(),
+      if b.value() > 0 { factor.value() } else { -factor.value() },
+    )
+  }
+
+  for at, term in @terms {
+    invariant are_in_proportion(@terms[..at], bottom.value(), other.terms[..at], top.value())
+
+    (left, right) = (term.coefficient.mul(bottom), other.terms[at].coefficient.mul(top))
+    proof left.equals_by_value(right)
+    if term.exponent != other.terms[at].exponent or left != right { return none }
+  }
+
+  (top, bottom)
+}
+
+// Whether `a` times `down` and `b` times `up` have coefficients with the same remainders. That
+// rules out nearly all that aren't equal, in one pass over their digits.
+fn may_be_in_proportion(a: [Term], down: Whole, b: [Term], up: Whole) -> Bool {
+  require a.size == b.size
+  claim if are_in_proportion(a, down.value(), b, up.value()) { result }
+
+  // This is the largest prime whose square fits in an Int.
+  prime: Whole = :small(3_037_000_493)
+  (short_down, short_up) = (down.floor_mod(prime), up.floor_mod(prime))
+  for at, term in a {
+    left = term.coefficient.mul(short_down).floor_mod(prime)
+    right = b[at].coefficient.mul(short_up).floor_mod(prime)
+    proof divisibility.remainder_of_product(prime.value(), term.coefficient.value(), down.value())
+    proof divisibility.remainder_of_product(prime.value(), b[at].coefficient.value(), up.value())
+    proof left.equals_by_value(right)
+    if left != right { return false }
+  }
+
+  true
+}
+
 // The number that this sum stands for, as a numerator.
 pub spec fn Sum.over(self, denominator: Int) -> Exact {
   opaque

@@ -15,6 +15,34 @@ pub spec fn are_in_proportion(a: [Term], down: Int, b: [Term], up: Int) -> Bool 
   }
 }
 
+// Whether two sums have the same roots, and all their coefficients have the ratio of the first two.
+pub spec fn Sum.is_in_proportion_to(self, other: Sum) -> Bool {
+  @order == other.order
+    and @terms.size > 0
+    and other.terms.size > 0
+    and are_in_proportion(
+      @terms,
+      other.terms[0].coefficient.value(),
+      other.terms,
+      @terms[0].coefficient.value(),
+    )
+}
+
+proof fn proportion_cancels(a: [Term], down: Int, b: [Term], up: Int, factor: Int) {
+  require factor != 0, are_in_proportion(a, down * factor, b, up * factor)
+  claim are_in_proportion(a, down, b, up)
+
+  prove every i in 0..a.size {
+    a[i].coefficient.value() * down == b[i].coefficient.value() * up
+  } by {
+    divisibility.same_multiple(
+      factor,
+      a[i].coefficient.value() * down,
+      b[i].coefficient.value() * up,
+    )
+  }
+}
+
 pub proof fn totals_in_proportion(a: [Term], down: Int, b: [Term], up: Int) {
   require are_in_proportion(a, down, b, up)
   claim every order: Whole, heights: Circle {

@@ -108,6 +108,98 @@ pub proof fn order_one_is_a_fraction(number: Exact) {
   zero_has_no_roots(number)
 }
 
+// A rational multiple is stored with the same roots, and with coefficients in proportion.
+pub proof fn multiple_has_same_roots(multiple: Exact, ratio: Ratio, number: Exact) {
+  require is_canonical(multiple), is_canonical(number), multiple.roots.size > 0
+  require Exact.fraction(ratio.numerator, ratio.denominator).times(number).equals(multiple)
+  claim multiple.order == number.order and multiple.roots.size == number.roots.size
+  claim every k in 0..number.roots.size {
+    multiple.roots[k].steps == number.roots[k].steps
+      and multiple.roots[k].coefficient * number.roots[0].coefficient
+        == number.roots[k].coefficient * multiple.roots[0].coefficient
+  }
+
+  scaled = scaled_by(number, ratio)
+  exact.equals_both_ways(Exact.fraction(ratio.numerator, ratio.denominator).times(number), multiple)
+  prove multiple.equals(scaled)
+  if ratio.numerator == 0 {
+    prove every heights: Circle { scaled.is_level_with(Exact.fraction(0, 1), heights) } by {
+      exact.height_of_fraction(0, 1, heights, 0)
+    }
+
+    exact.equal_by_heights(scaled, Exact.fraction(0, 1), divisibility.lcm(1, number.order))
+    zero_has_no_roots(multiple)
+    return
+  }
+
+  scaling_stays_tidy(scaled.roots, number.roots, 1, ratio.numerator, number.order)
+  prove positions(scaled.roots) == positions(number.roots)
+  reduced_is_scaled(scaled, multiple)
+  factor = gcd_of(scaled.denominator, coefficients(scaled.roots))
+  prove every k in 0..number.roots.size {
+    multiple.roots[k].coefficient * number.roots[0].coefficient
+      == number.roots[k].coefficient * multiple.roots[0].coefficient
+  } by {
+    prove multiple.roots[0].coefficient * factor == number.roots[0].coefficient * ratio.numerator
+    prove multiple.roots[k].coefficient * factor == number.roots[k].coefficient * ratio.numerator
+    divisibility.same_multiple(
+      factor,
+      multiple.roots[k].coefficient * number.roots[0].coefficient,
+      number.roots[k].coefficient * multiple.roots[0].coefficient,
+    )
+  }
+}
+
+// Multiplies by a fraction, and leaves each root where it is.
+spec fn scaled_by(number: Exact, ratio: Ratio) -> Exact {
+  claim every heights: Circle {
+    result.height(heights, 0) == ratio.numerator * number.height(heights, 0)
+  }
+
+  claim Exact.fraction(ratio.numerator, ratio.denominator).times(number).equals(result)
+
+  roots = exact.moved(number.roots, 1, 0, ratio.numerator)
+  scaled = Exact { ..number, roots, denominator: ratio.denominator * number.denominator }
+  prove every heights: Circle {
+    scaled.height(heights, 0) == ratio.numerator * number.height(heights, 0)
+  } by {
+    exact.total_of_moved(
+      number.roots,
+      1,
+      0,
+      ratio.numerator,
+      heights,
+      over(heights.order(), number.order),
+      0,
+    )
+  }
+
+  proof exact.multiple_by_heights(scaled, ratio, number)
+  scaled
+}
+
+// A reduced number only differs from its canonical form by a common factor.
+proof fn reduced_is_scaled(number: Exact, stored: Exact) {
+  require is_reduced(number.roots, number.order), is_canonical(stored), stored.equals(number)
+
+  spec factor = gcd_of(number.denominator, coefficients(number.roots))
+  claim stored.order == number.order and is_scaled(number.roots, stored.roots, 1, factor)
+
+  divisibility.gcd_of_divides(number.denominator, coefficients(number.roots))
+  roots = number.roots.map(root => Root { ..root, coefficient: over(root.coefficient, factor) })
+  divided = Exact { ..number, roots, denominator: over(number.denominator, factor) }
+  prove every k in 0..roots.size { divides(factor, coefficients(number.roots)[k]) }
+  dividing_makes_canonical(divided, number, factor)
+  prove number.roots == exact.moved(roots, 1, 0, factor)
+  prove every heights: Circle { number.is_level_with(divided, heights) } by {
+    exact.total_of_moved(roots, 1, 0, factor, heights, over(heights.order(), number.order), 0)
+  }
+
+  is_multiple(number.order, number.order, 1)
+  exact.equal_by_heights(number, divided, number.order)
+  canonical_is_unique(stored, divided)
+}
+
 pub proof fn simplest_forms() {
   claim is_canonical(Exact { order: 1, roots: [], denominator: 1 })
   claim is_canonical(Exact.fraction(1, 1)) and is_canonical(Exact.root(1, 4))

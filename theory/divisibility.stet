@@ -201,6 +201,14 @@ pub proof fn same_remainder(divisor: Int, a: Int, b: Int) {
   claim (remainder(a, divisor) == remainder(b, divisor)) == divides(divisor, a - b)
 }
 
+pub proof fn remainder_of_product(divisor: Int, a: Int, b: Int) {
+  require divisor > 0
+  claim remainder(a * remainder(b, divisor), divisor) == remainder(a * b, divisor)
+
+  is_multiple(a * b - a * remainder(b, divisor), divisor, a * over(b, divisor))
+  same_remainder(divisor, a * b, a * remainder(b, divisor))
+}
+
 pub proof fn factor_cancels(divisor: Int, n: Int, factor: Int) {
   require divisor > 0, factor > 0
   claim divides(divisor * factor, n * factor) == divides(divisor, n)

@@ -107,6 +107,13 @@ pub spec fn Exact.is_rational(self) -> Bool {
   any ratio: Ratio { @equals(Exact.fraction(ratio.numerator, ratio.denominator)) }
 }
 
+// Whether dividing by the other number, if that isn't zero, gives a rational quotient.
+pub spec fn Exact.is_rational_multiple_of(self, other: Exact) -> Bool {
+  any ratio: Ratio {
+    Exact.fraction(ratio.numerator, ratio.denominator).times(other).equals(self)
+  }
+}
+
 pub spec data Ratio { numerator: Int, denominator: Int } where denominator > 0
 
 pub spec data Division { order: Int }

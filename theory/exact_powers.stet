@@ -39,6 +39,31 @@ pub proof fn fractions_are_inverses(a: Int, b: Int, c: Int, d: Int) {
   }
 }
 
+// Multiplying by a fraction scales every height.
+pub proof fn multiple_by_heights(multiple: Exact, ratio: Ratio, number: Exact) {
+  require every heights: Circle {
+    multiple.height(heights, 0) * (ratio.denominator * number.denominator)
+      == ratio.numerator * number.height(heights, 0) * multiple.denominator
+  }
+
+  claim Exact.fraction(ratio.numerator, ratio.denominator).times(number).equals(multiple)
+  claim multiple.is_rational_multiple_of(number)
+
+  fraction = Exact.fraction(ratio.numerator, ratio.denominator)
+  order = lcm(lcm(1, number.order), multiple.order)
+  prove every heights: Circle {
+    if divides(order, heights.order()) { fraction.times(number).is_level_with(multiple, heights) }
+  } by {
+    divisibility.lcm_divides(lcm(1, number.order), multiple.order, heights.order())
+    height_of_times(fraction, number, heights, 0)
+    height_of_fraction(ratio.numerator, ratio.denominator, number.applied_to(heights), 0)
+    applied_at(number, heights, 0)
+  }
+
+  divisibility.is_multiple(order, order, 1)
+  equal_by_heights(fraction.times(number), multiple, order)
+}
+
 pub proof fn quotient_multiplies_back(
   quotient: Exact,
   dividend: Exact,
