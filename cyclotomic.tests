@@ -550,6 +550,17 @@ test "a quotient that only looks rational is still exact" {
   }
 }
 
+test "a division that's too fine fails, and the program goes on" {
+  x = cos(1, 1_000_000_007)
+  expect cos(1, Int.max_value()).inverse() fails _
+  expect x.inverse() fails _
+  expect x.pow(-2) fails _
+  expect sin(1, 1_000_000_007).div(x) fails _
+  expect x.mul(i).div(x) fails _
+  expect three_cosines().add(one).div(three_cosines()) fails _
+  expect integer(2).add(root(1, 1_296_000)).inverse() fails _
+}
+
 test "each failure says what went wrong" {
   expect "{DivisionByZero {}}" == "can't divide by zero"
   expect "{NotReal {}}" == "the number isn't real"
