@@ -561,6 +561,52 @@ test "a division that's too fine fails, and the program goes on" {
   expect integer(2).add(root(1, 1_296_000)).inverse() fails _
 }
 
+// Works out a number's spacing and limit from its listed terms, as a caller could.
+fn spacing_and_limit(number: Cyclotomic) -> (big.Integer, Int) {
+  terms = number.terms()
+  var spacing = whole.one
+  for at in 1..terms.size {
+    gap = from_fraction(terms[at].turn).sub(from_fraction(terms[at - 1].turn))
+    spacing = spacing.lcm(gap.form.denominator)
+  }
+
+  sizes = terms.map(term => from_fraction(term.coefficient).abs_squared())
+  (spacing.to_big(), if sizes is [a, b] and a == b { 2_000_000 } else { 50_000 })
+}
+
+// Inside its limit, a division can be too slow for a test, so only coarse ones are tried.
+fn expect_division_rule(divisor: Cyclotomic) {
+  (spacing, limit) = spacing_and_limit(divisor)
+  if divisor.is_zero() {
+    expect divisor.inverse() fails DivisionByZero {}
+  } else if spacing.to_int() is some(n) and n <= limit {
+    if n <= 60 { expect divisor.mul(i).div(divisor) == i }
+  } else {
+    refusal = TooFineToDivide { spacing, limit }
+    expect divisor.inverse() fails TooFineToDivide(e) and e == refusal
+    expect divisor.pow(-3) fails TooFineToDivide(e) and e == refusal
+    for dividend in [one, divisor.mul(i), divisor.add(from_terms(divisor.terms()[1..]))] {
+      expect dividend.div(divisor) fails TooFineToDivide(e) and e == refusal
+    }
+  }
+}
+
+test "any divisor that's over its limit is refused, with its spacing and that limit" (
+  seed: u64,
+  steps: Int,
+  n: Denominator,
+  beyond: u8,
+) {
+  expect_division_rule(fine_number(seed, steps, n))
+  for order in [n, 50_001 + Int(beyond), 2_000_001 + Int(beyond)] {
+    for rest in [one, integer(-1), integer(2), root(-1, order), one.add(root(2, order))] {
+      divisor = root(1, order).add(rest)
+      expect_division_rule(divisor)
+      expect_division_rule(divisor.mul(fraction(steps, n)).rotate(steps, n))
+    }
+  }
+}
+
 test "each failure says what went wrong" {
   expect "{DivisionByZero {}}" == "can't divide by zero"
   expect "{NotReal {}}" == "the number isn't real"

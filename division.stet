@@ -7,12 +7,36 @@ part of cyclotomic
 
 pub data DivisionByZero {}
 
+// The divisor's spacing is above its limit. A number's *spacing* is the least n for which the turns
+// in its `terms` all differ by multiples of 1/n, and its inverse can have nearly that many terms.
+pub data TooFineToDivide { spacing: big.Integer, limit: Int }
+
 DivisionByZero is Shown {
   fn text(self) -> LogLine { "can't divide by zero" }
 }
 
-pub fn Cyclotomic.div(self, divisor: Cyclotomic) -> Cyclotomic fails DivisionByZero {
-  claim fails == divisor.is_zero()
+spec fn Cyclotomic.spacing_limit(self) -> Int {
+  if @value().roots is [a, b] and a.coefficient.abs() == b.coefficient.abs() {
+    2_000_000
+  } else {
+    50_000
+  }
+}
+
+spec fn Cyclotomic.is_too_fine(self) -> Bool { @value().has_spacing_above(@spacing_limit()) }
+
+spec fn TooFineToDivide.describes(self, divisor: Cyclotomic) -> Bool {
+  divisor.value().has_spacing(@spacing.value()) and @limit == divisor.spacing_limit()
+}
+
+pub fn Cyclotomic.div(self, divisor: Cyclotomic) -> Cyclotomic
+    fails DivisionByZero | TooFineToDivide {
+  claim (fails DivisionByZero) == divisor.is_zero()
+  claim if fails TooFineToDivide(refusal) { divisor.is_too_fine() and refusal.describes(divisor) }
+  claim if @is_canonical() and divisor.is_canonical() and divisor.is_too_fine() {
+    succeeds == @value().is_rational_multiple_of(divisor.value())
+  }
+
   claim if succeeds and divisor.is_canonical() {
     result.is_canonical() and result.value().times(divisor.value()).equals(@value())
   }
@@ -31,8 +55,10 @@ pub fn Cyclotomic.div(self, divisor: Cyclotomic) -> Cyclotomic fails DivisionByZ
 
 // Returns 1 divided by this number. Even a sum of two roots can have an inverse with nearly as many
 // terms as its order, so limit an order that comes from outside.
-pub fn Cyclotomic.inverse(self) -> Cyclotomic fails DivisionByZero {
-  claim fails == @is_zero()
+pub fn Cyclotomic.inverse(self) -> Cyclotomic fails DivisionByZero | TooFineToDivide {
+  claim (fails DivisionByZero) == @is_zero()
+  claim (fails TooFineToDivide) == @is_too_fine()
+  claim if fails TooFineToDivide(refusal) { refusal.describes(self) }
   claim if succeeds and @is_canonical() {
     result.is_canonical() and result.value().times(@value()).is_one()
   }
@@ -90,8 +116,10 @@ pub fn Cyclotomic.inverse(self) -> Cyclotomic fails DivisionByZero {
 
 // Anything to the power 0 is 1. Unless this is a root of unity, the result's size grows with the
 // exponent, so limit one that comes from outside.
-pub fn Cyclotomic.pow(self, exponent: Int) -> Cyclotomic fails DivisionByZero {
-  claim fails == (exponent < 0 and @is_zero())
+pub fn Cyclotomic.pow(self, exponent: Int) -> Cyclotomic fails DivisionByZero | TooFineToDivide {
+  claim (fails DivisionByZero) == (exponent < 0 and @is_zero())
+  claim (fails TooFineToDivide) == (exponent < 0 and @is_too_fine())
+  claim if fails TooFineToDivide(refusal) { refusal.describes(self) }
   claim if succeeds and exponent >= 0 { result.is_form_of(@value().power(exponent)) }
   claim if succeeds and exponent < 0 and @is_canonical() {
     result.is_canonical() and result.value().times(@value().power(-exponent)).is_one()

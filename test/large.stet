@@ -4,7 +4,10 @@ import /demo/penrose
 
 data Wrong { job: Text }
 
-fn check(job: Str, is_right: fn() -> Bool fails cyclotomic.DivisionByZero) {
+fn check(
+  job: Str,
+  is_right: fn() -> Bool fails cyclotomic.DivisionByZero | cyclotomic.TooFineToDivide,
+) {
   start = Clock.monotonic()
   if not is_right() { fail Wrong { job } }
   Console.print("{job}: {Clock.monotonic() - start}")

@@ -1,7 +1,7 @@
 // What the package's claims mean by a number: any fractional combination of roots of unity, with
 // the schoolbook operations. Nothing here is reduced, and none of it runs or calls the package's
 // code.
-part exact_laws, exact_parts, exact_powers, exact_sines
+part exact_laws, exact_parts, exact_powers, exact_sines, exact_spacing
 
 import ./circle { Circle }
 import ./divisibility { divides, lcm, over }
