@@ -38,12 +38,23 @@ An angle is two Ints, `steps` and `divisions`, and means `steps / divisions` of 
 |-|-|
 | Make a number | `zero`, `one`, `i`, `integer(n)`, `fraction(n, d)`, and `root`, `cos` or `sin` of an angle |
 | Calculate | `add`, `sub`, `neg`, `mul`, `rotate`, `conjugate`, `real_part`, `imaginary_part`, `abs_squared`, and `sum(numbers)` |
-| Divide | `div`, `inverse` and `pow`, which fail with `DivisionByZero` |
+| Divide | `div`, `inverse` and `pow`, which fail with `DivisionByZero` or `TooFineToDivide` |
 | Ask, exactly | `==`, `is_zero`, `is_real`, `is_rational`, and `to_fraction`, which is none for an irrational number |
 | Compare real numbers, exactly | `sign` and `compare`, which fail with `NotReal` |
 | Draw | `to_point`, or `to_float` for a real number. They give the nearest floats, and fail with `TooLargeForFloat` in place of an infinity |
 | See the stored form | `order`, `terms`, `hash` and `"{number}"` |
 | Build from big integers | `from_fraction` and `from_terms` |
+
+## Division
+A number's *spacing* is the least n for which the turns in its `terms` all differ by multiples of 1/n. One term has spacing 1. `2 + root(1, 5)` has spacing 5, and still has after a turn of 1/1,000,000,007.
+
+`div` does the first of these that applies:
+1. If the divisor is zero, it fails with `DivisionByZero`.
+2. If the quotient is rational, zero included, it gives it, whatever the order or the spacing.
+3. If the divisor's spacing is above the limit, it fails with `TooFineToDivide`, which has the `spacing` and the `limit`, as does its message. The limit is 2,000,000 for a divisor of two terms whose coefficients are equal or opposite, as a fine sine or cosine is. For any other it's 50,000.
+4. It gives the exact quotient.
+
+The first three take about as long as adding the two numbers would, unless the quotient is itself a very long fraction, which has to be put in lowest terms. `inverse` is one divided by the number. A negative `pow` fails just when `inverse` does, and in the same way. Other powers never fail.
 
 ## Costs
 Time and memory follow the number of terms in the arguments and in the result, and not the division, so `cos(1, 1_000_000_007)` is as cheap as `cos(1, 7)`. These times are for numbers with as many terms as their order allows, and come from bench/.
@@ -54,8 +65,8 @@ Time and memory follow the number of terms in the arguments and in the result, a
 | 360 | 30 µs | 0.2 ms | 5 ms | 0.5 ms |
 | 1009 | 0.2 ms | 11 ms | 4 s | 3 ms |
 
-The package sets no limits, so limit the orders and exponents that strangers choose. A number never has more terms than its order, but orders combine by their least common multiple, so it isn't enough to limit each angle. These are the costs to watch:
-- **Division.** The inverse of even two terms can have nearly as many terms as its order, and `div` works out that inverse unless the quotient is rational. So dividing 1 by `cos(1, 1_000_000_007)` runs out of memory.
+Only division has a limit, so limit the orders and exponents that strangers choose. A number never has more terms than its order, but orders combine by their least common multiple, so it isn't enough to limit each angle. These are the costs to watch:
+- **Division, even inside its limits,** can be slow, or large enough to run out of memory. Unless the quotient is rational, `div` works out the divisor's inverse, which can have nearly as many terms as the spacing, with long coefficients. A spacing with a large prime factor is the slowest. The inverse of `2 + root(1, 50_000)` takes 1 s and 250 MB, but that of `2 + root(1, 4999)` takes over a minute. That of `1 + root(1, 1_999_993)` takes 4 s and 850 MB.
 - **An order with many small primes.** The stored form isn't always the shortest way to write a number, so even `rotate` or `sum` can give far more terms than it was given. The sum of `k * root(k, p)`, for each k below each odd prime p up to 19, has 62 terms. Turned back by one step of each p, it has 1,658,880.
 - **Terms that nearly cancel.** A sign or a float has to work through all the digits that cancel, in time that grows faster than their square. For the golden ratio to the power -100,000, that's 8 s.
 
@@ -64,7 +75,8 @@ These are proved at any order and for coefficients of any size, for calls that r
 - **Arithmetic is exact.** Each call that makes a number, and each under Calculate, gives the number that schoolbook arithmetic does. A quotient times its divisor is what you started with, and a power is repeated multiplication. Sine squared plus cosine squared is `==` to `one` for every angle.
 - **Equal numbers have one stored form,** so they're `==` and have the same hash, however they were made. Different numbers are never `==`.
 - **The stored division is the coarsest.** If `from_terms` can build a number from points of some division, the number's `order` divides that division.
-- **`is_zero`, `is_real` and `is_rational` are true exactly when they should be,** and `to_fraction` gives a rational number's value in lowest terms. `div`, `inverse` and a negative `pow` fail exactly when the divisor is zero.
+- **`is_zero`, `is_real` and `is_rational` are true exactly when they should be,** and `to_fraction` gives a rational number's value in lowest terms.
+- **A division is refused just when the rule above says.** `div`, `inverse` and a negative `pow` fail with `DivisionByZero` exactly when the divisor is zero. They fail with `TooFineToDivide` exactly when it's over its limit, except that `div` gives every rational quotient. That error has the right spacing and limit.
 - **What `terms` lists adds up to the number,** and each of its fractions is in lowest terms.
 - **`sign` is right,** and fails exactly when the number isn't real. `compare` gives the sign of the exact difference.
 - **A float comes from the exact fraction, or from two bounds that enclose the exact value** and round to the same float.
@@ -77,7 +89,9 @@ The proofs stop here:
 That the reduction only merges terms of the same root is checked on every call.
 
 The rest is only tested:
-- That calls return, and don't panic or run forever. That matters most for division, which is tried on every small order, and on random numbers with very fine turns.
+- That calls return, and don't panic or run forever. That matters most for division, which is tried on every small order, on random numbers with very fine turns, and at both of its limits.
+- That a refusal or a rational quotient comes without running out of time or memory.
+- That the spacing and the limit, which the proofs take from the stored form, are the ones that you'd work out from `terms`.
 - That a fraction is rounded to the nearest float, which big does. It's tried on both sides of the halfway points, across the range of floats.
 - That the turns in `terms` rise from 0 to below 1, and that no coefficient is zero.
 - That a number's text reads back as that number, and that each of its terms counts in the hash.

@@ -550,15 +550,45 @@ test "a quotient that only looks rational is still exact" {
   }
 }
 
+fn too_fine(spacing: Int, limit: Int) -> TooFineToDivide {
+  TooFineToDivide { spacing: big.Integer.from_int(spacing), limit }
+}
+
 test "a division that's too fine fails, and the program goes on" {
-  x = cos(1, 1_000_000_007)
-  expect cos(1, Int.max_value()).inverse() fails _
-  expect x.inverse() fails _
-  expect x.pow(-2) fails _
-  expect sin(1, 1_000_000_007).div(x) fails _
-  expect x.mul(i).div(x) fails _
-  expect three_cosines().add(one).div(three_cosines()) fails _
-  expect integer(2).add(root(1, 1_296_000)).inverse() fails _
+  expect cos(1, Int.max_value()).inverse() fails TooFineToDivide(e)
+    and e == too_fine(Int.max_value(), 2_000_000)
+
+  (x, refusal) = (cos(1, 1_000_000_007), too_fine(1_000_000_007, 2_000_000))
+  expect x.inverse() fails TooFineToDivide(e) and e == refusal
+  expect x.pow(-2) fails TooFineToDivide(e) and e == refusal
+  expect sin(1, 1_000_000_007).div(x) fails TooFineToDivide(e) and e == refusal
+  expect x.mul(i).div(x) fails TooFineToDivide(e) and e == refusal
+
+  y = three_cosines()
+  expect y.terms().size == 6
+  expect y.add(one).div(y) fails TooFineToDivide(e) and e == too_fine(1_009_091, 50_000)
+}
+
+// test/large.stet has the divisors that are just at their limits.
+test "the limit depends on whether two coefficients are the same size" {
+  for (first, n, limit) in [
+    (2, 50_001, 50_000),
+    (2, 1_296_000, 50_000),
+    (1, 2_000_001, 2_000_000),
+    (-1, 2_000_001, 2_000_000),
+  ] {
+    expect integer(first).add(root(1, n)).inverse() fails TooFineToDivide(e)
+      and e == too_fine(n, limit)
+  }
+}
+
+test "a fine turn doesn't make a number too fine to divide by" {
+  x = integer(2).add(root(1, 5))
+  expect "{x.inverse()}" == "5/11 - 3/11*root(1, 5) + 1/11*root(2, 5) - 1/11*root(3, 5)"
+  expect x.rotate(1, 1_000_000_007).inverse() == x.inverse().rotate(-1, 1_000_000_007)
+
+  most = Int.max_value()
+  expect integer(3).mul(root(1, most)).inverse() == fraction(1, 3).mul(root(-1, most))
 }
 
 // Works out a number's spacing and limit from its listed terms, as a caller could.
@@ -609,6 +639,8 @@ test "any divisor that's over its limit is refused, with its spacing and that li
 
 test "each failure says what went wrong" {
   expect "{DivisionByZero {}}" == "can't divide by zero"
+  expect "{too_fine(1_000_000_007, 2_000_000)}"
+    == "can't divide by a number whose spacing, 1,000,000,007, is above the limit of 2,000,000"
   expect "{NotReal {}}" == "the number isn't real"
   expect "{TooLargeForFloat {}}" == "the number is too large for a float"
 }

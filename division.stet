@@ -15,6 +15,18 @@ DivisionByZero is Shown {
   fn text(self) -> LogLine { "can't divide by zero" }
 }
 
+TooFineToDivide is Shown {
+  fn text(self) -> Text {
+    (spacing, limit) = (@spacing.decimal().with_commas(), @limit.with_commas())
+    "can't divide by a number whose spacing, {spacing}, is above the limit of {limit}"
+  }
+}
+
+// A chord has the higher limit, since its inverse is quick to find and has short coefficients.
+const max_spacing = 50_000
+const max_chord_spacing = 2_000_000
+
+// The claims give the limits afresh, so that a slip in the code can't change both.
 spec fn Cyclotomic.spacing_limit(self) -> Int {
   if @value().roots is [a, b] and a.coefficient.abs() == b.coefficient.abs() {
     2_000_000
@@ -29,6 +41,8 @@ spec fn TooFineToDivide.describes(self, divisor: Cyclotomic) -> Bool {
   divisor.value().has_spacing(@spacing.value()) and @limit == divisor.spacing_limit()
 }
 
+// Always finds a rational quotient, and quickly. Any other needs the divisor's inverse, and fails
+// if that does.
 pub fn Cyclotomic.div(self, divisor: Cyclotomic) -> Cyclotomic
     fails DivisionByZero | TooFineToDivide {
   claim (fails DivisionByZero) == divisor.is_zero()
@@ -53,8 +67,9 @@ pub fn Cyclotomic.div(self, divisor: Cyclotomic) -> Cyclotomic
   ratio
 }
 
-// Returns 1 divided by this number. Even a sum of two roots can have an inverse with nearly as many
-// terms as its order, so limit an order that comes from outside.
+// Returns 1 divided by this number. Its spacing can be up to 50,000, or 2,000,000 if it has two
+// terms whose coefficients are equal or opposite. Even inside those limits, it can be slow or
+// large.
 pub fn Cyclotomic.inverse(self) -> Cyclotomic fails DivisionByZero | TooFineToDivide {
   claim (fails DivisionByZero) == @is_zero()
   claim (fails TooFineToDivide) == @is_too_fine()
@@ -64,6 +79,12 @@ pub fn Cyclotomic.inverse(self) -> Cyclotomic fails DivisionByZero | TooFineToDi
   }
 
   if @is_zero() { fail DivisionByZero {} }
+  spacing = @spacing()
+  limit = if @is_chord() { max_chord_spacing } else { max_spacing }
+  if Whole.small(limit).is_less_than(spacing) {
+    fail TooFineToDivide { spacing: spacing.to_big(), limit }
+  }
+
   var product = self, cofactors = List<Cyclotomic>()
 
   // allow(may-not-terminate): Each pass at least halves the number of the product's images.
@@ -181,9 +202,36 @@ fn Cyclotomic.rational_quotient(self, divisor: Cyclotomic) -> Cyclotomic? {
   ratio
 }
 
+fn Cyclotomic.spacing(self) -> Whole {
+  claim @value().has_spacing(result.value())
+
+  order = @form.numerator.order
+  terms = @form.numerator.terms
+  var stride = order
+  for at, term in terms {
+    invariant stride.value() == divisibility.gcd_of(order.value(), @value().offsets()[..at])
+
+    stride = stride.gcd(term.exponent.sub(terms[0].exponent))
+  }
+
+  proof exact.spacing_by_gcd(@value())
+  order.floor_div(stride)
+}
+
+// Whether this has two terms, and their coefficients are equal or opposite.
+fn Cyclotomic.is_chord(self) -> Bool {
+  claim result == (@value().roots is [a, b] and a.coefficient.abs() == b.coefficient.abs())
+
+  [a, b] = @form.numerator.terms else return false
+  opposite = b.coefficient.neg()
+  proof a.coefficient.equals_by_value(b.coefficient)
+  proof a.coefficient.equals_by_value(opposite)
+  a.coefficient == b.coefficient or a.coefficient == opposite
+}
+
 // Returns a nonzero number whose product with this irrational one has fewer images.
 fn Cyclotomic.cofactor(self) -> Cyclotomic {
-  if @chord_cofactor() is some(cofactor) { return cofactor }
+  if @is_chord() { return @chord_cofactor() }
   mirror = @conjugate()
   if mirror != self { return mirror }
 
@@ -195,18 +243,17 @@ fn Cyclotomic.cofactor(self) -> Cyclotomic {
 
 // Sines, cosines and the sides of polygons are multiples of a difference of two roots, u - uw. If w
 // has order m, that times (w + 2w^2 + … + (m - 1)w^(m - 1)) / u is -m, which takes time in
-// proportion to m and not its square. Returns none for any other number.
-fn Cyclotomic.chord_cofactor(self) -> Cyclotomic? {
-  [a, b] = @form.numerator.terms else return none
+// proportion to m and not its square.
+fn Cyclotomic.chord_cofactor(self) -> Cyclotomic {
+  [a, b] = @form.numerator.terms else panic("a chord has two terms")
   is_sum = a.coefficient == b.coefficient
-  if not is_sum and a.coefficient != b.coefficient.neg() { return none }
 
   // In a circle of twice the order, half a turn makes a sum into a difference.
   half_turn = @form.numerator.order
   order = half_turn.mul(:small(2))
   start = a.exponent.mul(:small(2))
   step = b.exponent.mul(:small(2)).sub(start).add(if is_sum { half_turn } else { whole.zero })
-  :small(count) = order.floor_div(order.gcd(step)) else panic("the inverse can't fit in memory")
+  :small(count) = order.floor_div(order.gcd(step)) else panic("the spacing has a limit")
   terms = List.filled_by(count, k => {
     sums.Term { exponent: step.mul(:small(k)).sub(start), coefficient: :small(k) }
   })

@@ -45,6 +45,16 @@ fn main() {
     divisor.inverse().mul(divisor) == one
   })
 
+  check("a divisor at the limit of 50,000", () => {
+    divisor = integer(2).add(root(1, 50_000))
+    divisor.inverse().mul(divisor) == one
+  })
+
+  check("a divisor at the limit of 2,000,000", () => {
+    divisor = one.add(root(1, 2_000_000))
+    divisor.inverse().mul(divisor) == one
+  })
+
   check("a tiling with five-fold symmetry", () => {
     vertices = penrose.vertices(penrose.decagon(10))
     vertices.all((vertex, _) => vertices.has(vertex.rotate(1, 5)))

@@ -242,3 +242,16 @@ pub proof fn gcd_of_scales(first: Int, numbers: [Int], scaled: [Int], factor: In
     gcd_scales(gcd_of(first, numbers[..last]), numbers[last], factor)
   }
 }
+
+pub proof fn divides_scaled_gcd(first: Int, numbers: [Int], factor: Int) {
+  require first > 0, factor > 0, every n in numbers { divides(first, n * factor) }
+  claim divides(first, gcd_of(first, numbers) * factor)
+
+  is_multiple(first * factor, first, factor)
+  if numbers.last() is some(last) {
+    rest = numbers[..numbers.size - 1]
+    divides_scaled_gcd(first, rest, factor)
+    gcd_scales(gcd_of(first, rest), last, factor)
+    divides_gcd(first, gcd_of(first, rest) * factor, last * factor)
+  }
+}
