@@ -179,10 +179,11 @@ pub fn Sum.ratio_to(self, other: Sum) -> (Whole, Whole)? {
   // The gcd of two long, unrelated numbers takes far longer than adding them, so this comes first.
   if not may_be_in_proportion(@terms, b, other.terms, a) { return none }
 
-  factor = a.gcd(b)
+  // Canceling keeps the products below short. A lone term isn't worth the gcd.
+  factor = if @terms.size == 1 { one } else { a.gcd(b) }
   var top = a.floor_div(factor), bottom = b.floor_div(factor)
   if not bottom.is_positive() { (top, bottom) = (top.neg(), bottom.neg()) }
-  proof divisibility.gcd_divides(a.value(), b.value())
+  proof if @terms.size > 1 { divisibility.gcd_divides(a.value(), b.value()) }
   proof if @is_in_proportion_to(other) {
     proportion_cancels(
       @terms,
