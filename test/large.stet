@@ -55,6 +55,18 @@ fn main() {
     divisor.inverse().mul(divisor) == one
   })
 
+  check("a rational quotient and a refusal, of half a million terms", () => {
+    divisor = sum(List.filled_by(500_000, k => integer(k + 1).rotate(k, 1_000_000_007)))
+
+    // Scaling the whole divisor by the ratio of the first terms would take 100 GB.
+    lopsided = divisor.add(integer(3).pow(1_000_000))
+    _ = lopsided.div(divisor) catch cyclotomic.TooFineToDivide(_) {
+      return divisor.neg().div(divisor) == integer(-1)
+    }
+
+    false
+  })
+
   check("a tiling with five-fold symmetry", () => {
     vertices = penrose.vertices(penrose.decagon(10))
     vertices.all((vertex, _) => vertices.has(vertex.rotate(1, 5)))
