@@ -212,8 +212,6 @@ proof fn proportion_gives_quotient(
   prove every heights: Circle {
     a.value().height(heights, 0) * (ratio.denominator * b.value().denominator)
       == ratio.numerator * b.value().height(heights, 0) * a.value().denominator
-  } by {
-    prove a.value().height(heights, 0) * bottom == b.value().height(heights, 0) * top
   }
 
   exact.multiple_by_heights(a.value(), ratio, b.value())
@@ -230,7 +228,6 @@ proof fn zero_is_a_multiple(nothing: Cyclotomic, number: Exact) {
   claim zero.is_canonical() and zero.value().times(number).equals(nothing.value())
   claim nothing.value().is_rational_multiple_of(number)
 
-  constants_are_right()
   exact.multiple_by_heights(nothing.value(), exact.Ratio { numerator: 0, denominator: 1 }, number)
   exact.times_respects(zero.value(), Exact.fraction(0, 1), number, number)
 }

@@ -219,7 +219,6 @@ fn may_be_in_proportion(a: [Term], down: Whole, b: [Term], up: Whole) -> Bool {
     right = b[at].coefficient.mul(short_up).floor_mod(prime)
     proof divisibility.remainder_of_product(prime.value(), term.coefficient.value(), down.value())
     proof divisibility.remainder_of_product(prime.value(), b[at].coefficient.value(), up.value())
-    proof left.equals_by_value(right)
     if left != right { return false }
   }
 

@@ -31,16 +31,6 @@ pub spec fn Sum.is_in_proportion_to(self, other: Sum) -> Bool {
 proof fn proportion_cancels(a: [Term], down: Int, b: [Term], up: Int, factor: Int) {
   require factor != 0, are_in_proportion(a, down * factor, b, up * factor)
   claim are_in_proportion(a, down, b, up)
-
-  prove every i in 0..a.size {
-    a[i].coefficient.value() * down == b[i].coefficient.value() * up
-  } by {
-    divisibility.same_multiple(
-      factor,
-      a[i].coefficient.value() * down,
-      b[i].coefficient.value() * up,
-    )
-  }
 }
 
 pub proof fn totals_in_proportion(a: [Term], down: Int, b: [Term], up: Int) {

@@ -121,11 +121,8 @@ pub proof fn multiple_has_same_roots(multiple: Exact, ratio: Ratio, number: Exac
 
   scaled = scaled_by(number, ratio)
   exact.equals_both_ways(Exact.fraction(ratio.numerator, ratio.denominator).times(number), multiple)
-  prove multiple.equals(scaled)
   if ratio.numerator == 0 {
-    prove every heights: Circle { scaled.is_level_with(Exact.fraction(0, 1), heights) } by {
-      exact.height_of_fraction(0, 1, heights, 0)
-    }
+    prove every heights: Circle { scaled.is_level_with(Exact.fraction(0, 1), heights) }
 
     exact.equal_by_heights(scaled, Exact.fraction(0, 1), divisibility.lcm(1, number.order))
     zero_has_no_roots(multiple)
@@ -141,12 +138,6 @@ pub proof fn multiple_has_same_roots(multiple: Exact, ratio: Ratio, number: Exac
       == number.roots[k].coefficient * multiple.roots[0].coefficient
   } by {
     prove multiple.roots[0].coefficient * factor == number.roots[0].coefficient * ratio.numerator
-    prove multiple.roots[k].coefficient * factor == number.roots[k].coefficient * ratio.numerator
-    divisibility.same_multiple(
-      factor,
-      multiple.roots[k].coefficient * number.roots[0].coefficient,
-      number.roots[k].coefficient * multiple.roots[0].coefficient,
-    )
   }
 }
 
@@ -188,14 +179,12 @@ proof fn reduced_is_scaled(number: Exact, stored: Exact) {
   divisibility.gcd_of_divides(number.denominator, coefficients(number.roots))
   roots = number.roots.map(root => Root { ..root, coefficient: over(root.coefficient, factor) })
   divided = Exact { ..number, roots, denominator: over(number.denominator, factor) }
-  prove every k in 0..roots.size { divides(factor, coefficients(number.roots)[k]) }
   dividing_makes_canonical(divided, number, factor)
   prove number.roots == exact.moved(roots, 1, 0, factor)
   prove every heights: Circle { number.is_level_with(divided, heights) } by {
     exact.total_of_moved(roots, 1, 0, factor, heights, over(heights.order(), number.order), 0)
   }
 
-  is_multiple(number.order, number.order, 1)
   exact.equal_by_heights(number, divided, number.order)
   canonical_is_unique(stored, divided)
 }

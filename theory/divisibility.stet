@@ -247,7 +247,6 @@ pub proof fn divides_scaled_gcd(first: Int, numbers: [Int], factor: Int) {
   require first > 0, factor > 0, every n in numbers { divides(first, n * factor) }
   claim divides(first, gcd_of(first, numbers) * factor)
 
-  is_multiple(first * factor, first, factor)
   if numbers.last() is some(last) {
     rest = numbers[..numbers.size - 1]
     divides_scaled_gcd(first, rest, factor)

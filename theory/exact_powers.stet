@@ -54,14 +54,10 @@ pub proof fn multiple_by_heights(multiple: Exact, ratio: Ratio, number: Exact) {
   prove every heights: Circle {
     if divides(order, heights.order()) { fraction.times(number).is_level_with(multiple, heights) }
   } by {
-    divisibility.lcm_divides(lcm(1, number.order), multiple.order, heights.order())
     height_of_times(fraction, number, heights, 0)
     height_of_fraction(ratio.numerator, ratio.denominator, number.applied_to(heights), 0)
     applied_at(number, heights, 0)
   }
-
-  divisibility.is_multiple(order, order, 1)
-  equal_by_heights(fraction.times(number), multiple, order)
 }
 
 pub proof fn quotient_multiplies_back(

@@ -34,7 +34,6 @@ pub proof fn spacing_by_gcd(number: Exact) {
     }
   } by {
     divisibility.divides_sum(stride, offsets[k], offsets[j])
-    divisibility.factor_cancels(stride, roots[j].steps - roots[k].steps, spacing)
   }
 
   prove every n in 1..spacing { not number.is_spaced_by(n) } by {
@@ -44,6 +43,8 @@ pub proof fn spacing_by_gcd(number: Exact) {
       }
 
       divisibility.divides_scaled_gcd(number.order, offsets, n)
+
+      // But stride * n is below the order, so the order can't divide it.
       divisibility.divisor_is_no_larger(number.order, stride * n)
     }
   }
