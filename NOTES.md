@@ -10,6 +10,10 @@ None.
 4. A number is called real or rational exactly when it is, and never because it's close.
 5. I can divide by any number but zero, unless the divisor is over its limit and the quotient isn't rational. Just then I get `TooFineToDivide`, and my program goes on. Whenever a division answers, multiplying back gives what I had, and the answer is the same key in a map as any equal number.
 6. The float that I draw is the nearest one to the exact value.
+7. A point is called on a line, a segment or a boundary exactly when it is. A crossing lies exactly on both, and is the same key in a map as any equal number.
+8. A cut-up drawing covers exactly the points that I drew. Its edges meet only at their ends, and no vertex lies within an edge.
+9. Reordering, reversing or repeating segments never changes what they share, how they're cut up, or whether that fails.
+10. Geometry always answers, however large or close the points are, with two exceptions. Two equal points make no line. And I get `TooFineToDivide` for a crossing just when it's an irrational part of the way along both lines or segments, and I couldn't divide 1 by the cross product of their directions.
 
 ## Other rules
 - "The coarsest division" may use negative coefficients. So -1 has order 1, a sixth of a turn has order 3, and an order is never twice an odd number.
@@ -18,3 +22,5 @@ None.
 - `compare` fails if either number isn't real, even when their difference is.
 - A lone root is stored as one term, though it may be as the negative of the opposite root. So `root(1, 6)` prints as `-root(2, 3)`.
 - A hash is the same in every run. It's FNV-1a of the number's text, so it isn't safe against someone who wants collisions.
+- A line isn't parallel to itself, or to any line that's the same.
+- If several pairs in a drawing are too fine, the error is that of one of them, and it's the same one in whatever order the segments come.
