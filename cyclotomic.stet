@@ -3,6 +3,7 @@
 pub module
 
 part division, laws, measuring, terms, value_proofs
+part geometry/points
 
 import big
 import fnv
