@@ -3,7 +3,7 @@
 pub module
 
 part division, laws, measuring, terms, value_proofs
-part geometry/points
+part geometry/lines, geometry/points
 
 import big
 import fnv
