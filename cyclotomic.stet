@@ -3,7 +3,7 @@
 pub module
 
 part division, laws, measuring, terms, value_proofs
-part geometry/lines, geometry/points
+part geometry/lines, geometry/points, geometry/segments
 
 import big
 import fnv

@@ -1,0 +1,43 @@
+// A plain model of geometry on a small grid, in whole numbers. It shares no code with the package,
+// and finds where segments meet by trying every point where they could.
+import cyclotomic { Cyclotomic, Segment }
+import ./places { Layout, Small }
+
+// The point (x, y) / unit.
+pub type Spot = (Int, Int)
+
+// Every crossing of two strokes has a denominator of at most 32, and this is a multiple of those.
+const unit = 144_403_552_893_600
+
+pub data Stroke { from: (Small, Small), to: (Small, Small) }
+
+pub fn spot(point: (Small, Small)) -> Spot { (point.0 * unit, point.1 * unit) }
+
+pub fn Stroke.ends(self) -> List<Spot> { [spot(@from), spot(@to)] }
+
+fn Stroke.step(self) -> (Int, Int) { (@to.0 - @from.0, @to.1 - @from.1) }
+
+pub fn Stroke.has(self, point: Spot) -> Bool {
+  (a, b) = (spot(@from), spot(@to))
+  (point.0 - a.0) * @step().1 == (point.1 - a.1) * @step().0
+    and min(a.0, b.0) <= point.0 <= max(a.0, b.0)
+    and min(a.1, b.1) <= point.1 <= max(a.1, b.1)
+}
+
+// Returns the ends of what two strokes share, in order: none, one or two.
+pub fn Stroke.shared_with(self, other: Stroke) -> List<Spot> {
+  var tried = @ends() + other.ends()
+  parts = (@step().0 * other.step().1 - @step().1 * other.step().0).abs()
+  start = spot(@from)
+  for k in 1..parts {
+    tried.push((start.0 + unit / parts * k * @step().0, start.1 + unit / parts * k * @step().1))
+  }
+
+  Set.of(tried.filter(point => @has(point) and other.has(point))).keys().sorted()
+}
+
+pub fn placed(point: Spot, layout: Layout) -> Cyclotomic { layout.at(point.0, point.1, unit) }
+
+pub fn Stroke.laid(self, layout: Layout) -> Segment {
+  Segment(layout.at(@from.0, @from.1), layout.at(@to.0, @to.1))
+}

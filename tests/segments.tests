@@ -1,0 +1,89 @@
+import big
+import cyclotomic { Segment, Shared, TooFineToDivide, i, one, root, zero }
+import ./grid { Stroke, placed }
+import ./places { Layout, at, close_points, fine, golden, huge, layouts }
+
+// Expects the same from either segment, and that `touches` agrees.
+fn expect_shared(a: Segment, b: Segment, shared: Shared) {
+  expect a.shared_with(b) == shared and b.shared_with(a) == shared
+  expect a.touches(b) == (shared != :nothing) and b.touches(a) == (shared != :nothing)
+}
+
+test "segments share nothing, a point or a segment" {
+  segment = Segment(at(0, 0), at(4, 0))
+  expect_shared(segment, Segment(at(6, 0), at(2, 0)), :segment(Segment(at(2, 0), at(4, 0))))
+  expect_shared(segment, Segment(at(4, 0), at(6, 0)), :point(at(4, 0)))
+  expect_shared(segment, Segment(at(5, 0), at(6, 0)), :nothing)
+  expect_shared(segment, Segment(at(1, 0), at(1, 0)), :point(at(1, 0)))
+  expect_shared(segment, Segment(at(0, 1), at(4, 1)), :nothing)
+  expect_shared(segment, Segment(at(7, 1), at(8, 2)), :nothing)
+  expect_shared(segment, Segment(at(1, -1), at(2, 2)), :point(at(4, 0, 3)))
+}
+
+test "a segment lists its lesser end first, and is one key whichever way it's drawn" (
+  stroke: Stroke,
+) {
+  for layout in layouts {
+    (a, b) = (layout.at(stroke.from.0, stroke.from.1), layout.at(stroke.to.0, stroke.to.1))
+    segment = Segment(a, b)
+    expect Set.of([segment, Segment(b, a)]).size == 1
+    expect Set.of([segment.first, segment.second]) == Set.of([a, b])
+    expect segment.first.compare_points(segment.second) <= 0
+  }
+}
+
+fn expect_as_in_model(a: Stroke, b: Stroke, layout: Layout) {
+  shared: Shared = match a.shared_with(b).map(point => placed(point, layout)) {
+    [] => :nothing
+    [point] => :point(point)
+    [from, to] => :segment(Segment(from, to))
+    else => never
+  }
+
+  expect_shared(a.laid(layout), b.laid(layout), shared)
+}
+
+test "segments agree with the model, however the grid is laid" (a: Stroke, b: Stroke) {
+  for layout in layouts { expect_as_in_model(a, b, layout) }
+}
+
+test "every two segments of a small grid agree with the model" {
+  var strokes = List<Stroke>()
+  for from in 0..12 {
+    for to in from..12 {
+      strokes.push(Stroke { from: (from % 3, from / 3 - 1), to: (to % 3, to / 3 - 1) })
+    }
+  }
+
+  for k, a in strokes {
+    for b in strokes[k..] { expect_as_in_model(a, b, Layout {}) }
+  }
+}
+
+test "two sides of a pentagram cross in the golden ratio" {
+  crossing = root(3, 10).div(golden.mul(golden))
+  expect_shared(Segment(root(0, 5), root(2, 5)), Segment(root(1, 5), root(3, 5)), :point(crossing))
+}
+
+test "a segment that misses by less than a float can show doesn't touch" {
+  scale = each(one, huge)
+  [below, on, above] = close_points(scale) else never
+  (diagonal, corner) = (Segment(zero, at(1, 1).mul(scale)), at(1, 0).mul(scale))
+  expect_shared(diagonal, Segment(corner, below), :nothing)
+  expect_shared(diagonal, Segment(corner, on), :point(on))
+  expect_shared(diagonal, Segment(above, above), :nothing)
+  expect_shared(diagonal, Segment(below, above), :point(on))
+}
+
+test "a crossing can be too fine to give, but only for segments that touch" {
+  axis = Segment(at(-2, 0), at(2, 0))
+  expect_shared(axis, Segment(fine.conjugate(), fine), :point(fine.real_part()))
+  expect_shared(axis, Segment(fine.real_part(), fine.add(i)), :point(fine.real_part()))
+  expect_shared(axis, Segment(at(0, 1), fine.add(at(0, 2))), :nothing)
+
+  slanted = Segment(at(0, -1), fine.add(i))
+  refusal = TooFineToDivide { spacing: big.Integer.from_int(4_000_000_028), limit: 50_000 }
+  expect axis.touches(slanted) and slanted.touches(axis)
+  expect axis.shared_with(slanted) fails TooFineToDivide(e) and e == refusal
+  expect slanted.shared_with(axis) fails TooFineToDivide(e) and e == refusal
+}
