@@ -1,13 +1,14 @@
 // A plain model of geometry on a small grid, in whole numbers. It shares no code with the package,
 // and finds where segments meet by trying every point where they could.
-import cyclotomic { Cyclotomic, Segment }
+import cyclotomic { Cyclotomic, Location, Segment }
+import math { pi }
 import ./places { Layout, Small }
 
 // The point (x, y) / unit.
 pub type Spot = (Int, Int)
 
 // Every crossing of two strokes has a denominator of at most 32, and this is a multiple of those.
-const unit = 144_403_552_893_600
+pub const unit = 144_403_552_893_600
 
 pub data Stroke { from: (Small, Small), to: (Small, Small) }
 
@@ -34,6 +35,31 @@ pub fn Stroke.shared_with(self, other: Stroke) -> List<Spot> {
   }
 
   Set.of(tried.filter(point => @has(point) and other.has(point))).keys().sorted()
+}
+
+pub fn sides_of(corners: [(Small, Small)]) -> List<Stroke> {
+  List.filled_by(corners.size, k => Stroke {
+    from: corners[k],
+    to: corners[(k + 1) % corners.size],
+  })
+}
+
+// Adds up the trapezoids below the sides.
+pub fn doubled_area(sides: [Stroke]) -> Int {
+  sides.sum(side => (side.from.0 - side.to.0) * (side.from.1 + side.to.1))
+}
+
+// Adds up the angles that the sides take up, as seen from the point.
+pub fn locate(sides: [Stroke], point: Spot) -> Location {
+  if sides.any(side => side.has(point)) { return :boundary }
+  var angle = 0.0
+  for side in sides {
+    [(ax, ay), (bx, by)] =
+      side.ends().map(((x, y)) => (F64(x - point.0), F64(y - point.1))) else never
+    angle += (ax * by - ay * bx).atan2(ax * bx + ay * by)
+  }
+
+  if angle.abs() > pi { :inside } else { :outside }
 }
 
 pub fn placed(point: Spot, layout: Layout) -> Cyclotomic { layout.at(point.0, point.1, unit) }
