@@ -3,7 +3,7 @@
 pub module
 
 part division, laws, measuring, terms, value_proofs
-part geometry/lines, geometry/points, geometry/polygons, geometry/segments
+part geometry/drawings, geometry/lines, geometry/points, geometry/polygons, geometry/segments
 
 import big
 import fnv

@@ -37,6 +37,24 @@ pub fn Stroke.shared_with(self, other: Stroke) -> List<Spot> {
   Set.of(tried.filter(point => @has(point) and other.has(point))).keys().sorted()
 }
 
+// Returns the vertices and the edges of a drawing, in order.
+pub fn cut_up(strokes: [Stroke]) -> (List<Spot>, List<(Spot, Spot)>) {
+  var points = Set.of(strokes.flat_map(stroke => stroke.ends())), edges = Set<(Spot, Spot)>()
+  for a in strokes {
+    for b in strokes {
+      if a.shared_with(b) is [point] { points.add(point) }
+    }
+  }
+
+  vertices = points.keys().sorted()
+  for stroke in strokes {
+    along = vertices.filter(vertex => stroke.has(vertex))
+    for k in 1..along.size { edges.add((along[k - 1], along[k])) }
+  }
+
+  (vertices, edges.keys().sorted())
+}
+
 pub fn sides_of(corners: [(Small, Small)]) -> List<Stroke> {
   List.filled_by(corners.size, k => Stroke {
     from: corners[k],

@@ -1,0 +1,182 @@
+import big
+import cyclotomic { Cyclotomic, Drawing, Segment, TooFineToDivide, cut_up, i, root, zero }
+import random
+import ./grid { Stroke, placed }
+import ./places { at, fine, in_order, layouts, upright_layouts }
+
+fn segments_of(ends: [(Int, Int, Int, Int)]) -> List<Segment> {
+  ends.map(((a, b, c, d)) => Segment(at(a, b), at(c, d)))
+}
+
+test "overlaps, repeats, an end on a stroke and lone points are each counted once" {
+  drawing = cut_up(segments_of([
+    (0, 0, 4, 0),
+    (6, 0, 2, 0),
+    (4, 0, 0, 0),
+    (3, 2, 3, 0),
+    (1, 0, 1, 0),
+    (9, 9, 9, 9),
+  ]))
+
+  vertices = [(0, 0), (1, 0), (2, 0), (3, 0), (3, 2), (4, 0), (6, 0), (9, 9)]
+  expect drawing.vertices == vertices.map(((x, y)) => at(x, y))
+  expect drawing.edges == segments_of([
+    (0, 0, 1, 0),
+    (1, 0, 2, 0),
+    (2, 0, 3, 0),
+    (3, 0, 3, 2),
+    (3, 0, 4, 0),
+    (4, 0, 6, 0),
+  ])
+
+  expect cut_up([]) == Drawing { vertices: [], edges: [] }
+}
+
+test "a pentagram has 10 vertices and 15 edges" {
+  drawing = cut_up(List.filled_by(5, k => Segment(root(2 * k, 5), root(2 * k + 2, 5))))
+  expect drawing.vertices.size == 10 and drawing.edges.size == 15
+}
+
+fn all_joined(corners: [Cyclotomic]) -> List<Segment> {
+  var segments = List<Segment>()
+  for k, corner in corners {
+    segments.append(corners[..k].map(other => Segment(corner, other)))
+  }
+
+  segments
+}
+
+test "the diagonals of a 12-gon meet in threes and more, however it's turned" {
+  corners = List.filled_by(12, k => root(k, 12))
+  drawing = cut_up(all_joined(corners))
+  expect drawing.vertices.size == 313 and drawing.edges.size == 756
+  expect drawing.vertices.first() == at(-1, 0) and drawing.vertices.last() == at(1, 0)
+  expect drawing.edges.count(edge => edge.first == zero or edge.second == zero) == 12
+
+  turned = cut_up(all_joined(corners.map(corner => corner.mul(fine))))
+  expect turned.vertices == in_order(drawing.vertices.map(vertex => vertex.mul(fine)))
+  expect turned.edges.size == 756
+}
+
+type Strokes = List<Stroke> where it.size <= 8
+
+test "a drawing agrees with the model, however the grid is laid" (strokes: Strokes) {
+  (vertices, edges) = grid.cut_up(strokes)
+  for layout in layouts {
+    drawing = cut_up(strokes.map(stroke => stroke.laid(layout)))
+    expected = Drawing {
+      vertices: vertices.map(vertex => placed(vertex, layout)),
+      edges: edges.map(((a, b)) => Segment(placed(a, layout), placed(b, layout))),
+    }
+
+    if upright_layouts.has(layout) { expect drawing == expected }
+    expect drawing.vertices == in_order(expected.vertices)
+    expect drawing.edges.size == edges.size and Set.of(drawing.edges) == Set.of(expected.edges)
+  }
+}
+
+// Returns a few segments between some of the given points.
+fn random_segments(edit rng: random.Rng, points: [Cyclotomic]) -> List<Segment> {
+  List.filled_by(rng.below(8), _ => {
+    Segment(rng.choice(points) else never, rng.choice(points) else never)
+  })
+}
+
+// Returns the same segments in another order, with some of them reversed or repeated.
+fn redrawn(edit rng: random.Rng, segments: [Segment]) -> List<Segment> {
+  var again = segments.map(segment => Segment(segment.second, segment.first))
+  again.append(segments.filter(_ => rng.below(2) == 0))
+  rng.shuffle(edit again)
+  again
+}
+
+fn is_piece_of(edge: Segment, segment: Segment) -> Bool {
+  edge.shared_with(segment) == :segment(edge)
+}
+
+test "a drawing covers just what was drawn, and its edges meet only at their ends" (seed: u64) {
+  var rng = random.new(seed)
+  order = rng.choice([5, 7, 8, 12]) else never
+  points = List.filled_by(6, _ => root(rng.below(order), order).add(root(rng.below(order), order)))
+  segments = random_segments(edit rng, points)
+  drawing = cut_up(segments)
+  expect cut_up(redrawn(edit rng, segments)) == drawing
+
+  // Each segment is a chain of edges from one end to the other, and nothing else is drawn.
+  for segment in segments {
+    var reached = segment.first
+    for edge in drawing.edges.filter(edge => is_piece_of(edge, segment)) {
+      expect edge.first == reached
+      reached = edge.second
+    }
+
+    expect reached == segment.second and drawing.vertices.has(reached)
+  }
+
+  for k, edge in drawing.edges {
+    expect segments.any(segment => is_piece_of(edge, segment))
+    ends: List<Cyclotomic> = [edge.first, edge.second]
+    expect drawing.vertices.filter(vertex => edge.touches(Segment(vertex, vertex))) == ends
+    for other in drawing.edges[..k] {
+      shared = edge.shared_with(other)
+      expect shared is :nothing or (shared is :point(point) and ends.has(point))
+    }
+  }
+
+  for vertex in drawing.vertices {
+    expect segments.any(segment => segment.touches(Segment(vertex, vertex)))
+  }
+}
+
+test "a drawing fails if two segments would, even if a third gives their crossing" {
+  refusal = TooFineToDivide { spacing: big.Integer.from_int(4_000_000_028), limit: 50_000 }
+  axis = Segment(at(-2, 0), at(2, 0))
+  expect cut_up([axis, Segment(at(0, -1), fine.add(i))]) fails TooFineToDivide(e) and e == refusal
+
+  // The axis crosses the middle of the short one, but an irrational part of the way along the long.
+  (crossing, step) = (fine.real_part(), fine.add(at(0, 2)))
+  short = Segment(crossing.sub(step), crossing.add(step))
+  long = Segment(crossing.sub(step), crossing.add(step.mul(places.golden)))
+  expect cut_up([axis, short]).vertices.has(crossing)
+  expect cut_up([axis, short, long, Segment(crossing, crossing)]) fails TooFineToDivide(_)
+}
+
+test "overlapping segments don't fail just because they would as one" {
+  (crossing, step) = (fine.real_part(), fine.add(at(0, 2)))
+  drawing = cut_up([
+    Segment(at(-2, 0), at(2, 0)),
+    Segment(crossing.sub(step), crossing.add(step)),
+    Segment(crossing, crossing.add(step.mul(places.golden))),
+  ])
+
+  expect drawing.vertices.size == 6 and drawing.edges.size == 5
+}
+
+fn refusal_of(segments: [Segment]) -> TooFineToDivide? {
+  _ = cut_up(segments) catch e { return e }
+  none
+}
+
+test "a drawing fails just when a pair does, and in one way however it's drawn" (seed: u64) {
+  var rng = random.new(seed)
+  points = [
+    at(-2, 0),
+    at(2, 0),
+    at(0, -1),
+    at(0, 2),
+    fine.add(i),
+    fine,
+    root(1, 998_244_353).add(i),
+  ]
+  segments = random_segments(edit rng, points)
+  var refusals = List<TooFineToDivide>()
+  for a in segments {
+    for b in segments {
+      _ = a.shared_with(b) catch e { refusals.push(e) }
+    }
+  }
+
+  refusal = refusal_of(segments)
+  expect if refusal is some(e) { refusals.has(e) } else { refusals.is_empty() }
+  expect refusal_of(redrawn(edit rng, segments)) == refusal
+}
