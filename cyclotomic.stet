@@ -3,7 +3,8 @@
 pub module
 
 part division, laws, measuring, terms, value_proofs
-part geometry/drawings, geometry/lines, geometry/points, geometry/polygons, geometry/segments
+part geometry/drawings, geometry/lines, geometry/points, geometry/polygons
+part geometry/ranks, geometry/segments
 
 import big
 import fnv

@@ -7,18 +7,13 @@ pub data Drawing { vertices: List<Cyclotomic>, edges: List<Segment> }
 
 // Fails just when `shared_with` would for some two of the segments.
 pub fn cut_up(segments: [Segment]) -> Drawing fails TooFineToDivide {
-  // In order, the segments give the same error however they came.
-  var strokes = Set.of(segments).keys()
-  strokes.sort_with((a, b) => {
-    order = a.first.compare_points(b.first)
-    order < 0 or (order == 0 and a.second.compare_points(b.second) < 0)
-  })
+  strokes = strokes_of(segments)
 
   // Overlapping strokes aren't merged, since one may fail to cross where another doesn't.
-  var stops = strokes.map(stroke => Set.of([stroke.first, stroke.second]))
+  var stops = strokes.map(stroke => Set.of([stroke.segment.first, stroke.segment.second]))
   for later, stroke in strokes {
     for earlier in 0..later {
-      for point in strokes[earlier].shared_with(stroke).ends() {
+      for point in strokes[earlier].segment.shared_with(stroke.segment).ends() {
         stops[earlier].add(point)
         stops[later].add(point)
       }
@@ -26,6 +21,21 @@ pub fn cut_up(segments: [Segment]) -> Drawing fails TooFineToDivide {
   }
 
   joined(stops)
+}
+
+// A segment, and the ranks of its ends among all of a drawing's.
+type Stroke { segment: Segment, first: Rank, second: Rank }
+
+// Returns each segment once, and in order, so that not even an error depends on how they came.
+fn strokes_of(segments: [Segment]) -> List<Stroke> {
+  ranks = ranks_of(segments.flat_map(segment => [segment.first, segment.second]))
+  strokes = Set.of(segments).map(segment => {
+    first = ranks.get(segment.first) else panic("every end has a rank")
+    second = ranks.get(segment.second) else panic("every end has a rank")
+    Stroke { segment, first, second }
+  })
+
+  strokes.sorted_by(stroke => (stroke.first, stroke.second))
 }
 
 fn Shared.ends(take self) -> List<Cyclotomic> {
@@ -38,10 +48,9 @@ fn Shared.ends(take self) -> List<Cyclotomic> {
 
 // Takes all the vertices on each stroke, and joins those that are neighbors there.
 fn joined(stops: [Set<Cyclotomic>]) -> Drawing {
-  var points = Set<Cyclotomic>()
-  for stroke in stops { points.add_all(stroke) }
-  var vertices = points.keys()
-  vertices.sort_with((a, b) => a.compare_points(b) < 0)
+  var ranks = ranks_of(stops.flat_map(stroke => stroke.keys())).entry_list()
+  ranks.sort_by(entry => entry.value)
+  vertices = ranks.map(entry => entry.key)
 
   var positions = Map<Cyclotomic, Int>(), links = Set<(Int, Int)>()
   for at, vertex in vertices { positions[vertex] = at }

@@ -1,8 +1,10 @@
 import big
-import cyclotomic { Cyclotomic, Drawing, Segment, TooFineToDivide, cut_up, i, root, zero }
+import cyclotomic {
+  Cyclotomic, Drawing, Segment, TooFineToDivide, cut_up, fraction, i, integer, one, root, sum, zero,
+}
 import random
 import ./grid { Stroke, placed }
-import ./places { at, fine, in_order, layouts, upright_layouts }
+import ./places { at, fine, golden, huge, in_order, layouts, speck, upright_layouts }
 
 fn segments_of(ends: [(Int, Int, Int, Int)]) -> List<Segment> {
   ends.map(((a, b, c, d)) => Segment(at(a, b), at(c, d)))
@@ -75,6 +77,35 @@ test "a drawing agrees with the model, however the grid is laid" (strokes: Strok
   }
 }
 
+// Sums of these have every size, and differ in any digit. Some are at the edges of floats'
+// rounding.
+const coordinates: List<Cyclotomic> = [
+  zero,
+  one,
+  integer(2),
+  fraction(1, 3),
+  fraction(1, 1 << 53),
+  fraction(1, 1 << 54),
+  golden,
+  speck,
+  huge,
+  huge.inverse(),
+  huge.mul(golden),
+  fine.real_part(),
+]
+
+test "vertices are in the order of points, at any size and however close" (seed: u64) {
+  var rng = random.new(seed)
+  reals = List.filled_by(12, _ => {
+    sum(List.filled_by(3, _ => (rng.choice(coordinates) else never).rotate(rng.below(2), 2)))
+  })
+
+  points = List.filled_by(16, _ => reals[rng.below(12)].add(reals[rng.below(12)].mul(i)))
+  vertices = cut_up(points.map(point => Segment(point, point))).vertices
+  expect Set.of(vertices) == Set.of(points)
+  for k in 1..vertices.size { expect vertices[k - 1].compare_points(vertices[k]) == -1 }
+}
+
 // Returns a few segments between some of the given points.
 fn random_segments(edit rng: random.Rng, points: [Cyclotomic]) -> List<Segment> {
   List.filled_by(rng.below(8), _ => {
@@ -136,7 +167,7 @@ test "a drawing fails if two segments would, even if a third gives their crossin
   // The axis crosses the middle of the short one, but an irrational part of the way along the long.
   (crossing, step) = (fine.real_part(), fine.add(at(0, 2)))
   short = Segment(crossing.sub(step), crossing.add(step))
-  long = Segment(crossing.sub(step), crossing.add(step.mul(places.golden)))
+  long = Segment(crossing.sub(step), crossing.add(step.mul(golden)))
   expect cut_up([axis, short]).vertices.has(crossing)
   expect cut_up([axis, short, long, Segment(crossing, crossing)]) fails TooFineToDivide(_)
 }
@@ -146,7 +177,7 @@ test "overlapping segments don't fail just because they would as one" {
   drawing = cut_up([
     Segment(at(-2, 0), at(2, 0)),
     Segment(crossing.sub(step), crossing.add(step)),
-    Segment(crossing, crossing.add(step.mul(places.golden))),
+    Segment(crossing, crossing.add(step.mul(golden))),
   ])
 
   expect drawing.vertices.size == 6 and drawing.edges.size == 5
