@@ -11,10 +11,16 @@ pub fn cut_up(segments: [Segment]) -> Drawing fails TooFineToDivide {
 
   // Overlapping strokes aren't merged, since one may fail to cross where another doesn't.
   var stops = strokes.map(stroke => Set.of([stroke.segment.first, stroke.segment.second]))
-  for later, stroke in strokes {
-    for earlier in 0..later {
-      for point in strokes[earlier].segment.shared_with(stroke.segment).ends() {
-        stops[earlier].add(point)
+  for at, stroke in strokes {
+    for later in at + 1..strokes.size {
+      // Strokes can only touch if the boxes around them do, and they're in order of their left
+      // ends.
+      other = strokes[later]
+      if other.first.x > stroke.second.x { break }
+      if other.is_above(stroke) or stroke.is_above(other) { continue }
+
+      for point in stroke.segment.shared_with(other.segment).ends() {
+        stops[at].add(point)
         stops[later].add(point)
       }
     }
@@ -36,6 +42,10 @@ fn strokes_of(segments: [Segment]) -> List<Stroke> {
   })
 
   strokes.sorted_by(stroke => (stroke.first, stroke.second))
+}
+
+fn Stroke.is_above(self, other: Stroke) -> Bool {
+  min(@first.y, @second.y) > max(other.first.y, other.second.y)
 }
 
 fn Shared.ends(take self) -> List<Cyclotomic> {

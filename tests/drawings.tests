@@ -54,6 +54,7 @@ test "the diagonals of a 12-gon meet in threes and more, however it's turned" {
   expect drawing.vertices.size == 313 and drawing.edges.size == 756
   expect drawing.vertices.first() == at(-1, 0) and drawing.vertices.last() == at(1, 0)
   expect drawing.edges.count(edge => edge.first == zero or edge.second == zero) == 12
+  expect cut_up(drawing.edges) == drawing
 
   turned = cut_up(all_joined(corners.map(corner => corner.mul(fine))))
   expect turned.vertices == in_order(drawing.vertices.map(vertex => vertex.mul(fine)))
