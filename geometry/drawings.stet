@@ -11,6 +11,7 @@ pub fn cut_up(segments: [Segment]) -> Drawing fails TooFineToDivide {
 
   // Overlapping strokes aren't merged, since one may fail to cross where another doesn't.
   var stops = strokes.map(stroke => Set.of([stroke.segment.first, stroke.segment.second]))
+  var cache = Cache { capacity: strokes.size }
   for at, stroke in strokes {
     for later in at + 1..strokes.size {
       // Strokes can only touch if the boxes around them do, and they're in order of their left
@@ -19,7 +20,7 @@ pub fn cut_up(segments: [Segment]) -> Drawing fails TooFineToDivide {
       if other.first.x > stroke.second.x { break }
       if other.is_above(stroke) or stroke.is_above(other) { continue }
 
-      for point in stroke.segment.shared_with(other.segment).ends() {
+      for point in cache.shared_ends(stroke.segment, other.segment) {
         stops[at].add(point)
         stops[later].add(point)
       }
@@ -46,6 +47,22 @@ fn strokes_of(segments: [Segment]) -> List<Stroke> {
 
 fn Stroke.is_above(self, other: Stroke) -> Bool {
   min(@first.y, @second.y) > max(other.first.y, other.second.y)
+}
+
+// The ends of what some pairs of segments share, with each pair moved so that it starts at zero. In
+// a tiling, neighbors lie in only a few ways. Moving a pair doesn't change whether it's too fine.
+type Cache { capacity: Size, ends: Map<(Segment, Segment), List<Cyclotomic>> = Map() }
+
+fn Cache.shared_ends(edit self, a: Segment, b: Segment) -> List<Cyclotomic> fails TooFineToDivide {
+  // A drawing that never repeats itself could otherwise fill memory with its pairs.
+  if @ends.size > @capacity { @ends.clear() }
+  pair = (a.seen_from(a.first), b.seen_from(a.first))
+  ends = @ends.get_or_insert_by(pair, () => pair.0.shared_with(pair.1).ends())
+  ends.map(end => end.add(a.first))
+}
+
+fn Segment.seen_from(self, origin: Cyclotomic) -> Segment {
+  Segment { first: @first.sub(origin), second: @second.sub(origin) }
 }
 
 fn Shared.ends(take self) -> List<Cyclotomic> {
