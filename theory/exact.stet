@@ -1,7 +1,7 @@
 // What the package's claims mean by a number: any fractional combination of roots of unity, with
 // the schoolbook operations. Nothing here is reduced, and none of it runs or calls the package's
 // code.
-part exact_laws, exact_parts, exact_powers, exact_sines, exact_spacing
+part exact_laws, exact_mirrors, exact_parts, exact_powers, exact_sines, exact_spacing, exact_sums
 
 import ./circle { Circle }
 import ./divisibility { divides, lcm, over }
@@ -64,6 +64,8 @@ pub spec fn Exact.negated(self) -> Exact {
   Exact { ..self, roots: moved(@roots, 1, 0, -1) }
 }
 
+pub spec fn Exact.minus(self, other: Exact) -> Exact { @plus(other.negated()) }
+
 pub spec fn Exact.sum(numbers: [Exact]) -> Exact {
   last = numbers.last() else return Exact.fraction(0, 1)
   Exact.sum(numbers[..numbers.size - 1]).plus(last)
@@ -72,6 +74,10 @@ pub spec fn Exact.sum(numbers: [Exact]) -> Exact {
 pub spec fn Exact.power(self, exponent: Int) -> Exact {
   if exponent <= 0 { Exact.fraction(1, 1) } else { @power(exponent - 1).times(self) }
 }
+
+pub spec fn Exact.is_zero(self) -> Bool { @equals(Exact.fraction(0, 1)) }
+
+pub spec fn Exact.is_real(self) -> Bool { @equals(@mirrored()) }
 
 pub spec fn Exact.is_one(self) -> Bool { @equals(Exact.fraction(1, 1)) }
 
