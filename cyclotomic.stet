@@ -4,7 +4,7 @@ pub module
 
 part division, laws, measuring, terms, value_proofs
 part geometry/drawings, geometry/lines, geometry/points, geometry/polygons
-part geometry/ranks, geometry/segments
+part geometry/ranks, geometry/segments, geometry/sign_proofs
 
 import big
 import fnv
@@ -16,6 +16,7 @@ import ./theory/canonical
 import ./theory/circle { Circle }
 import ./theory/divisibility { divides, gcd, lcm, over }
 import ./theory/exact { Division, Exact }
+import ./theory/series
 
 // A complex number that's exact. Equal numbers have identical fields, so `==` compares values, and
 // a number can be a key in a Map or a Set.

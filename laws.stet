@@ -80,3 +80,21 @@ pub proof fn constants_are_right() {
   canonical.simplest_forms()
   canonical.zero_has_no_roots(zero.value())
 }
+
+// Two points are in the same order whichever is asked about, so a segment is one key.
+pub proof fn direction_is_ignored(a: Cyclotomic, b: Cyclotomic) {
+  require a.is_canonical(), b.is_canonical()
+  claim if a.compare_points(b) returns order and b.compare_points(a) returns reversed {
+    reversed == -order
+      and if Segment.new(a, b) returns forward and Segment.new(b, a) returns backward {
+        forward == backward
+      }
+  }
+
+  if a.compare_points(b) returns order and b.compare_points(a) returns reversed {
+    swapping_reverses_order(order, reversed, a.value(), b.value())
+    order_is_unique(order, a.value(), b.value())
+    order_is_unique(reversed, b.value(), a.value())
+    equal_means_identical(a, b)
+  }
+}

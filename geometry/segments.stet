@@ -11,11 +11,12 @@ Segment is Equal
 pub type Shared = nothing | point(Cyclotomic) | segment(Segment)
 
 pub fn Segment.new(take a: Cyclotomic, take b: Cyclotomic) -> Segment {
-  if a.compare_points(b) <= 0 {
-    Segment { first: a, second: b }
-  } else {
-    Segment { first: b, second: a }
-  }
+  claim (result.first == a and result.second == b) or (result.first == b and result.second == a)
+  claim result.first == if is_order_of(1, a.value(), b.value()) { b } else { a }
+
+  order = a.compare_points(b)
+  proof order_is_unique(order, a.value(), b.value())
+  if order <= 0 { Segment { first: a, second: b } } else { Segment { first: b, second: a } }
 }
 
 // Whether the two have any point in common. This never divides, so it never fails.

@@ -3,7 +3,7 @@
 // Claims have no real numbers, so pi is Machin's series and a cosine is Taylor's, worked out in
 // whole multiples of 1 / scale. They close in on the true values as the scale grows. So bounds that
 // hold at ever larger scales hold of the true value too.
-part series_errors
+part series_errors, series_signs
 
 import big
 import ./divisibility { over, remainder }
