@@ -4,7 +4,8 @@ pub module
 
 part division, laws, measuring, terms, value_proofs
 part geometry/drawings, geometry/lines, geometry/points, geometry/polygons
-part geometry/ranks, geometry/segments, geometry/sign_proofs
+part geometry/ranks, geometry/segments
+part geometry/line_proofs, geometry/sign_proofs
 
 import big
 import fnv
@@ -16,6 +17,7 @@ import ./theory/canonical
 import ./theory/circle { Circle }
 import ./theory/divisibility { divides, gcd, lcm, over }
 import ./theory/exact { Division, Exact }
+import ./theory/plane { Course }
 import ./theory/series
 
 // A complex number that's exact. Equal numbers have identical fields, so `==` compares values, and

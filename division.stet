@@ -186,6 +186,8 @@ fn Cyclotomic.rational_quotient(self, divisor: Cyclotomic) -> Cyclotomic? {
     ratio.is_canonical() and ratio.value().times(divisor.value()).equals(@value())
   }
 
+  claim if result is some(ratio) { ratio.value().is_rational() }
+
   claim if @is_canonical() and divisor.is_canonical() {
     (result is not none) == @value().is_rational_multiple_of(divisor.value())
   }

@@ -38,7 +38,15 @@ spec fn is_order_of(order: Int, a: Exact, b: Exact) -> Bool {
 
 // Returns the cross product of two directions. It's positive if the second points to the left of
 // the first, and zero if they're parallel or either is zero.
-fn cross(u: Cyclotomic, v: Cyclotomic) -> Cyclotomic { u.conjugate().mul(v).imaginary_part() }
+fn cross(u: Cyclotomic, v: Cyclotomic) -> Cyclotomic {
+  claim result.is_form_of(plane.cross(u.value(), v.value()))
+
+  mirror = u.conjugate()
+  product = mirror.mul(v)
+  proof exact.times_respects(mirror.value(), u.value().mirrored(), v.value(), v.value())
+  proof exact.imaginary_part_respects(product.value(), u.value().mirrored().times(v.value()))
+  product.imaginary_part()
+}
 
 fn sign_of(real: Cyclotomic) -> Int {
   claim if real.is_canonical() { is_sign_of(result, real.value()) }

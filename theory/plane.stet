@@ -20,8 +20,14 @@ pub spec fn Course.has(self, point: Exact) -> Bool { @offset(point).is_zero() }
 
 pub spec fn Course.turn_to(self, other: Course) -> Exact { cross(@step, other.step) }
 
+pub spec fn Course.crosses(self, other: Course) -> Bool { not @turn_to(other).is_zero() }
+
 pub spec fn Course.is_in_line_with(self, other: Course) -> Bool {
-  @turn_to(other).is_zero() and @has(other.start) and other.has(@start)
+  not @crosses(other) and @has(other.start) and other.has(@start)
+}
+
+pub spec fn Course.is_parallel_to(self, other: Course) -> Bool {
+  not @crosses(other) and not @is_in_line_with(other)
 }
 
 // Whether a rational multiple of the step leads to the other line.
