@@ -7,6 +7,8 @@ pub type Segment { pub readonly first: Cyclotomic, pub readonly second: Cyclotom
 
 Segment is Equal
 
+spec fn Segment.course(self) -> Course { Course.between(@first.value(), @second.value()) }
+
 // A shared segment has different ends.
 pub type Shared = nothing | point(Cyclotomic) | segment(Segment)
 
@@ -27,6 +29,20 @@ pub fn Segment.touches(self, other: Segment) -> Bool {
 
 // Fails only if the two touch, and their lines' crossing is too fine.
 pub fn Segment.shared_with(self, other: Segment) -> Shared fails TooFineToDivide {
+  spec first = @course()
+  spec second = other.course()
+  claim fails == (@touches(other) and is_too_fine_to_cross(first, second))
+  claim if fails TooFineToDivide(refusal) { refusal.describes_turn(first, second) }
+  claim if succeeds { (result is not :nothing) == @touches(other) }
+  claim if succeeds {
+    match result {
+      :nothing => true
+      :point(point) => point.is_crossing_of(first, second) or first.is_in_line_with(second)
+      :segment(shared) =>
+        first.is_in_line_with(second) and not shared.first.equals(shared.second.value())
+    }
+  }
+
   pair = @paired_with(other)
   if pair.is_in_line() { return @overlap(other) }
   if pair.crosses_between_ends() { :point(pair.crossing()) } else { :nothing }
