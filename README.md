@@ -1,5 +1,5 @@
 # cyclotomic
-Exact sines, cosines and rotations by any fraction of a turn, for Stet programs. Patterns close up, and points that coincide compare equal, so they can be keys in a Map.
+Exact sines, cosines and rotations by any fraction of a turn, for Stet programs. Patterns close up, and points that coincide compare equal, so they can be keys in a Map. With numbers as the points, it also does exact plane geometry, and cuts up a drawing where its strokes meet.
 
 A `Cyclotomic` is a complex number that's a fractional combination of equally spaced points on the unit circle. It's kept in the coarsest division of the circle that expresses it, and equal numbers have identical stored forms. Neither its coefficients nor its division can overflow.
 
@@ -70,6 +70,65 @@ Only division has a limit, so limit the orders and exponents that strangers choo
 - **An order with many small primes.** The stored form isn't always the shortest way to write a number, so even `rotate` or `sum` can give far more terms than it was given. The sum of `k * root(k, p)`, for each k below each odd prime p up to 19, has 62 terms. Turned back by one step of each p, it has 1,658,880.
 - **Terms that nearly cancel.** A sign or a float has to work through all the digits that cancel, in time that grows faster than their square. For the golden ratio to the power -100,000, that's 8 s.
 
+## Geometry
+The number x + iy is the point (x, y). This cuts up a pentagram:
+
+```stet
+import me/cyclotomic { Polygon, Segment, cut_up, root, zero }
+
+fn main() {
+  sides = List.filled_by(5, k => Segment(root(k, 5), root(k + 2, 5)))
+  drawing = cut_up(sides)
+  Console.print("{drawing.vertices.size} {drawing.edges.size}")  // 10 15
+  for edge in drawing.edges {
+    (from, to) = (edge.first.to_point(), edge.second.to_point())
+    Console.print("M {from.x} {from.y} L {to.x} {to.y}")
+  }
+
+  star = Polygon { corners: [0, 2, 4, 1, 3].map(k => root(k, 5)) }
+  Console.print("{star.locate(zero)} {star.locate(drawing.vertices[2])}")  // inside boundary
+}
+```
+
+| Call | What it gives |
+|-|-|
+| `a.compare_points(b)` | -1, 0 or 1, by x and then by y. Only equal points tie. To sort, write `points.sort_with((a, b) => a.compare_points(b) < 0)` |
+| `Line(from, through)` | A line. It fails with `NoLine` if the two points are equal |
+| `line.side_of(point)` | `:left`, `:on` or `:right` |
+| `line.meet(other)` | `:same`, whatever their directions, `:parallel` or `:crossing(point)`. `is_same_as` and `is_parallel_to` ask without working out a crossing |
+| `Segment(a, b)` | A segment, which includes its ends. They may be equal. `first` is the lesser and `second` the other, so it's one key in a Map whichever you gave first |
+| `segment.touches(other)` | Whether they have any point in common. To ask about a point, pass `Segment(point, point)` |
+| `segment.shared_with(other)` | `:nothing`, `:point(point)`, or `:segment(segment)` with different ends |
+| `Polygon { corners }` | Any list of corners, with the last joined to the first. It may repeat corners or cross itself |
+| `polygon.area()` | The signed area, which counts each region as often as the outline winds counterclockwise around it |
+| `polygon.locate(point)` | `:boundary` if it's on any side, else `:inside` if the winding isn't zero, else `:outside`. One corner is just that point, and with none, everything is outside |
+| `cut_up(segments)` | A `Drawing`, with its `vertices` and `edges` |
+
+A drawing's vertices are all the given ends, and each point that's all that two segments share. Its edges are the pieces of the segments between neighboring vertices, so a segment with equal ends gives a vertex and no edge. Each comes once, however many segments cover it. Vertices are in the order of points, and edges by first end and then second. Reordering, reversing or repeating segments changes nothing.
+
+### Crossings that are too fine
+Only `meet`, `shared_with` and `cut_up` can fail with `TooFineToDivide`, and only in giving a crossing:
+1. A crossing is always given if it's a rational multiple of the way from one given point to the other, on either line or segment, as an end or a midpoint is.
+2. Any other fails just when dividing 1 by the cross product of the two directions would, and with that error. A direction is one given point minus the other. Turning a whole drawing doesn't change its cross products, so a fine turn does no harm.
+3. Segments that don't touch never fail. A drawing fails just when some two of its segments would.
+
+Apart from `NoLine`, everything else always answers, even for points that are too large for a float or too close for floats to tell apart.
+
+### What geometry costs
+For points of order 5, `compare_points` takes 15 µs, `side_of` 30 µs, and `meet`, `touches` or `shared_with` 80 µs. `area` and `locate` take 10 to 30 µs for each corner. The costs to watch above apply here too. In particular, a crossing that isn't a rational multiple of the way needs an inverse, and points that are very close have terms that nearly cancel.
+
+`cut_up` only tries two segments if the upright boxes around them touch, and is faster if neighbors keep lying in the same few ways, as in a tiling.
+
+| Drawing | Segments | Vertices | `cut_up` |
+|-|-|-|-|
+| Rhombuses with their diagonals | 21,600 | 7,321 | 0.7 s |
+| Those, times 10 to the power 400 | 21,600 | 7,321 | 3 s |
+| Those, times the golden ratio to the power -200 | 21,600 | 7,321 | 5 s |
+| Those, with every corner out of place | 21,600 | 7,321 | 6 s |
+| All the sides and diagonals of a regular 31-gon | 465 | 31,496 | 17 s |
+
+Its time grows with the square of the number of segments in two cases. If most of their boxes touch, as those of long slanting strokes do, each pair costs up to a `shared_with`, even if they never meet. And each pair whose ranges of x overlap costs a few nanoseconds, so a single column of 20,000 segments takes 1 s, and one of 100,000 takes 30 s.
+
 ## What's proved, and what's tested
 These are proved at any order and for coefficients of any size, for calls that return:
 - **Arithmetic is exact.** Each call that makes a number, and each under Calculate, gives the number that schoolbook arithmetic does. A quotient times its divisor is what you started with, and a power is repeated multiplication. Sine squared plus cosine squared is `==` to `one` for every angle.
@@ -80,10 +139,17 @@ These are proved at any order and for coefficients of any size, for calls that r
 - **What `terms` lists adds up to the number,** and each of its fractions is in lowest terms.
 - **`sign` is right,** and fails exactly when the number isn't real. `compare` gives the sign of the exact difference.
 - **A float comes from the exact fraction, or from two bounds that enclose the exact value** and round to the same float.
+- **`compare_points` goes by the sign of the exact difference in x, and then in y.** Only equal points tie, and swapping two reverses the answer. So a segment has its lesser end first, and is `==` whichever way it was drawn.
+- **A point's side of a line is the sign of the exact cross product,** so it's called on the line exactly when it is. Lines are called the same or parallel exactly when they are, and `NoLine` comes exactly for equal points.
+- **A crossing lies exactly on both lines,** and is in the one stored form. For segments, that's the lines through them.
+- **`meet` fails just when the rule above says,** with the cross product's spacing and limit. So does `shared_with` if `touches` is true. If it's false, and only then, `shared_with` gives `:nothing`. A shared segment has different ends.
+- **`area` is half the sum of the cross products of each side's ends,** which is the shoelace formula.
+- **`locate` says `:boundary` exactly when** the point is a corner, or is on a side's line and between its ends in the order of points.
 
 The proofs stop here:
 - They have no real numbers. theory/exact.stet and theory/circle.stet say when two sums of roots are equal, and it's a textbook theorem, not proved here, that this is equality of complex numbers. In the same way, theory/series.stet takes pi and cosines to be the limits of Machin's and Taylor's series, with the cosine's usual symmetries.
-- The rules about stored forms, tests and division are for numbers in canonical form. Each call that returns a number is proved to give one, if it's given them. Only algebra/forms.stet can build a stored form, so a new call elsewhere can't break that. A new function in that file has to claim it too.
+- theory/plane.stet takes a point to be on a line, and two lines not to cross, when a cross product is zero. That's textbook geometry too.
+- The rules about stored forms, tests, division and equal points are for numbers in canonical form. Each call that returns a number is proved to give one, if it's given them. Only algebra/forms.stet can build a stored form, so a new call elsewhere can't break that. A new function in that file has to claim it too.
 - They assume the claims of Stet's big and std.
 
 That the reduction only merges terms of the same root is checked on every call.
@@ -95,7 +161,10 @@ The rest is only tested:
 - That a fraction is rounded to the nearest float, which big does. It's tried on both sides of the halfway points, across the range of floats.
 - That the turns in `terms` rise from 0 to below 1, and that no coefficient is zero.
 - That a number's text reads back as that number, and that each of its terms counts in the hash.
+- That `touches` is right, that a point or a segment that's shared lies between both segments' ends and is all that they share, and that it's the same whichever is asked about.
+- Whether a point that's off the boundary is inside or outside, and that the order of points is transitive.
+- **All of `cut_up`:** that it covers exactly what was drawn, that edges meet only at their ends and have no vertex within them, its order, when it fails, and that reordering, reversing or repeating segments changes nothing.
 
-The tests also check the proofs' definitions. They compare the arithmetic with a plain model that shares no code with the package, and floats with values that mpmath worked out to 3,000 digits.
+The tests also check the proofs' definitions. They compare the arithmetic with a plain model that shares no code with the package, and floats with values that mpmath worked out to 3,000 digits. They compare geometry with a model in whole numbers, on grids that are turned, slanted, huge and tiny.
 
 The claims are on the calls themselves and in laws.stet. theory/ has the mathematics behind them, and none of it is compiled into a program.

@@ -21,3 +21,20 @@ STET
 
 stet prove
 test "$(stet run src/main.stet)" = "true 1.618033988749895 792070839848372253127"
+
+# This is README.md's drawing, with the segments in a constant.
+cat > src/main.stet <<'STET'
+import me/cyclotomic { Polygon, Segment, cut_up, root, zero }
+
+const sides: List<Segment> = List.filled_by(5, k => Segment(root(k, 5), root(k + 2, 5)))
+
+fn main() {
+  drawing = cut_up(sides)
+  star = Polygon { corners: [0, 2, 4, 1, 3].map(k => root(k, 5)) }
+  (left, edges) = (drawing.edges[0].first, Set.of(drawing.edges))
+  Console.print("{drawing.vertices.size} {edges.size} {left} {star.locate(zero)}")
+}
+STET
+
+stet prove
+test "$(stet run src/main.stet)" = "10 15 root(3, 5) inside"
