@@ -93,8 +93,6 @@ pub proof fn direction_is_ignored(a: Cyclotomic, b: Cyclotomic) {
 
   if a.compare_points(b) returns order and b.compare_points(a) returns reversed {
     swapping_reverses_order(order, reversed, a.value(), b.value())
-    order_is_unique(order, a.value(), b.value())
-    order_is_unique(reversed, b.value(), a.value())
     equal_means_identical(a, b)
   }
 }

@@ -32,8 +32,6 @@ proof fn steps_give_cross_products(u: Exact, v: Exact, gap: Exact, first: Course
   claim plane.cross(gap, u).equals(plane.cross(true_gap, first.step))
 
   plane.cross_respects(u, first.step, v, second.step)
-  plane.cross_respects(gap, true_gap, v, second.step)
-  plane.cross_respects(gap, true_gap, u, first.step)
 }
 
 proof fn pair_finds_one_line(pair: Pair, first: Course, second: Course) {
@@ -87,7 +85,6 @@ proof fn way_follows_course(point: Exact, way: Way, share: Exact, course: Course
   )
   course.has_its_points(share)
   course.has_respects(point, course.at(share))
-  other.has_respects(point, course.at(share))
 }
 
 proof fn real_share_gives_crossing(pair: Pair, share: Exact) {
@@ -116,7 +113,6 @@ proof fn real_share_gives_crossing(pair: Pair, share: Exact) {
     }
   } by {
     pair.cramer().crosses_along_second(first, second, share)
-    way_follows_course(point.value(), pair.second, share, second, first)
   }
 }
 
@@ -131,7 +127,6 @@ proof fn rational_share_gives_crossing(pair: Pair, share: Exact) {
     if share.equals(Exact.fraction(ratio.numerator, ratio.denominator)) { share.is_real() }
   } by {
     exact.fraction_is_real(ratio.numerator, ratio.denominator)
-    exact.real_respects(share, Exact.fraction(ratio.numerator, ratio.denominator))
   }
 
   real_share_gives_crossing(pair, share)
@@ -149,6 +144,7 @@ proof fn inverse_gives_crossing(pair: Pair, inverse: Exact, share: Exact) {
   prove every first: Course, second: Course {
     if pair.is_of(first, second) { pair.is_reached_by(pair.first, share) }
   } by {
+    // Both cross products are real, so the share is, and a real share keeps to the first line.
     gap = second.start.minus(first.start)
     plane.cross_is_real(first.step, second.step)
     plane.cross_is_real(gap, second.step)
@@ -156,7 +152,6 @@ proof fn inverse_gives_crossing(pair: Pair, inverse: Exact, share: Exact) {
     exact.real_respects(along, plane.cross(gap, second.step))
     exact.inverse_is_real(inverse, turn)
     exact.product_is_real(along, inverse)
-    exact.real_respects(share, along.times(inverse))
     exact.quotient_multiplies_back(share, along, inverse, turn)
     real_share_gives_crossing(pair, share)
   }

@@ -51,7 +51,6 @@ fn cross(u: Cyclotomic, v: Cyclotomic) -> Cyclotomic {
 fn sign_of(real: Cyclotomic) -> Int {
   claim if real.is_canonical() { is_sign_of(result, real.value()) }
 
-  proof if real.is_canonical() { canonical.zero_has_no_roots(real.value()) }
   real.sign() catch _ {
     panic("geometry only takes the signs of real and imaginary parts")
   }

@@ -33,7 +33,6 @@ proof fn negating_reverses_sign(sign: Int, real: Exact, other: Int, negative: Ex
     }
   } by {
     exact.negated_respects(a.value(), real)
-    exact.equals_both_ways(a.value().negated(), real.negated())
     canonical.negating_stays_canonical(a.value().negated(), a.value())
     canonical.canonical_is_unique(b.value(), a.value().negated())
     bounds_allow_one_sign(a, sign, b, sign, -1)
@@ -105,7 +104,6 @@ proof fn swapping_reverses_order(order: Int, reversed: Int, a: Exact, b: Exact) 
   exact.imaginary_part_of_negated(gap)
   exact.negated_zero(gap.real_part())
   exact.equals_both_ways(back.real_part(), gap.real_part().negated())
-  prove back.real_part().is_zero() == gap.real_part().is_zero()
   if gap.real_part().is_zero() {
     negating_reverses_sign(order, gap.imaginary_part(), reversed, back.imaginary_part())
   } else {

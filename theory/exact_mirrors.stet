@@ -14,7 +14,6 @@ pub proof fn mirrored_sum(a: Exact, b: Exact) {
   } by {
     height_of_mirrored(a.plus(b), heights)
     height_of_plus(a, b, heights.view(heights.order(), -1, 0), 0)
-    height_of_plus(a.mirrored(), b.mirrored(), heights, 0)
     height_of_mirrored(a, heights)
     height_of_mirrored(b, heights)
   }
@@ -38,8 +37,6 @@ proof fn applied_in_mirror(a: Exact, heights: Circle) {
     } by {
       heights.view_at(order, -1, 0, root.steps * stretch + turn)
     }
-
-    prove total(a.roots, mirror, stretch, turn) == total(a.roots, heights, -1 * stretch, -turn)
   }
 }
 
@@ -52,7 +49,6 @@ pub proof fn mirrored_product(a: Exact, b: Exact) {
   } by {
     height_of_mirrored(a.times(b), heights)
     height_of_times(a, b, heights.view(heights.order(), -1, 0), 0)
-    height_of_times(a.mirrored(), b.mirrored(), heights, 0)
     height_of_mirrored(a, b.mirrored().applied_to(heights))
     applied_in_mirror(b, heights)
   }
@@ -98,11 +94,9 @@ pub proof fn inverse_is_real(inverse: Exact, real: Exact) {
   times_respects(mirror, mirror, real, real.mirrored())
   mirrored_product(inverse, real)
   equals_both_ways(inverse.times(real).mirrored(), mirror.times(real.mirrored()))
-  prove mirror.times(real).is_one()
 
   quotient_multiplies_back(inverse.times(mirror), inverse, mirror, real)
   times_commutes(inverse, mirror)
-  quotient_multiplies_back(inverse.times(mirror), mirror, inverse, real)
   equals_both_ways(inverse.times(mirror).times(real), inverse)
 }
 
@@ -111,7 +105,6 @@ pub proof fn inverse_is_real(inverse: Exact, real: Exact) {
 pub proof fn real_part_is_real(a: Exact) {
   claim a.real_part().is_real()
 
-  mirrored_twice(a)
   plus_commutes(a, a.mirrored())
   mirrored_sum(a, a.mirrored())
   equals_both_ways(a.plus(a.mirrored()).mirrored(), a.mirrored().plus(a))
@@ -123,7 +116,6 @@ proof fn real_part_of_mirrored(a: Exact) {
   claim a.mirrored().real_part().equals(a.real_part())
 
   half = Exact.fraction(1, 2)
-  mirrored_twice(a)
   plus_commutes(a.mirrored(), a)
   times_respects(a.mirrored().plus(a), a.plus(a.mirrored()), half, half)
 }
@@ -160,7 +152,6 @@ proof fn real_part_of_multiple(real: Exact, a: Exact) {
   times_respects(real.mirrored(), real, a.mirrored(), a.mirrored())
   plus_respects(multiple, multiple, multiple.mirrored(), real.times(a.mirrored()))
   times_sum(real, a, a.mirrored())
-  equals_both_ways(real.times(twice), multiple.plus(real.times(a.mirrored())))
   times_respects(multiple.plus(multiple.mirrored()), real.times(twice), half, half)
   times_associates(real, twice, half)
 }
@@ -175,16 +166,12 @@ proof fn quarter_turns() {
   claim quarter_back().times(Exact.root(1, 4)).is_one()
 
   (back, ahead) = (quarter_back(), Exact.root(1, 4))
-  prove back.mirrored() == ahead
   prove every heights: Circle {
     if heights.is_balanced() and back.fits(heights) { ahead.is_level_with(back.negated(), heights) }
   } by {
     quarter = over(heights.order(), 4)
-    divisibility.is_multiple(heights.order(), 2, 2 * quarter)
     opposites_cancel(heights, -quarter, 2 * quarter)
     height_of_negated(back, heights, 0)
-    total_by_last(back.roots, heights, quarter, 0)
-    total_by_last(ahead.roots, heights, quarter, 0)
   }
 
   equal_when_level(ahead, back.negated())
@@ -237,7 +224,6 @@ pub proof fn imaginary_part_of_mirrored(a: Exact) {
   turned = a.mirrored().times(quarter_back())
   real_part_of_mirrored(turned)
   equals_both_ways(turned.mirrored().real_part(), turned.real_part())
-  mirrored_twice(a)
   turned_in_mirror(a.mirrored())
   real_part_respects(turned.mirrored(), a.times(quarter_back()).negated())
   real_part_of_negated(a.times(quarter_back()))
@@ -261,10 +247,8 @@ pub proof fn only_zero_has_no_parts(a: Exact) {
     only_zero_is_its_own_negative(a)
     real_part_respects(a, a.negated())
     real_part_of_negated(a)
-    only_zero_is_its_own_negative(a.real_part())
     imaginary_part_respects(a, a.negated())
     imaginary_part_of_negated(a)
-    only_zero_is_its_own_negative(a.imaginary_part())
   } else if a.real_part().is_zero() and a.imaginary_part().is_zero() {
     // Then the turned number is both real and imaginary.
     no_real_part(a)
@@ -274,7 +258,6 @@ pub proof fn only_zero_has_no_parts(a: Exact) {
     equals_both_ways(turned, a.mirrored().times(back).negated())
     negated_respects(turned.mirrored(), turned)
     no_real_part(turned)
-    only_zero_is_its_own_negative(turned)
     quarter_turns()
     factor_cancels(a, back, Exact.root(1, 4))
   }

@@ -57,8 +57,6 @@ proof fn plus_associates(a: Exact, b: Exact, c: Exact) {
     if left.fits(heights) { left.is_level_with(right, heights) }
   } by {
     parts_fit(a.plus(b), c, heights)
-    parts_fit(a, b, heights)
-    parts_fit(b, c, heights)
     height_of_plus(a, b, heights, 0)
     height_of_plus(b, c, heights, 0)
     height_of_plus(a.plus(b), c, heights, 0)
@@ -116,7 +114,6 @@ pub proof fn difference_after_step(start: Exact, step: Exact, origin: Exact) {
     if left.fits(heights) { left.is_level_with(right, heights) }
   } by {
     parts_fit(start.plus(step), origin.negated(), heights)
-    parts_fit(start, step, heights)
     parts_fit(origin, start.negated(), heights)
     height_of_plus(start, step, heights, 0)
     height_of_minus(start.plus(step), origin, heights)
@@ -137,7 +134,6 @@ pub proof fn difference_cancels(a: Exact, b: Exact) {
     }
   } by {
     parts_fit(a, b, heights)
-    parts_fit(a, b.negated(), heights)
     height_of_plus(a, b, heights, 0)
     height_of_minus(a.plus(b), a, heights)
     height_of_minus(a, b, heights)
@@ -185,12 +181,7 @@ pub proof fn only_zero_is_its_own_negative(a: Exact) {
   prove every heights: Circle {
     a.is_level_with(a.negated(), heights) == a.is_level_with(zero, heights)
   } by {
-    height_of_fraction(0, 1, heights, 0)
     height_of_negated(a, heights, 0)
-  }
-
-  prove every division: Division {
-    a.agrees_with(a.negated(), division.order) == a.agrees_with(zero, division.order)
   }
 }
 
@@ -201,7 +192,6 @@ pub proof fn negated_zero(a: Exact) {
   only_zero_is_its_own_negative(a)
   only_zero_is_its_own_negative(a.negated())
   if a.is_zero() { equals_both_ways(a, a.negated()) }
-  if a.negated().is_zero() { equals_both_ways(a.negated(), a) }
 }
 
 pub proof fn sum_times(a: Exact, b: Exact, factor: Exact) {
@@ -226,8 +216,6 @@ pub proof fn times_sum(factor: Exact, a: Exact, b: Exact) {
 
   times_commutes(factor, a.plus(b))
   sum_times(a, b, factor)
-  times_commutes(a, factor)
-  times_commutes(b, factor)
   plus_respects(a.times(factor), factor.times(a), b.times(factor), factor.times(b))
 }
 
@@ -238,10 +226,8 @@ pub proof fn negated_times(a: Exact, factor: Exact) {
   prove every heights: Circle {
     if left.fits(heights) { left.is_level_with(right, heights) }
   } by {
-    height_of_times(a.negated(), factor, heights, 0)
     height_of_negated(a, factor.applied_to(heights), 0)
     height_of_times(a, factor, heights, 0)
-    height_of_negated(a.times(factor), heights, 0)
   }
 
   equal_when_level(left, right)
@@ -252,7 +238,6 @@ pub proof fn times_negated(factor: Exact, a: Exact) {
 
   times_commutes(factor, a.negated())
   negated_times(a, factor)
-  times_commutes(a, factor)
   negated_respects(a.times(factor), factor.times(a))
 }
 
@@ -260,7 +245,6 @@ pub proof fn zero_times(zero: Exact, factor: Exact) {
   require zero.is_zero()
   claim zero.times(factor).is_zero() and factor.times(zero).is_zero()
 
-  only_zero_is_its_own_negative(zero)
   times_respects(zero, zero.negated(), factor, factor)
   negated_times(zero, factor)
   only_zero_is_its_own_negative(zero.times(factor))

@@ -59,7 +59,6 @@ proof fn cross_swaps(u: Exact, v: Exact) {
 
   product = u.mirrored().times(v)
   exact.times_commutes(v.mirrored(), u)
-  exact.mirrored_twice(u)
   exact.mirrored_product(u.mirrored(), v)
   exact.equals_both_ways(product.mirrored(), u.times(v.mirrored()))
   exact.imaginary_part_respects(v.mirrored().times(u), product.mirrored())
@@ -144,7 +143,6 @@ proof fn same_equation(a: Exact, same_a: Exact, b: Exact, same_b: Exact) {
   claim a.equals(b) == same_a.equals(same_b)
 
   exact.equals_both_ways(a, same_a)
-  exact.equals_both_ways(b, same_b)
 }
 
 // The cross products that Cramer's rule takes from two lines, or numbers that equal them.
@@ -179,8 +177,6 @@ pub proof fn Cramer.finds_one_line(self, first: Course, second: Course) {
 
   zero = Exact.fraction(0, 1)
   gap_reverses(first, second)
-  same_equation(@turn, first.turn_to(second), zero, zero)
-  same_equation(@along_first, second.offset(first.start), zero, zero)
   same_equation(@along_second, first.offset(second.start).negated(), zero, zero)
   exact.negated_zero(first.offset(second.start))
 }
@@ -193,7 +189,6 @@ pub proof fn Cramer.crosses_along_first(self, first: Course, second: Course, sha
   (back, needed) = (cross(second.step, first.step), cross(second.step, gap))
   first.reaches(second, share)
   cross_swaps(second.step, first.step)
-  cross_swaps(second.step, gap)
   exact.times_respects(share, share, @turn, back.negated())
   exact.times_negated(share, back)
   same_equation(share.times(@turn), share.times(back).negated(), @along_first, needed.negated())
@@ -203,10 +198,7 @@ pub proof fn Cramer.crosses_along_first(self, first: Course, second: Course, sha
 proof fn negatives_are_equal(a: Exact, b: Exact) {
   claim a.negated().equals(b.negated()) == a.equals(b)
 
-  exact.negated_twice(a)
-  exact.negated_twice(b)
   if a.equals(b) { exact.negated_respects(a, b) }
-  if a.negated().equals(b.negated()) { exact.negated_respects(a.negated(), b.negated()) }
 }
 
 pub proof fn Cramer.crosses_along_second(self, first: Course, second: Course, share: Exact) {
@@ -239,7 +231,6 @@ pub proof fn Cramer.finds_rational_crossings(self, first: Course, second: Course
     second.has(first.at(share)) == share.times(@turn).equals(@along_first)
       and first.has(second.at(share)) == share.times(@turn).equals(@along_second)
   } by {
-    exact.fraction_is_real(ratio.numerator, ratio.denominator)
     @crosses_along_first(first, second, Exact.fraction(ratio.numerator, ratio.denominator))
     @crosses_along_second(first, second, Exact.fraction(ratio.numerator, ratio.denominator))
   }

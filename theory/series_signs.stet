@@ -16,7 +16,6 @@ proof fn real_part_scales(roots: [Root], order: Int, factor: Int, scale: Int) {
   if roots.size > 0 {
     (rest, all) = (roots[..roots.size - 1], exact.moved(roots, 1, 0, factor))
     real_part_scales(rest, order, factor, scale)
-    prove all[..all.size - 1] == exact.moved(rest, 1, 0, factor)
   }
 }
 
