@@ -1,7 +1,7 @@
 # Notes
 
 ## Open questions about the spec
-None.
+- **Which pen does an edge get where segments with different pens overlap?** The ticket gives an edge "the pen of the segment that it's a piece of", but a fold line along an outline makes a piece of two. The edge can only come once (rule 12), and the first or last pen drawn would depend on the order (rule 9). For now it gets the lowest of those pens, and the others don't show on it. Would you rather have the highest, or all of them?
 
 ## Rules that must always hold
 1. Arithmetic is exact. Five turns of 72 degrees bring me back to where I started, and sine squared plus cosine squared is exactly one, however large the numbers get.
@@ -12,8 +12,10 @@ None.
 6. The float that I draw is the nearest one to the exact value.
 7. A point is called on a line, a segment or a boundary exactly when it is. A crossing lies exactly on both, and is the same key in a map as any equal number.
 8. A cut-up drawing covers exactly the points that I drew. Its edges meet only at their ends, and no vertex lies within an edge.
-9. Reordering, reversing or repeating segments never changes what they share, how they're cut up, or whether that fails.
+9. Reordering, reversing or repeating segments never changes what they share, how they're cut up, which pen an edge gets, or whether that fails.
 10. Geometry always answers, however large or close the points are, with two exceptions. Two equal points make no line. And I get `TooFineToDivide` for a crossing just when it's an irrational part of the way along both lines or segments, and I couldn't divide 1 by the cross product of their directions.
+11. An edge never comes with a pen that I didn't draw the whole of that edge with.
+12. With pens, I get just the vertices and edges that I get without them, in the same order, or else the same error.
 
 ## Other rules
 - "The coarsest division" may use negative coefficients. So -1 has order 1, a sixth of a turn has order 3, and an order is never twice an odd number.
