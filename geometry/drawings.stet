@@ -7,8 +7,31 @@ pub data Drawing { vertices: List<Cyclotomic>, edges: List<Segment> }
 
 // Fails just when `shared_with` would for some two of the segments.
 pub fn cut_up(segments: [Segment]) -> Drawing fails TooFineToDivide {
-  strokes = strokes_of(segments)
+  network = network_of(strokes_of(segments))
+  edges = network.links().map(link => network.edge(link))
+  Drawing { vertices: network.vertices, edges }
+}
 
+// A drawing's vertices, in order, and for each stroke the positions of those along it.
+type Network { vertices: List<Cyclotomic>, paths: List<List<Int>> }
+
+// The positions of an edge's ends among the vertices.
+type Link = (Int, Int)
+
+// Returns each link once, and in order.
+fn Network.links(self) -> List<Link> { Set.of(@paths.flat_map(links_along)).keys().sorted() }
+
+fn links_along(path: List<Int>) -> List<Link> {
+  var links = List<Link>()
+  for at in 1..path.size { links.push((path[at - 1], path[at])) }
+  links
+}
+
+fn Network.edge(self, link: Link) -> Segment {
+  Segment { first: @vertices[link.0], second: @vertices[link.1] }
+}
+
+fn network_of(strokes: [Stroke]) -> Network fails TooFineToDivide {
   // Overlapping strokes aren't merged, since one may fail to cross where another doesn't.
   var stops = strokes.map(stroke => Set.of([stroke.segment.first, stroke.segment.second]))
   var cache = Cache { capacity: strokes.size }
@@ -73,20 +96,19 @@ fn Shared.ends(take self) -> List<Cyclotomic> {
   }
 }
 
-// Takes all the vertices on each stroke, and joins those that are neighbors there.
-fn joined(stops: [Set<Cyclotomic>]) -> Drawing {
+// Takes all the vertices on each stroke, and puts them in order along it.
+fn joined(stops: [Set<Cyclotomic>]) -> Network {
   var ranks = ranks_of(stops.flat_map(stroke => stroke.keys())).entry_list()
   ranks.sort_by(entry => entry.value)
   vertices = ranks.map(entry => entry.key)
 
-  var positions = Map<Cyclotomic, Int>(), links = Set<(Int, Int)>()
+  var positions = Map<Cyclotomic, Int>()
   for at, vertex in vertices { positions[vertex] = at }
-  for stroke in stops {
-    // Points lie along any line in their own order.
-    along = stroke.map(stop => positions.get(stop) else panic("every stop is a vertex")).sorted()
-    for at in 1..along.size { links.add((along[at - 1], along[at])) }
-  }
 
-  edges = links.keys().sorted().map(((a, b)) => Segment { first: vertices[a], second: vertices[b] })
-  Drawing { vertices, edges }
+  // Points lie along any line in their own order.
+  paths = stops.map(stroke => {
+    stroke.map(stop => positions.get(stop) else panic("every stop is a vertex")).sorted()
+  })
+
+  Network { vertices, paths }
 }
