@@ -3,8 +3,8 @@
 pub module
 
 part division, laws, measuring, terms, value_proofs
-part geometry/drawings, geometry/lines, geometry/points, geometry/polygons
-part geometry/ranks, geometry/segments
+part geometry/drawings, geometry/lines, geometry/pens, geometry/points
+part geometry/polygons, geometry/ranks, geometry/segments
 part geometry/line_proofs, geometry/sign_proofs
 
 import big

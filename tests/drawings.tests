@@ -1,6 +1,7 @@
 import big
 import cyclotomic {
-  Cyclotomic, Drawing, Segment, TooFineToDivide, cut_up, fraction, i, integer, one, root, sum, zero,
+  Cyclotomic, Drawing, PenDrawing, PenSegment, Segment, TooFineToDivide, cut_up, cut_up_with_pens,
+  fraction, i, integer, one, root, sum, zero,
 }
 import random
 import ./grid { Stroke, placed }
@@ -211,4 +212,71 @@ test "a drawing fails just when a pair does, and in one way however it's drawn" 
   refusal = refusal_of(segments)
   expect if refusal is some(e) { refusals.has(e) } else { refusals.is_empty() }
   expect refusal_of(redrawn(edit rng, segments)) == refusal
+}
+
+fn pen_segments_of(drawn: [(Int, Int, Int, Int, Int)]) -> List<PenSegment> {
+  drawn.map(((a, b, c, d, pen)) => PenSegment { segment: Segment(at(a, b), at(c, d)), pen })
+}
+
+test "segments with different pens cut each other, and each piece keeps its pen" {
+  drawing = cut_up_with_pens(pen_segments_of([(0, 0, 4, 0, 1), (2, 1, 2, -1, 2)]))
+  expect drawing.vertices == [at(0, 0), at(2, -1), at(2, 0), at(2, 1), at(4, 0)]
+  expect drawing.edges
+    == pen_segments_of([(0, 0, 2, 0, 1), (2, -1, 2, 0, 2), (2, 0, 2, 1, 2), (2, 0, 4, 0, 1)])
+}
+
+test "a pen may be negative, and that of a lone point shows nowhere" {
+  drawing = cut_up_with_pens(pen_segments_of([(5, 0, 2, 0, -3), (0, 0, 2, 0, 7), (1, 0, 1, 0, 9)]))
+  expect drawing.vertices == [at(0, 0), at(1, 0), at(2, 0), at(5, 0)]
+  expect drawing.edges == pen_segments_of([(0, 0, 1, 0, 7), (1, 0, 2, 0, 7), (2, 0, 5, 0, -3)])
+  expect cut_up_with_pens([]) == PenDrawing { vertices: [], edges: [] }
+}
+
+test "each side of a pentagram keeps its own pen" {
+  drawing = cut_up_with_pens(List.filled_by(5, k => {
+    PenSegment { segment: Segment(root(k, 5), root(k + 2, 5)), pen: k }
+  }))
+
+  expect drawing.vertices.size == 10
+  expect drawing.edges.map(edge => edge.pen) == [1, 3, 2, 0, 2, 1, 2, 3, 0, 1, 4, 4, 3, 4, 0]
+}
+
+test "the diagonals of a 12-gon keep a pen for each length" {
+  var drawn = List<PenSegment>()
+  for k in 0..12 {
+    for j in 0..k {
+      segment = Segment(root(j, 12), root(k, 12))
+      drawn.push(PenSegment { segment, pen: min(k - j, 12 - (k - j)) })
+    }
+  }
+
+  drawing = cut_up_with_pens(drawn)
+  expect drawing.vertices.size == 313 and drawing.edges.size == 756
+  counts = List.filled_by(6, k => drawing.edges.count(edge => edge.pen == k + 1))
+  expect counts == [12, 120, 168, 168, 204, 84]
+}
+
+test "a crossing that's too fine fails with pens too" {
+  refusal = TooFineToDivide { spacing: big.Integer.from_int(4_000_000_028), limit: 50_000 }
+  expect cut_up_with_pens([
+    PenSegment { segment: Segment(at(-2, 0), at(2, 0)), pen: 1 },
+    PenSegment { segment: Segment(at(0, -1), fine.add(i)), pen: 2 },
+  ]) fails TooFineToDivide(e) and e == refusal
+}
+
+test "where segments overlap, an edge gets the lowest pen of those that cover all of it" {
+  (least, most) = (Int.min_value(), Int.max_value())
+  drawn = pen_segments_of([
+    (0, 0, 6, 0, most),
+    (1, 0, 3, 0, 5),
+    (2, 0, 4, 0, 2),
+    (4, 0, 2, 0, 0),
+    (2, 0, 4, 0, 8),
+    (5, 0, 5, 0, least),
+    (6, 0, 7, 0, least),
+  ])
+
+  drawing = cut_up_with_pens(drawn)
+  expect drawing.edges.map(edge => edge.pen) == [most, 5, 0, 0, most, most, least]
+  expect cut_up_with_pens(drawn.reversed()) == drawing
 }
