@@ -190,6 +190,11 @@ fn refusal_of(segments: [Segment]) -> TooFineToDivide? {
   none
 }
 
+fn refusal_with_pens(drawn: [PenSegment]) -> TooFineToDivide? {
+  _ = cut_up_with_pens(drawn) catch e { return e }
+  none
+}
+
 test "a drawing fails just when a pair does, and in one way however it's drawn" (seed: u64) {
   var rng = random.new(seed)
   points = [
@@ -212,6 +217,7 @@ test "a drawing fails just when a pair does, and in one way however it's drawn" 
   refusal = refusal_of(segments)
   expect if refusal is some(e) { refusals.has(e) } else { refusals.is_empty() }
   expect refusal_of(redrawn(edit rng, segments)) == refusal
+  expect refusal_with_pens(with_random_pens(edit rng, segments)) == refusal
 }
 
 fn pen_segments_of(drawn: [(Int, Int, Int, Int, Int)]) -> List<PenSegment> {
@@ -279,4 +285,44 @@ test "where segments overlap, an edge gets the lowest pen of those that cover al
   drawing = cut_up_with_pens(drawn)
   expect drawing.edges.map(edge => edge.pen) == [most, 5, 0, 0, most, most, least]
   expect cut_up_with_pens(drawn.reversed()) == drawing
+}
+
+type PenStrokes = List<(Stroke, Int)> where it.size <= 8
+
+test "pens agree with the model, however the grid is laid" (drawn: PenStrokes) {
+  (_, edges) = grid.cut_up(drawn.map(item => item.0))
+  for layout in layouts {
+    drawing = cut_up_with_pens(drawn.map(((stroke, pen)) => {
+      PenSegment { segment: stroke.laid(layout), pen }
+    }))
+
+    expect Set.of(drawing.edges) == Set.of(edges.map(edge => PenSegment {
+      segment: Segment(placed(edge.0, layout), placed(edge.1, layout)),
+      pen: grid.pen_of(edge, drawn) else panic("every edge was drawn"),
+    }))
+  }
+}
+
+fn with_random_pens(edit rng: random.Rng, segments: [Segment]) -> List<PenSegment> {
+  segments.map(segment => PenSegment { segment, pen: rng.below(9) - 4 })
+}
+
+test "pens change no cut, and each drew the whole of its edge, in any order" (seed: u64) {
+  var rng = random.new(seed)
+
+  // Four of the points are on one line, so that segments often overlap.
+  step = root(rng.below(5), 5)
+  points = [step.neg(), zero, step, step.mul(golden), root(rng.below(5), 5), i]
+  segments = random_segments(edit rng, points)
+  drawn = with_random_pens(edit rng, segments + redrawn(edit rng, segments))
+  (drawing, plain) = (cut_up_with_pens(drawn), cut_up(segments))
+  expect drawing.vertices == plain.vertices
+  expect drawing.edges.map(edge => edge.segment) == plain.edges
+  for edge in drawing.edges {
+    expect drawn.any(item => item.pen == edge.pen and is_piece_of(edge.segment, item.segment))
+  }
+
+  var again = drawn + drawn.filter(_ => rng.below(2) == 0)
+  rng.shuffle(edit again)
+  expect cut_up_with_pens(again) == drawing
 }

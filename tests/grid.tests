@@ -55,6 +55,11 @@ pub fn cut_up(strokes: [Stroke]) -> (List<Spot>, List<(Spot, Spot)>) {
   (vertices, edges.keys().sorted())
 }
 
+// Returns the lowest of the pens that the whole of an edge was drawn with.
+pub fn pen_of(edge: (Spot, Spot), drawn: [(Stroke, Int)]) -> Int? {
+  drawn.filter(((stroke, _)) => stroke.has(edge.0) and stroke.has(edge.1)).map(item => item.1).min()
+}
+
 pub fn sides_of(corners: [(Small, Small)]) -> List<Stroke> {
   List.filled_by(corners.size, k => Stroke {
     from: corners[k],
