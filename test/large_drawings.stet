@@ -1,28 +1,48 @@
 // Cuts up large drawings with the built package, and prints how long each takes.
-import cyclotomic { Cyclotomic, Segment, cos, cut_up, fraction, i, integer, one, root, zero }
+import cyclotomic {
+  Cyclotomic, PenSegment, Segment, cos, cut_up, cut_up_with_pens, fraction, i, integer, one, root,
+  zero,
+}
 import random
 
 data Wrong { job: Text }
 
-fn check(job: Str, segments: [Segment], vertices: Int, edges: Int) {
+// `edges` says how many edges have pen 0, and how many have pen 1.
+fn check(job: Str, drawn: [PenSegment], vertices: Int, edges: (Int, Int)) {
+  segments = drawn.map(item => item.segment)
   start = Clock.monotonic()
   drawing = cut_up(segments)
-  if drawing.vertices.size != vertices or drawing.edges.size != edges { fail Wrong { job } }
-  Console.print("{job}: {Clock.monotonic() - start}")
+  middle = Clock.monotonic()
+  with_pens = cut_up_with_pens(drawn)
+  Console.print("{job}: {middle - start}, and with pens {Clock.monotonic() - middle}")
+
+  pens = with_pens.edges.map(edge => edge.pen)
+  is_right = drawing.vertices.size == vertices
+    and drawing.edges.size == edges.0 + edges.1
+    and with_pens.vertices == drawing.vertices
+    and with_pens.edges.map(edge => edge.segment) == drawing.edges
+    and (pens.count(pen => pen == 0), pens.count(pen => pen == 1)) == edges
+  if not is_right { fail Wrong { job } }
 }
 
-// Draws the sides and the diagonals of each cell of a grid, given where its corners are.
-fn crossed_cells(columns: Size, rows: Size, corner: fn(Int, Int) -> Cyclotomic) -> List<Segment> {
+// Draws each cell of a grid, given where its corners are. Sides have pen 0, and diagonals pen 1.
+fn crossed_cells(
+  columns: Size,
+  rows: Size,
+  corner: fn(Int, Int) -> Cyclotomic,
+) -> List<PenSegment> {
   corners = List.filled_by(columns + 1, j => List.filled_by(rows + 1, k => corner(j, k)))
-  var segments = List<Segment>()
+  var drawn = List<PenSegment>()
   for j in 0..columns {
     for k in 0..rows {
       cell = [corners[j][k], corners[j + 1][k], corners[j + 1][k + 1], corners[j][k + 1]]
-      for at, from in cell { segments.append(cell[..at].map(to => Segment(from, to))) }
+      for (from, to, pen) in [(0, 1, 0), (1, 2, 0), (2, 3, 0), (3, 0, 0), (0, 2, 1), (1, 3, 1)] {
+        drawn.push(PenSegment { segment: Segment(cell[from], cell[to]), pen })
+      }
     }
   }
 
-  segments
+  drawn
 }
 
 fn lattice(j: Int, k: Int) -> Cyclotomic { integer(j).add(integer(k).rotate(1, 5)) }
@@ -37,7 +57,8 @@ fn main() {
     ("those, far away", one, huge.rotate(1, 8)),
     ("those, too close for floats", golden.pow(-200), one.add(i)),
   ] {
-    check(job, crossed_cells(60, 60, (j, k) => lattice(j, k).mul(scale).add(origin)), 7321, 21_720)
+    drawn = crossed_cells(60, 60, (j, k) => lattice(j, k).mul(scale).add(origin))
+    check(job, drawn, 7321, (7320, 14_400))
   }
 
   var rng = random.new(1)
@@ -45,8 +66,8 @@ fn main() {
     lattice(j, k).add(fraction(rng.below(100), 1000).rotate(rng.below(5), 5))
   })
 
-  check("those, with every corner out of place", shaken, 7321, 21_720)
+  check("those, with every corner out of place", shaken, 7321, (7320, 14_400))
 
   column = crossed_cells(1, 4000, (j, k) => integer(j).add(golden.mul(integer(k)).mul(i)))
-  check("24,000 segments in one column", column, 12_002, 28_001)
+  check("24,000 segments in one column", column, 12_002, (12_001, 16_000))
 }
