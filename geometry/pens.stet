@@ -10,6 +10,17 @@ pub data PenDrawing { vertices: List<Cyclotomic>, edges: List<PenSegment> }
 // Gives what `cut_up` does, or fails as it does. Each edge has the pen of the segment that it's a
 // piece of, or the lowest of their pens if it's a piece of several.
 pub fn cut_up_with_pens(drawn: [PenSegment]) -> PenDrawing fails TooFineToDivide {
+  spec segments = drawn.map(item => item.segment)
+  claim if cut_up(segments) returns plain {
+    succeeds
+      and result.vertices == plain.vertices
+      and result.edges.map(edge => edge.segment) == plain.edges
+  }
+
+  claim if cut_up(segments) fails TooFineToDivide(plain) {
+    fails TooFineToDivide(refusal) and refusal == plain
+  }
+
   strokes = strokes_of(drawn.map(item => item.segment))
   network = network_of(strokes)
 
