@@ -22,6 +22,8 @@ type Link = (Int, Int)
 fn Network.links(self) -> List<Link> { Set.of(@paths.flat_map(links_along)).keys().sorted() }
 
 fn links_along(path: List<Int>) -> List<Link> {
+  claim every link in result { is_step_of(link, path) }
+
   var links = List<Link>()
   for at in 1..path.size { links.push((path[at - 1], path[at])) }
   links
