@@ -103,11 +103,44 @@ fn main() {
 | `polygon.area()` | The signed area, which counts each region as often as the outline winds counterclockwise around it |
 | `polygon.locate(point)` | `:boundary` if it's on any side, else `:inside` if the winding isn't zero, else `:outside`. One corner is just that point, and with none, everything is outside |
 | `cut_up(segments)` | A `Drawing`, with its `vertices` and `edges` |
+| `cut_up_with_pens(drawn)` | A `PenDrawing`, which is the same with a pen on each edge |
 
 A drawing's vertices are all the given ends, and each point that's all that two segments share. Its edges are the pieces of the segments between neighboring vertices, so a segment with equal ends gives a vertex and no edge. Each comes once, however many segments cover it. Vertices are in the order of points, and edges by first end and then second. Reordering, reversing or repeating segments changes nothing.
 
+### Pens
+To keep track of which stroke was which, give each segment a pen, which is any Int. This draws a cross with two:
+
+```stet
+import me/cyclotomic { Cyclotomic, PenSegment, Segment, cut_up_with_pens, i, integer }
+
+fn at(x: Int, y: Int) -> Cyclotomic { integer(x).add(integer(y).mul(i)) }
+
+fn main() {
+  drawing = cut_up_with_pens([
+    PenSegment { segment: Segment(at(0, 0), at(4, 0)), pen: 1 },
+    PenSegment { segment: Segment(at(2, 1), at(2, -1)), pen: 2 },
+  ])
+
+  for edge in drawing.edges {
+    (from, to) = (edge.segment.first.to_point(), edge.segment.second.to_point())
+    Console.print("pen {edge.pen}: M {from.x} {from.y} L {to.x} {to.y}")
+  }
+}
+```
+
+```
+pen 1: M 0 0 L 2 0
+pen 2: M 2 -1 L 2 0
+pen 2: M 2 0 L 2 1
+pen 1: M 2 0 L 4 0
+```
+
+Segments are cut wherever they meet, whatever their pens, so you get the vertices and edges that `cut_up` gives, in the same order. Each edge has the pen of the segment that it's a piece of. Vertices have no pen, so that of a segment with equal ends shows nowhere.
+
+**Where segments overlap, an edge gets the lowest of their pens,** whichever was drawn first, and the others don't show on it. So give the lowest number to the pen that should win.
+
 ### Crossings that are too fine
-Only `meet`, `shared_with` and `cut_up` can fail with `TooFineToDivide`, and only in giving a crossing:
+Only `meet`, `shared_with`, `cut_up` and `cut_up_with_pens` can fail with `TooFineToDivide`, and only in giving a crossing:
 1. A crossing is always given if it's a rational multiple of the way from one given point to the other, on either line or segment, as an end or a midpoint is.
 2. Any other fails just when dividing 1 by the cross product of the two directions would, and with that error. A direction is one given point minus the other. Turning a whole drawing doesn't change its cross products, so a fine turn does no harm.
 3. Segments that don't touch never fail. A drawing fails just when some two of its segments would.
@@ -117,7 +150,7 @@ Apart from `NoLine`, everything else always answers, even for points that are to
 ### What geometry costs
 For points of order 5, `compare_points` takes 15 µs, `side_of` 30 µs, and `meet`, `touches` or `shared_with` 80 µs. `area` and `locate` take 10 to 30 µs for each corner. The costs to watch above apply here too. In particular, a crossing that isn't a rational multiple of the way needs an inverse, and points that are very close have terms that nearly cancel.
 
-`cut_up` only tries two segments if the upright boxes around them touch, and is faster if neighbors keep lying in the same few ways, as in a tiling.
+`cut_up` only tries two segments if the upright boxes around them touch, and is faster if neighbors keep lying in the same few ways, as in a tiling. Pens add a few percent to its time.
 
 | Drawing | Segments | Vertices | `cut_up` |
 |-|-|-|-|
@@ -145,6 +178,8 @@ These are proved at any order and for coefficients of any size, for calls that r
 - **`meet` fails just when the rule above says,** with the cross product's spacing and limit. So does `shared_with` if `touches` is true. If it's false, and only then, `shared_with` gives `:nothing`. A shared segment has different ends.
 - **`area` is half the sum of the cross products of each side's ends,** which is the shoelace formula.
 - **`locate` says `:boundary` exactly when** the point is a corner, or is on a side's line and between its ends in the order of points.
+- **Pens change no cut.** `cut_up_with_pens` gives just the vertices and edges that `cut_up` does, in the same order, or else the same error.
+- **An edge's pen is one that you gave to a segment, among whose pieces that edge was found.** Finding each segment's pieces is only tested.
 
 The proofs stop here:
 - They have no real numbers. theory/exact.stet and theory/circle.stet say when two sums of roots are equal, and it's a textbook theorem, not proved here, that this is equality of complex numbers. In the same way, theory/series.stet takes pi and cosines to be the limits of Machin's and Taylor's series, with the cosine's usual symmetries.
@@ -164,6 +199,7 @@ The rest is only tested:
 - That `touches` is right, that a point or a segment that's shared lies between both segments' ends and is all that they share, and that it's the same whichever is asked about.
 - Whether a point that's off the boundary is inside or outside, and that the order of points is transitive.
 - **All of `cut_up`:** that it covers exactly what was drawn, that edges meet only at their ends and have no vertex within them, its order, when it fails, and that reordering, reversing or repeating segments changes nothing.
+- That you drew the whole of an edge with its pen, since that rests on finding the pieces, and that an overlap gets the lowest of its pens, in whatever order the segments come.
 
 The tests also check the proofs' definitions. They compare the arithmetic with a plain model that shares no code with the package, and floats with values that mpmath worked out to 3,000 digits. They compare geometry with a model in whole numbers, on grids that are turned, slanted, huge and tiny.
 

@@ -38,3 +38,28 @@ STET
 
 stet prove
 test "$(stet run src/main.stet)" = "10 15 root(3, 5) inside"
+
+# This is README.md's drawing with two pens.
+cat > src/main.stet <<'STET'
+import me/cyclotomic { Cyclotomic, PenSegment, Segment, cut_up_with_pens, i, integer }
+
+fn at(x: Int, y: Int) -> Cyclotomic { integer(x).add(integer(y).mul(i)) }
+
+fn main() {
+  drawing = cut_up_with_pens([
+    PenSegment { segment: Segment(at(0, 0), at(4, 0)), pen: 1 },
+    PenSegment { segment: Segment(at(2, 1), at(2, -1)), pen: 2 },
+  ])
+
+  for edge in drawing.edges {
+    (from, to) = (edge.segment.first.to_point(), edge.segment.second.to_point())
+    Console.print("pen {edge.pen}: M {from.x} {from.y} L {to.x} {to.y}")
+  }
+}
+STET
+
+stet prove
+test "$(stet run src/main.stet)" = "pen 1: M 0 0 L 2 0
+pen 2: M 2 -1 L 2 0
+pen 2: M 2 0 L 2 1
+pen 1: M 2 0 L 4 0"
