@@ -163,43 +163,39 @@ For points of order 5, `compare_points` takes 15 µs, `side_of` 30 µs, and `mee
 Its time grows with the square of the number of segments in two cases. If most of their boxes touch, as those of long slanting strokes do, each pair costs up to a `shared_with`, even if they never meet. And each pair whose ranges of x overlap costs a few nanoseconds, so a single column of 20,000 segments takes 1 s, and one of 100,000 takes 30 s.
 
 ## What's proved, and what's tested
-These are proved at any order and for coefficients of any size, for calls that return:
+The proofs hold at any order and for coefficients of any size, but only for calls that return. That calls do return, and don't panic, run forever or run out of memory, is only tested. That matters most for division, which is tried on every small order, on random numbers with very fine turns, and at both of its limits.
+
+### Numbers
+These are proved, apart from what's called only tested:
 - **Arithmetic is exact.** Each call that makes a number, and each under Calculate, gives the number that schoolbook arithmetic does. A quotient times its divisor is what you started with, and a power is repeated multiplication. Sine squared plus cosine squared is `==` to `one` for every angle.
-- **Equal numbers have one stored form,** so they're `==` and have the same hash, however they were made. Different numbers are never `==`.
+- **Equal numbers have one stored form,** so they're `==` and have the same hash, however they were made. Different numbers are never `==`. That each term counts in the hash is only tested.
 - **The stored division is the coarsest.** If `from_terms` can build a number from points of some division, the number's `order` divides that division.
 - **`is_zero`, `is_real` and `is_rational` are true exactly when they should be,** and `to_fraction` gives a rational number's value in lowest terms.
-- **A division is refused just when the rule above says.** `div`, `inverse` and a negative `pow` fail with `DivisionByZero` exactly when the divisor is zero. They fail with `TooFineToDivide` exactly when it's over its limit, except that `div` gives every rational quotient. That error has the right spacing and limit.
-- **What `terms` lists adds up to the number,** and each of its fractions is in lowest terms.
+- **`div`, `inverse` and `pow` fail just when the rules under Division say,** and `TooFineToDivide` has the divisor's spacing and limit. The proofs take those two from the stored form. That you'd work out the same ones from `terms` is only tested.
+- **What `terms` lists adds up to the number,** and each of its fractions is in lowest terms. It's only tested that the turns rise from 0 to below 1, that no coefficient is zero, and that a number's text reads back as that number.
 - **`sign` is right,** and fails exactly when the number isn't real. `compare` gives the sign of the exact difference.
-- **A float comes from the exact fraction, or from two bounds that enclose the exact value** and round to the same float.
-- **`compare_points` goes by the sign of the exact difference in x, and then in y.** Only equal points tie, and swapping two reverses the answer. So a segment has its lesser end first, and is `==` whichever way it was drawn.
-- **A point's side of a line is the sign of the exact cross product,** so it's called on the line exactly when it is. Lines are called the same or parallel exactly when they are, and `NoLine` comes exactly for equal points.
-- **A crossing lies exactly on both lines,** and is in the one stored form. For segments, that's the lines through them.
-- **`meet` fails just when the rule above says,** with the cross product's spacing and limit. So does `shared_with` if `touches` is true. If it's false, and only then, `shared_with` gives `:nothing`. A shared segment has different ends.
-- **`area` is half the sum of the cross products of each side's ends,** which is the shoelace formula.
-- **`locate` says `:boundary` exactly when** the point is a corner, or is on a side's line and between its ends in the order of points.
+- **A float is the exact value, rounded.** It comes from the exact fraction, or from two fractions on either side of the value that round to the same float. That Stet's big package rounds a fraction to the *nearest* float is only tested, on both sides of the halfway points across the range of floats.
+
+### Geometry
+**How a drawing is cut up is only tested, with or without pens.** That includes that it covers exactly what you drew, that its vertices are in the right places, and that its edges meet only at their ends and have no vertex within them. It also includes their order, when it fails, and that reordering, reversing or repeating segments changes nothing.
+
+These are proved, apart from what's called only tested:
+- **`compare_points` goes by the exact x, and then the exact y.** Only equal points tie, and swapping two reverses the answer. That the order is transitive is only tested.
+- **A segment has its lesser end first, and is `==` whichever way it was drawn.** That's proved of `Segment(a, b)`. For a drawing's edges, and a segment that `shared_with` gives, it's only tested.
+- **`side_of` is right,** so a point is called on a line exactly when it is. Lines are called the same or parallel exactly when they are, and `NoLine` comes exactly for equal points.
+- **A crossing that `meet` gives lies exactly on both lines.** `meet` fails just when the rules under "Crossings that are too fine" say, and with that error.
+- **`shared_with` agrees with `touches`.** It gives `:nothing` just when `touches` is false, and otherwise fails just when `meet` would. That `touches` itself is right is only tested.
+- **What `shared_with` gives is just what the two segments share.** Two parts of that are proved. Unless all four ends are on one line, a shared point is on the lines through both segments. And a shared segment has different ends. The rest is only tested: that the answer lies between both segments' ends, is all that they share, and is the same whichever you ask about.
+- **`area` is exactly what the shoelace formula gives,** which is half the sum of the cross products of each side's ends.
+- **`locate` says `:boundary` exactly when the point is on a side,** ends included. Whether any other point is inside or outside is only tested.
 - **Pens change no cut.** `cut_up_with_pens` gives just the vertices and edges that `cut_up` does, in the same order, or else the same error.
-- **An edge's pen is one that you gave to a segment, among whose pieces that edge was found.** Finding each segment's pieces is only tested.
+- **An edge only gets a pen that you drew the whole of it with.** The proved part is that its pen comes from a segment that the edge was cut from. That the edge really lies on that segment is only tested, like the rest of the cutting. That an overlap gets the lowest of its pens, in whatever order you drew them, is only tested too.
 
-The proofs stop here:
-- They have no real numbers. theory/exact.stet and theory/circle.stet say when two sums of roots are equal, and it's a textbook theorem, not proved here, that this is equality of complex numbers. In the same way, theory/series.stet takes pi and cosines to be the limits of Machin's and Taylor's series, with the cosine's usual symmetries.
-- theory/plane.stet takes a point to be on a line, and two lines not to cross, when a cross product is zero. That's textbook geometry too.
-- The rules about stored forms, tests, division and equal points are for numbers in canonical form. Each call that returns a number is proved to give one, if it's given them. Only algebra/forms.stet can build a stored form, so a new call elsewhere can't break that. A new function in that file has to claim it too.
-- They assume the claims of Stet's big and std.
-
-That the reduction only merges terms of the same root is checked on every call.
-
-The rest is only tested:
-- That calls return, and don't panic or run forever. That matters most for division, which is tried on every small order, on random numbers with very fine turns, and at both of its limits.
-- That a refusal or a rational quotient comes without running out of time or memory.
-- That the spacing and the limit, which the proofs take from the stored form, are the ones that you'd work out from `terms`.
-- That a fraction is rounded to the nearest float, which big does. It's tried on both sides of the halfway points, across the range of floats.
-- That the turns in `terms` rise from 0 to below 1, and that no coefficient is zero.
-- That a number's text reads back as that number, and that each of its terms counts in the hash.
-- That `touches` is right, that a point or a segment that's shared lies between both segments' ends and is all that they share, and that it's the same whichever is asked about.
-- Whether a point that's off the boundary is inside or outside, and that the order of points is transitive.
-- **All of `cut_up`:** that it covers exactly what was drawn, that edges meet only at their ends and have no vertex within them, its order, when it fails, and that reordering, reversing or repeating segments changes nothing.
-- That you drew the whole of an edge with its pen, since that rests on finding the pieces, and that an overlap gets the lowest of its pens, in whatever order the segments come.
+### What the proofs rest on
+- **Textbook mathematics.** The proofs have no real numbers. theory/exact.stet and theory/circle.stet say when two sums of roots are equal, and it isn't proved here that this is equality of complex numbers. theory/series.stet takes pi and cosines to be the limits of Machin's and Taylor's series, with the cosine's usual symmetries. theory/plane.stet uses cross products to say which side of a line a point is on, and whether two lines cross.
+- **Every number being in its one stored form.** Only algebra/forms.stet can build a form, and each function there is proved to keep that rule. A new function in that file has to claim it too.
+- **One check at run time.** That only terms of the same root are merged, as a number is put in its stored form, is checked on every call.
+- **The claims of Stet's big and std packages.**
 
 The tests also check the proofs' definitions. They compare the arithmetic with a plain model that shares no code with the package, and floats with values that mpmath worked out to 3,000 digits. They compare geometry with a model in whole numbers, on grids that are turned, slanted, huge and tiny.
 
