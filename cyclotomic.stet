@@ -11,7 +11,7 @@ import big
 import fnv
 import ./algebra/bounds
 import ./algebra/forms { Form }
-import ./algebra/sums { Sum }
+import ./algebra/sums { Sum, Tally }
 import ./algebra/whole { Whole }
 import ./theory/canonical
 import ./theory/circle { Circle }
@@ -122,9 +122,9 @@ pub fn Cyclotomic.add(self, other: Cyclotomic) -> Cyclotomic {
   claim result.is_form_of(@value().plus(other.value()))
 
   denominator = @form.denominator.lcm(other.form.denominator)
-  numerators = [@numerator_over(denominator), other.numerator_over(denominator)]
-  total = Sum.total(numerators)
-  proof numerators_of_two_add(self, other, numerators[0], numerators[1], total, denominator)
+  (first, second) = (@numerator_over(denominator), other.numerator_over(denominator))
+  total = first.add(second)
+  proof numerators_of_two_add(self, other, first, second, total, denominator)
   quotient(total, denominator)
 }
 
@@ -135,18 +135,25 @@ pub fn sum(numbers: [Cyclotomic]) -> Cyclotomic {
     if every number in numbers { number.fits(division) } { result.fits(division) }
   }
 
-  var denominator = whole.one
+  denominator = whole.lcm_of(numbers.map(number => number.form.denominator))
+  var tally = Tally { order: whole.lcm_of(numbers.map(number => number.form.numerator.order)) }
+  spec order = tally.order
+  spec var numerators: [Sum] = []
   for at, number in numbers {
-    spec next = lcm(denominator.value(), number.form.denominator.value())
-    prove every earlier in numbers[..at] { divides(earlier.form.denominator.value(), next) } by {
-      divisibility.divides_in_turn(earlier.form.denominator.value(), denominator.value(), next)
+    invariant tally.order == order
+    invariant are_numerators_of(numerators, denominator, numbers[..at], order.value())
+    invariant every heights: Circle {
+      if divides(order.value(), heights.order()) {
+        tally.height(heights) == numerators.sum(sum => sum.height(heights))
+      }
     }
 
-    denominator = denominator.lcm(number.form.denominator)
+    numerator = number.numerator_over(denominator)
+    tally.add(numerator)
+    spec numerators = numerators + [numerator]
   }
 
-  numerators = numbers.map(number => number.numerator_over(denominator))
-  total = Sum.total(numerators)
+  total = tally.to_sum()
   proof numerators_add(numbers, numerators, total, denominator)
   quotient(total, denominator)
 }

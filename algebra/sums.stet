@@ -40,56 +40,55 @@ fn Sum.terms_at(self, order: Whole) -> List<Term> {
   terms
 }
 
-pub fn Sum.total(sums: [Sum]) -> Sum {
-  claim every sum in sums { divides(sum.order.value(), result.order.value()) }
-  claim every division: Division {
-    if every sum in sums { divides(sum.order.value(), division.order) } {
-      divides(result.order.value(), division.order)
-    }
-  }
-
+pub fn Sum.add(self, other: Sum) -> Sum {
+  claim result.order.value() == lcm(@order.value(), other.order.value())
   claim every heights: Circle {
     if result.fits(heights) {
-      result.height(heights) == sums.sum(sum => sum.height(heights))
+      result.height(heights) == @height(heights) + other.height(heights)
     }
   }
 
-  var order = one
-  for at, sum in sums {
-    invariant order.value() > 0
-    invariant every division: Division {
-      if every each in sums { divides(each.order.value(), division.order) } {
-        divides(order.value(), division.order)
-      }
-    }
-
-    invariant every earlier in sums[..at] { divides(earlier.order.value(), order.value()) }
-
-    prove every earlier in sums[..at] {
-      divides(earlier.order.value(), lcm(order.value(), sum.order.value()))
-    } by {
-      divisibility.divides_in_turn(
-        earlier.order.value(),
-        order.value(),
-        lcm(order.value(), sum.order.value()),
-      )
-    }
-
-    order = order.lcm(sum.order)
-  }
-
-  var terms = List<Term>()
-  for at, sum in sums {
-    invariant every heights: Circle {
-      if divides(order.value(), heights.order()) {
-        height_in(order, terms, heights) == sums[..at].sum(earlier => earlier.height(heights))
-      }
-    }
-
-    terms.append(sum.terms_at(order))
-  }
-
+  order = @order.lcm(other.order)
+  var terms = @terms_at(order)
+  terms.append(other.terms_at(order))
   Sum { order, terms }
+}
+
+// Adds up many sums in one circle. Like terms are gathered as they come, since a short term can be
+// very long once it's written for that circle and over a common denominator.
+pub data Tally { order: Whole, totals: Map<Whole, Whole> = Map() } where order.is_positive()
+
+pub spec fn Tally.height(self, heights: Circle) -> Int {
+  height_of_totals(@order, @totals, heights)
+}
+
+// The tally's order must be a multiple of the sum's.
+pub fn Tally.add(edit self, sum: Sum) {
+  claim @order == old @order
+  claim every heights: Circle {
+    if divides(sum.order.value(), @order.value()) and divides(@order.value(), heights.order()) {
+      @height(heights) == (old self).height(heights) + sum.height(heights)
+    }
+  }
+
+  terms = sum.terms_at(@order)
+  for at, term in terms {
+    invariant every heights: Circle {
+      @height(heights) == (old self).height(heights) + height_in(@order, terms[..at], heights)
+    }
+
+    gather(edit @totals, term.exponent, term.coefficient)
+  }
+}
+
+pub fn Tally.to_sum(self) -> Sum {
+  claim result.order == @order
+  claim every heights: Circle { result.height(heights) == @height(heights) }
+
+  Sum {
+    order: @order,
+    terms: @totals.map((exponent, coefficient) => Term { exponent, coefficient }),
+  }
 }
 
 pub fn Sum.mul(self, other: Sum) -> Sum {

@@ -2,6 +2,7 @@
 // allocation here, as they would in a big.Integer.
 import big
 import ../theory/divisibility { divides, gcd, lcm, over, remainder }
+import ../theory/exact { Division }
 
 // A number has only one form, so `==` compares values and a Whole can be a key. A large one isn't
 // shared by a Frozen, since a caller's constant couldn't hold that.
@@ -208,6 +209,36 @@ pub fn Whole.lcm(self, other: Whole) -> Whole {
   claim if @value() > 0 and other.value() > 0 { result.value() == lcm(@value(), other.value()) }
 
   @floor_div(@gcd(other)).mul(other)
+}
+
+pub fn lcm_of(numbers: [Whole]) -> Whole {
+  proved require every n in numbers { n.value() > 0 }
+  claim result.value() > 0 and every n in numbers { divides(n.value(), result.value()) }
+  claim every division: Division {
+    if every n in numbers { divides(n.value(), division.order) } {
+      divides(result.value(), division.order)
+    }
+  }
+
+  var multiple = one
+  for at, n in numbers {
+    invariant multiple.value() > 0
+    invariant every earlier in numbers[..at] { divides(earlier.value(), multiple.value()) }
+    invariant every division: Division {
+      if every each in numbers { divides(each.value(), division.order) } {
+        divides(multiple.value(), division.order)
+      }
+    }
+
+    spec next = lcm(multiple.value(), n.value())
+    prove every earlier in numbers[..at] { divides(earlier.value(), next) } by {
+      divisibility.divides_in_turn(earlier.value(), multiple.value(), next)
+    }
+
+    multiple = multiple.lcm(n)
+  }
+
+  multiple
 }
 
 // Returns the number below a positive modulus whose product with this one leaves a remainder of 1.
