@@ -1,6 +1,6 @@
 // Runs jobs that must be cheap through the built package, and stops any that goes over its limits.
 // The limits on time leave room for a slow machine.
-import cyclotomic { Cyclotomic, Polygon, fraction, i, integer, sum }
+import cyclotomic { Cyclotomic, Point, Polygon, fraction, i, integer, root, sum, zero }
 import tasks
 
 data Wrong { job: Text }
@@ -17,6 +17,14 @@ fn check(
 
 fn at(x: Int, y: Int) -> Cyclotomic { integer(x).add(integer(y).mul(i)) }
 
+fn roots_up_to(last: Size) -> List<Cyclotomic> { List.filled_by(last, k => root(1, k + 1)) }
+
+fn walk(steps: [Cyclotomic]) -> Cyclotomic {
+  var position = zero
+  for step in steps { position = position.add(step) }
+  position
+}
+
 fn main() {
   check("the area of 30,000 rational corners", 50, () => {
     corners = List.filled_by(30_000, k => at(30_000, k).div(at(30_000, -k)))
@@ -27,5 +35,25 @@ fn main() {
   check("the sum of 1/k up to 100,000", 50, () => {
     total = sum(List.filled_by(100_000, k => fraction(1, k + 1)))
     total.is_rational() and total.to_float() == 12.090146129863427
+  })
+
+  check("the sum of 4,000 divisions", 100, () => {
+    total = sum(roots_up_to(4000))
+    total.terms().size == 4117
+      and total.to_point() == Point { x: 3991.3595840985845, y: 43.55454735360874 }
+      and total.hash() == 13_126_602_414_830_276_567
+  })
+
+  check("a walk through 1,000 divisions", 20, () => {
+    end = walk(roots_up_to(1000))
+    end.terms().size == 1028
+      and end.to_point() == Point { x: 991.3743792343944, y: 34.846578054575794 }
+      and end.hash() == 13_906_789_810_280_482_862
+      and end == sum(roots_up_to(1000))
+  })
+
+  check("a walk through 2,000 divisions", 50, () => {
+    end = walk(roots_up_to(2000))
+    end.terms().size == 2039 and end == sum(roots_up_to(2000))
   })
 }
