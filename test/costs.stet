@@ -1,6 +1,7 @@
 // Runs jobs that must be cheap through the built package, and stops any that goes over its limits.
 // The limits on time leave room for a slow machine.
 import cyclotomic { Cyclotomic, Point, Polygon, fraction, i, integer, root, sum, zero }
+import random
 import tasks
 
 data Wrong { job: Text }
@@ -56,4 +57,14 @@ fn main() {
     end = walk(roots_up_to(2000))
     end.terms().size == 2039 and end == sum(roots_up_to(2000))
   })
+
+  for seed in 0..2 {
+    check("there and back from a random sum of 5,000 divisions, with seed {seed}", 100, () => {
+      var rng = random.new(u64(seed))
+      turn = root(seed, 1_000_000_007)
+      steps = List.filled_by(5000, k => root(rng.below(k + 1), k + 1).mul(turn))
+      (start, last) = (sum(steps), steps[4990..])
+      walk([start] + last + last.map(step => step.neg())) == start
+    })
+  }
 }

@@ -31,3 +31,14 @@ test "a long sum of a few roots needs little memory, whatever makes its digits l
     expect sum_within(1, numbers) == added[0].add(extra)
   }
 }
+
+test "a sum of many divisions needs little memory, even if it fills a large polygon" {
+  var rng = random.new(u64(each(0..4)))
+  turn = root(rng.below(2), 1_000_000_007)
+  roots = List.filled_by(800, k => root(rng.below(k + 1), k + 1).mul(turn))
+  total = sum_within(4, roots)
+
+  // The corners add up to zero.
+  sides = rng.choice([701, 797, 809]) else never
+  expect sum_within(4, roots + List.filled_by(sides, k => turn.rotate(k, sides))) == total
+}
