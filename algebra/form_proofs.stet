@@ -98,15 +98,17 @@ proof fn chunks_rise(sorted: [Keyed]) {
 proof fn runs_by_rank(runs: [[Term]], keyed: [Keyed], terms: [Term], rank: fn(Term) -> Int) {
   require are_runs_of(runs, keyed), keyed.map(item => item.term) == terms
   require every item in keyed { item.key.value() == rank(item.term) }
-  claim every run in runs {
+  claim are_runs_by_rank(runs, terms, rank)
+}
+
+spec fn are_runs_by_rank(runs: [[Term]], terms: [Term], rank: fn(Term) -> Int) -> Bool {
+  (every run in runs {
     run.size > 0 and every term in run { terms.has(term) and rank(term) == rank(run[0]) }
-  }
-
-  claim every j in 0..runs.size {
-    every i in 0..j { rank(runs[i][0]) < rank(runs[j][0]) }
-  }
-
-  claim every heights: Circle { total_of_pieces(runs, heights) == total(terms, heights) }
+  })
+    and (every j in 0..runs.size {
+      every i in 0..j { rank(runs[i][0]) < rank(runs[j][0]) }
+    })
+    and every heights: Circle { total_of_pieces(runs, heights) == total(terms, heights) }
 }
 
 // Folding

@@ -187,7 +187,7 @@ fn settled_terms(sum: Sum) -> List<Term> {
       roots_of(earlier),
       roots_of(settled[earlier.size..]),
       terms,
-      linked[0],
+      groups[at][0],
       scope,
     )
   }
@@ -240,14 +240,20 @@ fn folded_terms(sum: Sum) -> List<Term> {
 }
 
 // Appends the settled form of some terms that steps along `polygons` link to each other. Only
-// the proofs read `group`, which says where those terms are.
+// the proofs read `group`, which says where those terms are. It takes the terms, since there can be
+// hundreds of levels, and each would otherwise hold a copy of nearly all of them.
 // allow(deep-input): Each level is another prime factor of the order.
-fn settle(terms: [Term], polygons: [Polygon], edit out: List<Term>, group: ProofOnly<Group>) {
+fn settle(
+  take terms: List<Term>,
+  polygons: [Polygon],
+  edit out: List<Term>,
+  group: ProofOnly<Group>,
+) {
   proved require are_polygons_of(polygons, group.scope), group.has_all(roots_of(terms))
   claim (old out).is_prefix_of(out) and group.is_settled_as(roots_of(out[old out.size..]))
   claim every heights: Circle {
     if balances_all(heights, polygons) {
-      total(out, heights) == total(old out, heights) + total(terms, heights)
+      total(out, heights) == total(old out, heights) + total(old terms, heights)
     }
   }
 
@@ -313,7 +319,7 @@ fn merge(terms: [Term], edit out: List<Term>) {
 
 // Settles what each corner holds, so that corners with equal values have matching terms.
 fn settle_corners(
-  terms: [Term],
+  take terms: List<Term>,
   polygon: Polygon,
   smaller: [Polygon],
   group: ProofOnly<Group>,
@@ -322,19 +328,16 @@ fn settle_corners(
   proved require group.has_all(roots_of(terms))
   claim group.has_settled_corners(roots_of(result))
   claim every heights: Circle {
-    if balances_all(heights, smaller) { total(result, heights) == total(terms, heights) }
+    if balances_all(heights, smaller) { total(result, heights) == total(old terms, heights) }
   }
 
   decreases 2 * smaller.size + 1
 
-  var keyed = terms.map(term => Keyed { key: :small(polygon.corner(term.exponent)), term })
-  spec items = keyed
-  sort_by_key(edit keyed)
-  spec corners = runs_in(keyed)
+  runs = split_by_corner(terms, polygon, group)
+  spec corners = runs
   var settled = List<Term>()
-  proof runs_by_rank(corners, items, terms, term => group.scope.corner(term.exponent.value()))
   proof settling.lone_root_is_settled([], group.scope.smaller())
-  for at, run in keyed.chunks_by(item => item.key) {
+  for at, corner in take runs {
     // The corners come in order, so each one's terms can follow those before it.
     invariant group.has_settled_corners(roots_of(settled))
     invariant every heights: Circle {
@@ -343,7 +346,6 @@ fn settle_corners(
       }
     }
 
-    corner = run.map(item => item.term)
     prove corner == corners[at]
     spec (earlier, point) = (settled, corner[0].exponent.value())
     proof corner_is_a_group(corner, group)
@@ -358,6 +360,27 @@ fn settle_corners(
   }
 
   settled
+}
+
+// Returns what each corner holds, in order, and leaves out the empty ones.
+fn split_by_corner(
+  take terms: List<Term>,
+  polygon: Polygon,
+  group: ProofOnly<Group>,
+) -> List<List<Term>> {
+  proved require polygon.is_largest_of(group.scope)
+  claim are_runs_by_rank(result, old terms, term => group.scope.corner(term.exponent.value()))
+
+  var keyed = terms.map(term => Keyed { key: :small(polygon.corner(term.exponent)), term })
+  spec items = keyed
+  sort_by_key(edit keyed)
+  proof runs_by_rank(
+    runs_in(keyed),
+    items,
+    terms,
+    term => group.scope.corner(term.exponent.value()),
+  )
+  keyed.chunks_by(item => item.key).map(run => run.map(item => item.term))
 }
 
 // Returns the terms that the most corners hold, which may be none, with exponents below one step. A
