@@ -181,7 +181,7 @@ proof fn next_group_joins(earlier: [Root], next: [Root], terms: [Term], first: T
 }
 
 proof fn sorting_makes_tidy(sorted: [Term], by_group: [Term], terms: [Term], scope: Scope) {
-  require scope.limit == 2 * terms.size,
+  require is_sparse_beyond(exponents_of(terms), scope),
     every term in terms { is_folded(term.exponent.value(), scope.order) }
   require are_settled_groups(roots_of(by_group), terms, scope), is_permutation(sorted, by_group)
   require sorted.sorted((a, b) => a.exponent.value() < b.exponent.value())
@@ -201,7 +201,7 @@ proof fn sorting_makes_tidy(sorted: [Term], by_group: [Term], terms: [Term], sco
 // Settling doesn't change a root's corner on the polygons that it leaves out. So the opposite
 // points stay unused, and so do most corners of each large polygon.
 proof fn other_polygons_are_settled(roots: [Root], terms: [Term], scope: Scope) {
-  require scope.limit == 2 * terms.size,
+  require is_sparse_beyond(exponents_of(terms), scope),
     every term in terms { is_folded(term.exponent.value(), scope.order) }
   require are_settled_groups(roots, terms, scope)
   claim settling.is_settled(roots, settling.whole_circle(scope.order))
@@ -213,16 +213,19 @@ proof fn other_polygons_are_settled(roots: [Root], terms: [Term], scope: Scope) 
 
   settling.settled_on_each(roots, scope)
   prove every sides in 3..scope.order + 1 { settling.is_settled_on(roots, scope.order, sides) } by {
-    if sides >= scope.limit {
+    if sides >= scope.limit and has_polygon(scope.order, sides) {
       large = scope.below(sides + 1)
-      used = terms.map(term => numbering.corner(scope.order, sides, term.exponent.value()))
-      if sides == scope.limit { divisibility.is_multiple(sides, 2, terms.size) }
+      prove every corners: Corners {
+        if corners.are_few_and_hold(exponents_of(terms), scope.order, sides) {
+          settling.is_settled_on_largest(roots, large)
+        }
+      } by {
+        prove every root in roots { corners.used.has(large.corner(root.steps)) } by {
+          corner_was_used(root, terms, scope, sides)
+        }
 
-      prove every root in roots { used.has(large.corner(root.steps)) } by {
-        corner_was_used(root, terms, scope, sides)
+        settling.sparse_is_settled(roots, large, corners.used)
       }
-
-      settling.sparse_is_settled(roots, large, used)
     }
   }
 }

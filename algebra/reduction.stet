@@ -6,7 +6,7 @@
 // all. The outcome doesn't depend on what had been added to every corner, so it's the same for
 // equal values. Unlike a fixed basis, this leaves a lone root as one term, and never has to factor
 // a large order, since a few terms can't fill most corners of a large polygon.
-part form_proofs, polygon_proofs, reduction_proofs
+part form_proofs, polygon_proofs, reduction_proofs, sparse_proofs
 
 import ../theory/canonical
 import ../theory/circle { Circle }
@@ -137,13 +137,54 @@ fn odd_polygons(order: Whole, limit: Int) -> List<Polygon> {
   polygons
 }
 
+// Settling on this many polygons costs about as much as finding out that it isn't needed.
+const few_polygons = 8
+
+// Returns how many of the polygons have to be settled on. The exponents use fewer than half the
+// corners of each later one. A sum of many divisions has hundreds of those, so this rules them out
+// in batches: exponents with the same remainder by a batch's powers are on the same corners.
+// allow(deep-input): Each level has half the polygons.
+fn needed_count(polygons: [Polygon], exponents: [Whole]) -> Size {
+  claim result <= polygons.size
+  claim every at in result..polygons.size { polygons[at].is_sparse(values_of(exponents)) }
+  decreases polygons.size
+
+  var modulus = one
+  for at, polygon in polygons {
+    invariant modulus.value() == product_of_powers(polygons[..at])
+
+    modulus = modulus.mul(polygon.power)
+  }
+
+  remainders = Set.of(exponents.map(exponent => exponent.floor_mod(modulus))).keys()
+  proof remainders_show_sparseness(polygons, values_of(exponents), values_of(remainders))
+  if polygons.all(polygon => 2 * remainders.size < polygon.sides) { return 0 }
+  if polygons.size == 1 { return 1 }
+
+  half = polygons.size / 2
+  larger = needed_count(polygons[half..], remainders)
+  if larger > 0 { half + larger } else { needed_count(polygons[..half], remainders) }
+}
+
 // Returns the terms of the stored form, with exponents for the sum's own order.
 fn settled_terms(sum: Sum) -> List<Term> {
   claim canonical.is_tidy(roots_of(result), sum.order.value())
   claim have_same_value(result, sum.terms, sum.order)
 
+  folded = folded_terms(sum)
+
   // Any larger polygon has more empty corners than full ones, so nothing would be taken off it.
-  polygons = odd_polygons(sum.order, 2 * sum.terms.size)
+  var polygons = odd_polygons(sum.order, 2 * folded.size)
+  spec (all, widest) = (polygons, Scope { order: sum.order.value(), limit: 2 * folded.size })
+  if polygons.size > few_polygons {
+    exponents = folded.map(term => term.exponent)
+    prove values_of(exponents) == exponents_of(folded)
+    polygons.truncate(needed_count(polygons, exponents))
+  }
+
+  spec scope = narrowed(widest, all.size - polygons.size)
+  proof large_polygons_are_sparse(exponents_of(folded), widest)
+  proof sparse_polygons_are_left_out(all, polygons.size, exponents_of(folded), widest)
 
   // Steps along those polygons only link exponents that differ by a multiple of this.
   var spacing = sum.order
@@ -153,11 +194,10 @@ fn settled_terms(sum: Sum) -> List<Term> {
     spacing = spacing.floor_div(:small(polygon.sides))
   }
 
-  spec scope = Scope { order: sum.order.value(), limit: 2 * sum.terms.size }
   proof spacing_is_right(polygons, scope)
   proof settling.lone_root_is_settled([], scope)
 
-  var keyed = folded_terms(sum).map(term => Keyed { key: term.exponent.floor_mod(spacing), term })
+  var keyed = folded.map(term => Keyed { key: term.exponent.floor_mod(spacing), term })
   spec (items, terms) = (keyed, keyed.map(item => item.term))
   sort_by_key(edit keyed)
   spec groups = runs_in(keyed)

@@ -111,3 +111,25 @@ test "the form is the same with many primes, and in a circle too fine for an Int
   expect reduced(finer) == form
   expect model_of(form).equals(Model.new(order, terms))
 }
+
+// A regular polygon adds nothing, but it makes the reduction settle on all the smaller ones too.
+test "leaving out the polygons that are less than half full doesn't change the form" (seed: u64) {
+  var rng = random.new(seed), order = Whole.small(9 * 25)
+  primes = [3, 5, 7, 11, 13, 17, 19, 23, 29, 31, 37, 41, 43, 47, 53]
+  for prime in primes { order = order.mul(:small(prime)) }
+  start = Whole.small(rng.below(3))
+
+  // Each polygon is just under half full, or just over.
+  var terms = List<Term>()
+  for sides in primes.filter(_ => rng.below(3) == 0) {
+    terms.append(corners_of(order, start, sides, sides / 2 + rng.below(2)))
+  }
+
+  full = corners_of(order, start, 53, 53)
+  expect reduced(Sum { order, terms }) == reduced(Sum { order, terms: terms + full })
+}
+
+fn corners_of(order: Whole, start: Whole, sides: Int, count: Size) -> List<Term> {
+  step = order.floor_div(:small(sides))
+  List.filled_by(count, k => Term { exponent: start.add(step.mul(:small(k))), coefficient: one })
+}
