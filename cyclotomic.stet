@@ -123,8 +123,9 @@ pub fn Cyclotomic.add(self, other: Cyclotomic) -> Cyclotomic {
 
   denominator = @form.denominator.lcm(other.form.denominator)
   (first, second) = (@numerator_over(denominator), other.numerator_over(denominator))
+  spec numerators = (first, second)
   total = first.add(second)
-  proof numerators_of_two_add(self, other, first, second, total, denominator)
+  proof numerators_of_two_add(self, other, numerators.0, numerators.1, total, denominator)
   quotient(total, denominator)
 }
 
@@ -135,27 +136,65 @@ pub fn sum(numbers: [Cyclotomic]) -> Cyclotomic {
     if every number in numbers { number.fits(division) } { result.fits(division) }
   }
 
-  denominator = whole.lcm_of(numbers.map(number => number.form.denominator))
-  var tally = Tally { order: whole.lcm_of(numbers.map(number => number.form.numerator.order)) }
-  spec order = tally.order
+  (denominator, order) = common_denominator_and_order(numbers)
+  spec circle = order.value()
+  var tally = Tally { order }
   spec var numerators: [Sum] = []
   for at, number in numbers {
-    invariant tally.order == order
-    invariant are_numerators_of(numerators, denominator, numbers[..at], order.value())
+    invariant tally.order.value() == circle
+    invariant are_numerators_of(numerators, denominator, numbers[..at], circle)
     invariant every heights: Circle {
-      if divides(order.value(), heights.order()) {
+      if divides(circle, heights.order()) {
         tally.height(heights) == numerators.sum(sum => sum.height(heights))
       }
     }
 
     numerator = number.numerator_over(denominator)
-    tally.add(numerator)
     spec numerators = numerators + [numerator]
+    tally.add(numerator)
   }
 
   total = tally.to_sum()
   proof numerators_add(numbers, numerators, total, denominator)
   quotient(total, denominator)
+}
+
+fn common_denominator_and_order(numbers: [Cyclotomic]) -> (Whole, Whole) {
+  claim result.0.value() > 0 and result.1.value() > 0
+  claim every number in numbers { number.goes_into(result.0.value(), result.1.value()) }
+  claim every division: Division {
+    if every number in numbers { number.fits(division) } {
+      divides(result.1.value(), division.order)
+    }
+  }
+
+  var denominator = whole.one, order = whole.one
+  for at, number in numbers {
+    invariant denominator.value() > 0 and order.value() > 0
+    invariant every earlier in numbers[..at] {
+      earlier.goes_into(denominator.value(), order.value())
+    }
+
+    invariant every division: Division {
+      if every each in numbers { each.fits(division) } { divides(order.value(), division.order) }
+    }
+
+    spec before = (denominator.value(), order.value())
+    denominator = denominator.lcm(number.form.denominator)
+    order = order.lcm(number.form.numerator.order)
+    prove every earlier in numbers[..at] {
+      earlier.goes_into(denominator.value(), order.value())
+    } by {
+      divisibility.divides_in_turn(earlier.value().denominator, before.0, denominator.value())
+      divisibility.divides_in_turn(earlier.value().order, before.1, order.value())
+    }
+  }
+
+  (denominator, order)
+}
+
+spec fn Cyclotomic.goes_into(self, denominator: Int, order: Int) -> Bool {
+  divides(@value().denominator, denominator) and divides(@value().order, order)
 }
 
 pub fn Cyclotomic.sub(self, other: Cyclotomic) -> Cyclotomic {

@@ -34,7 +34,10 @@ pub fn Form.of(sum: Sum, denominator: Whole) -> Form {
   }
 
   proof divisibility.gcd_of_divides(denominator.value(), coefficients_of(numerator.terms))
-  for edit term in numerator.terms { term.coefficient = term.coefficient.floor_div(factor) }
+  if factor != whole.one {
+    for edit term in numerator.terms { term.coefficient = term.coefficient.floor_div(factor) }
+  }
+
   lowest = denominator.floor_div(factor)
   proof sums.totals_in_proportion(numerator.terms, factor.value(), undivided.terms, 1)
   proof factor_cancels(numerator, lowest.value(), sum, factor.value())

@@ -39,7 +39,10 @@ pub fn reduced(sum: Sum) -> Sum {
   }
 
   proof divisibility.gcd_of_divides(sum.order.value(), exponents_of(terms))
-  for edit term in terms { term.exponent = term.exponent.floor_div(stride) }
+  if stride != one {
+    for edit term in terms { term.exponent = term.exponent.floor_div(stride) }
+  }
+
   order = sum.order.floor_div(stride)
   proof {
     divisibility.is_multiple(sum.order.value(), order.value(), stride.value())
@@ -202,6 +205,7 @@ fn settled_terms(sum: Sum) -> List<Term> {
   sort_by_key(edit keyed)
   spec groups = runs_in(keyed)
   var settled = List<Term>()
+  settled.reserve(keyed.size)
   proof all_are_balanced(polygons, sum.order)
   proof runs_by_rank(groups, items, terms, term => scope.group(term.exponent.value()))
   for at, run in keyed.chunks_by(item => item.key) {
@@ -221,6 +225,7 @@ fn settled_terms(sum: Sum) -> List<Term> {
     linked = run.map(item => item.term)
     prove linked == groups[at]
     spec (earlier, group) = (settled, Group { scope, point: linked[0].exponent.value() })
+    prove group.has_all(roots_of(linked))
     settle(linked, polygons, edit settled, proof_only(group))
     proof roots_of_parts(settled, earlier)
     proof next_group_joins(
@@ -258,6 +263,7 @@ fn folded_terms(sum: Sum) -> List<Term> {
 
   diameter = Polygon.of(2, sum.order)
   var folded = List<Term>()
+  folded.reserve(sum.terms.size)
   for at, term in sum.terms {
     invariant have_same_value(folded, sum.terms[..at], sum.order)
 

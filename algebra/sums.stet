@@ -25,26 +25,31 @@ pub fn Sum.scaled(self, factor: Whole) -> Sum {
 }
 
 // Writes the terms for a finer circle, whose order must be a multiple of this one's.
-fn Sum.terms_at(self, order: Whole) -> List<Term> {
+fn Sum.terms_at(take self, order: Whole) -> List<Term> {
+  spec coarse = old self
   claim every heights: Circle {
-    if divides(@order.value(), order.value()) and divides(order.value(), heights.order()) {
-      height_in(order, result, heights) == @height(heights)
+    if divides(coarse.order.value(), order.value()) and divides(order.value(), heights.order()) {
+      height_in(order, result, heights) == coarse.height(heights)
     }
   }
 
-  claim is_stretched(result, @terms, over(order.value(), @order.value()))
+  claim is_stretched(result, coarse.terms, over(order.value(), coarse.order.value()))
 
   factor = order.floor_div(@order)
-  terms = @terms.map(term => Term { ..term, exponent: term.exponent.mul(factor) })
-  proof stretching_keeps_height(terms, order, @terms, @order)
+  var terms = take @terms
+  if factor != one {
+    for edit term in terms { term.exponent = term.exponent.mul(factor) }
+  }
+
+  proof stretching_keeps_height(terms, order, coarse.terms, coarse.order)
   terms
 }
 
-pub fn Sum.add(self, other: Sum) -> Sum {
-  claim result.order.value() == lcm(@order.value(), other.order.value())
+pub fn Sum.add(take self, take other: Sum) -> Sum {
+  claim result.order.value() == lcm((old self).order.value(), (old other).order.value())
   claim every heights: Circle {
     if result.fits(heights) {
-      result.height(heights) == @height(heights) + other.height(heights)
+      result.height(heights) == (old self).height(heights) + (old other).height(heights)
     }
   }
 
@@ -63,11 +68,12 @@ pub spec fn Tally.height(self, heights: Circle) -> Int {
 }
 
 // The tally's order must be a multiple of the sum's.
-pub fn Tally.add(edit self, sum: Sum) {
+pub fn Tally.add(edit self, take sum: Sum) {
   claim @order == old @order
   claim every heights: Circle {
-    if divides(sum.order.value(), @order.value()) and divides(@order.value(), heights.order()) {
-      @height(heights) == (old self).height(heights) + sum.height(heights)
+    if divides((old sum).order.value(), @order.value())
+        and divides(@order.value(), heights.order()) {
+      @height(heights) == (old self).height(heights) + (old sum).height(heights)
     }
   }
 
@@ -100,8 +106,8 @@ pub fn Sum.mul(self, other: Sum) -> Sum {
   }
 
   order = @order.lcm(other.order)
-  others = other.terms_at(order)
-  own = @terms_at(order)
+  others = (copy other).terms_at(order)
+  own = (copy self).terms_at(order)
 
   // Like terms are gathered as they come, since there may be far more products than exponents.
   var totals = Map<Whole, Whole>()

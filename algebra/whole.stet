@@ -2,7 +2,6 @@
 // allocation here, as they would in a big.Integer.
 import big
 import ../theory/divisibility { divides, gcd, lcm, over, remainder }
-import ../theory/exact { Division }
 
 // A number has only one form, so `==` compares values and a Whole can be a key. A large one isn't
 // shared by a Frozen, since a caller's constant couldn't hold that.
@@ -68,6 +67,7 @@ pub fn Whole.is_less_than(self, other: Whole) -> Bool {
   claim terminates
 
   if self is :small(a) and other is :small(b) { return a < b }
+  if self is :large(a) and other is :large(b) { return a.value.compare(b.value) < 0 }
   @to_big().compare(other.to_big()) < 0
 }
 
@@ -99,7 +99,7 @@ pub fn Whole.mul(self, other: Whole) -> Whole {
 }
 
 // The divisor must be positive.
-pub fn Whole.floor_div(self, divisor: Whole) -> Whole {
+pub inline fn Whole.floor_div(self, divisor: Whole) -> Whole {
   claim 0 <= @value() - result.value() * divisor.value() < divisor.value()
   claim result.value() == over(@value(), divisor.value())
 
@@ -108,7 +108,7 @@ pub fn Whole.floor_div(self, divisor: Whole) -> Whole {
 }
 
 // The divisor must be positive.
-pub fn Whole.floor_mod(self, divisor: Whole) -> Whole {
+pub inline fn Whole.floor_mod(self, divisor: Whole) -> Whole {
   claim divisor.value() > 0 and result.value() == @value().floor_mod(divisor.value())
   claim result.value() == remainder(@value(), divisor.value())
 
@@ -119,12 +119,19 @@ pub fn Whole.floor_mod(self, divisor: Whole) -> Whole {
 fn Whole.long_division(self, divisor: Whole) -> big.Division {
   require zero.is_less_than(divisor)
 
+  if self is :large(n) { return n.value.div_rem_floor(divisor.to_big()) else never }
   @to_big().div_rem_floor(divisor.to_big()) else never
 }
 
 // Returns the greatest common divisor, which is never negative.
 pub fn Whole.gcd(self, other: Whole) -> Whole {
   claim result.value() == gcd(@value(), other.value())
+
+  // A running gcd usually reaches 1 after a few terms.
+  if self is :small(1) {
+    proof divisibility.gcd_divides(1, other.value())
+    return one
+  }
 
   if self is :small(a) and other is :small(b) and short_gcd(a, b) is some(n) { return :small(n) }
   Whole.from_big(long_gcd(@to_big(), other.to_big()))
@@ -209,36 +216,6 @@ pub fn Whole.lcm(self, other: Whole) -> Whole {
   claim if @value() > 0 and other.value() > 0 { result.value() == lcm(@value(), other.value()) }
 
   @floor_div(@gcd(other)).mul(other)
-}
-
-pub fn lcm_of(numbers: [Whole]) -> Whole {
-  proved require every n in numbers { n.value() > 0 }
-  claim result.value() > 0 and every n in numbers { divides(n.value(), result.value()) }
-  claim every division: Division {
-    if every n in numbers { divides(n.value(), division.order) } {
-      divides(result.value(), division.order)
-    }
-  }
-
-  var multiple = one
-  for at, n in numbers {
-    invariant multiple.value() > 0
-    invariant every earlier in numbers[..at] { divides(earlier.value(), multiple.value()) }
-    invariant every division: Division {
-      if every each in numbers { divides(each.value(), division.order) } {
-        divides(multiple.value(), division.order)
-      }
-    }
-
-    spec next = lcm(multiple.value(), n.value())
-    prove every earlier in numbers[..at] { divides(earlier.value(), next) } by {
-      divisibility.divides_in_turn(earlier.value(), multiple.value(), next)
-    }
-
-    multiple = multiple.lcm(n)
-  }
-
-  multiple
 }
 
 // Returns the number below a positive modulus whose product with this one leaves a remainder of 1.
