@@ -1,6 +1,9 @@
 // Runs jobs that must be cheap through the built package, and stops any that goes over its limits.
 // The limits on time leave room for a slow machine.
-import cyclotomic { Cyclotomic, Point, Polygon, fraction, i, integer, root, sum, zero }
+import cyclotomic {
+  Cyclotomic, PenSegment, Point, Polygon, Segment, cut_up, cut_up_with_pens, fraction, i, integer,
+  root, sum, zero,
+}
 import random
 import tasks
 
@@ -24,6 +27,11 @@ fn walk(steps: [Cyclotomic]) -> Cyclotomic {
   var position = zero
   for step in steps { position = position.add(step) }
   position
+}
+
+// Returns a stroke of length 2 that starts at (x, -1) and is some seconds of arc from upright.
+fn tilted(x: Int, seconds: Int) -> Segment {
+  Segment(at(x, -1), at(x, -1).add(at(0, 2).rotate(seconds, 1_296_000)))
 }
 
 fn main() {
@@ -67,4 +75,27 @@ fn main() {
       walk([start] + last + last.map(step => step.neg())) == start
     })
   }
+
+  flat = Segment(at(-2, 0), at(2, 0))
+  check("a tilted cross, cut up twice", 500, () => {
+    drawing = cut_up([flat, tilted(0, 1)])
+    [_, _, crossing, _, _] = drawing.vertices else return false
+    drawing.edges.size == 4
+      and crossing.terms().size == 120_960
+      and crossing.to_float() == -0.000004848136811133344
+      and cut_up(drawing.edges) == drawing
+      and drawing.edges.all(a => drawing.edges.all(b => {
+        a == b or (a.touches(b) and a.shared_with(b) is :point(point) and point == crossing)
+      }))
+  })
+
+  check("that cross with pens, cut up twice", 500, () => {
+    drawing = cut_up_with_pens([
+      PenSegment { segment: flat, pen: 1 },
+      PenSegment { segment: tilted(0, 1), pen: 2 },
+    ])
+
+    drawing.edges.map(edge => edge.pen) == [1, 2, 2, 1]
+      and cut_up_with_pens(drawing.edges) == drawing
+  })
 }
