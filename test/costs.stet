@@ -1,8 +1,8 @@
 // Runs jobs that must be cheap through the built package, and stops any that goes over its limits.
 // The limits on time leave room for a slow machine.
 import cyclotomic {
-  Cyclotomic, PenSegment, Point, Polygon, Segment, cut_up, cut_up_with_pens, fraction, i, integer,
-  root, sum, zero,
+  Cyclotomic, Line, PenSegment, Point, Polygon, Segment, cut_up, cut_up_with_pens, fraction, i,
+  integer, root, sum, zero,
 }
 import random
 import tasks
@@ -12,7 +12,7 @@ data Wrong { job: Text }
 fn check(
   job: Str,
   megabytes: Size,
-  is_right: concurrent fn() -> Bool fails cyclotomic.DivisionByZero | cyclotomic.TooFineToDivide | cyclotomic.NotReal | cyclotomic.TooLargeForFloat,
+  is_right: concurrent fn() -> Bool fails cyclotomic.DivisionByZero | cyclotomic.TooFineToDivide | cyclotomic.NotReal | cyclotomic.TooLargeForFloat | cyclotomic.NoLine,
 ) {
   Console.print(job)
   limits = tasks.Limits { cpu: :total(60s), memory: megabytes << 20 }
@@ -32,6 +32,27 @@ fn walk(steps: [Cyclotomic]) -> Cyclotomic {
 // Returns a stroke of length 2 that starts at (x, -1) and is some seconds of arc from upright.
 fn tilted(x: Int, seconds: Int) -> Segment {
   Segment(at(x, -1), at(x, -1).add(at(0, 2).rotate(seconds, 1_296_000)))
+}
+
+// Returns the edges of a few random strokes, with the plane stretched so that every vertex, and
+// every step between two of them, has thousands of terms.
+fn long_edges(seed: Int) -> List<Segment> {
+  var rng = random.new(u64(seed))
+  [across, up] = List.filled_by(2, _ => {
+    sum(List.filled_by(15_000, _ => root(rng.below(100_003), 100_003)))
+  }) else never
+
+  strokes = List.filled_by(5, _ => {
+    Segment(at(rng.below(4), rng.below(4)), at(rng.below(4), rng.below(4)))
+  })
+
+  cut_up(strokes).edges.map(edge => {
+    [from, to] = [edge.first, edge.second].map(end => {
+      across.mul(end.real_part()).add(up.mul(end.imaginary_part()))
+    }) else never
+
+    Segment(from, to)
+  })
 }
 
 fn main() {
@@ -98,4 +119,23 @@ fn main() {
     drawing.edges.map(edge => edge.pen) == [1, 2, 2, 1]
       and cut_up_with_pens(drawing.edges) == drawing
   })
+
+  check("that cross's crossing, in lines, a polygon and an overlap", 500, () => {
+    drawing = cut_up([flat, tilted(0, 1)])
+    [_, top, crossing, _, right] = drawing.vertices else return false
+    Line(crossing, right).side_of(top) == :left
+      and Line(crossing, right).meet(Line(crossing, top)) == :crossing(crossing)
+      and Polygon { corners: [crossing, right, top] }.locate(at(1, -1)) == :outside
+      and cut_up(drawing.edges + [flat]) == drawing
+  })
+
+  for seed in 0..2 {
+    check("the edges of a random drawing with long vertices, with seed {seed}", 500, () => {
+      edges = long_edges(seed)
+      Set.of(cut_up(edges).edges) == Set.of(edges) and edges[1..].all(edge => {
+        edge.touches(edges[0])
+          == Set.of([edge.first, edge.second]).has_any(Set.of([edges[0].first, edges[0].second]))
+      })
+    })
+  }
 }

@@ -326,3 +326,18 @@ test "pens change no cut, and each drew the whole of its edge, in any order" (se
   rng.shuffle(edit again)
   expect cut_up_with_pens(again) == drawing
 }
+
+test "cutting up a drawing's edges gives them again, in order and with their pens" (seed: u64) {
+  var rng = random.new(seed)
+  order = rng.choice([5, 7, 8, 12]) else never
+
+  // A crossing of strokes that end at the last point can be too fine, but one of edges never is.
+  points = List.filled_by(5, _ => root(rng.below(order), order).add(root(rng.below(order), order)))
+    + [fine]
+  drawn = with_random_pens(edit rng, random_segments(edit rng, points))
+  edges = (cut_up_with_pens(drawn) catch _ { return }).edges
+  expect cut_up_with_pens(edges).edges == edges
+
+  plain = edges.map(edge => edge.segment)
+  expect cut_up(plain).edges == plain
+}
