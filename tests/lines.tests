@@ -1,6 +1,6 @@
 import big
 import cyclotomic { Cyclotomic, Line, NoLine, Side, TooFineToDivide, fraction, i, one, root, zero }
-import ./places { Small, at, close_points, fine, huge, layouts }
+import ./places { Small, at, close_points, fine, huge, layouts, long_speck }
 
 test "lines are the same, are parallel or cross" {
   line = Line(at(0, 0), at(4, 0))
@@ -95,4 +95,18 @@ test "a cross product that's a lone sine has the higher limit" {
 
   refusal = TooFineToDivide { spacing: big.Integer.from_int(1_000_000_007), limit: 2_000_000 }
   expect axis.meet(Line(i, i.add(fine))) fails TooFineToDivide(e) and e == refusal
+}
+
+test "lines through one long point agree with those through a short point in its place" (
+  ends: [(Small, Small); 2],
+) {
+  // The short point is (0, 1/2), and the long one is less than a millionth from it.
+  (short, long) = (at(0, 1, 2), at(0, 1, 2).add(long_speck))
+  [a, b] = ends.map(((x, y)) => at(2 * x + 1, 2 * y + 1, 3)) else never
+  side = Line(short, a).side_of(b)
+  if side == :on { return }
+  expect Line(long, a).side_of(b) == side and Line(b, long).side_of(a) == side
+  for first in both_ways(long, a) {
+    for second in both_ways(long, b) { expect first.meet(second) == :crossing(long) }
+  }
 }

@@ -1,5 +1,5 @@
 // Points for the tests of geometry.
-import cyclotomic { Cyclotomic, Denominator, cos, fraction, i, integer, one, root, zero }
+import cyclotomic { Cyclotomic, Denominator, cos, fraction, i, integer, one, root, sum, zero }
 
 // The point (x, y), divided by `over`.
 pub fn at(x: Int, y: Int, over: Denominator = 1) -> Cyclotomic {
@@ -10,6 +10,10 @@ pub const golden: Cyclotomic = cos(1, 10).mul(integer(2))
 
 // This is lost when it's added to a float of ordinary size.
 pub const speck: Cyclotomic = golden.pow(-200)
+
+// This is tiny too, and has enough terms that geometry tries not to multiply it.
+pub const long_speck: Cyclotomic =
+  sum(List.filled_by(300, k => root(k, 1009))).mul(fraction(1, 1 << 30))
 
 // This is too large for a float.
 pub const huge: Cyclotomic = integer(10).pow(400)

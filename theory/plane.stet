@@ -95,6 +95,36 @@ proof fn cross_of_multiple(u: Exact, real: Exact, v: Exact) {
   exact.imaginary_part_of_multiple(real, mirror.times(v))
 }
 
+pub proof fn shear_keeps_cross(u: Exact, v: Exact, sheared: Exact) {
+  require sheared.equals(v.minus(u)) or sheared.equals(v.plus(u))
+  claim cross(u, sheared).equals(cross(u, v))
+
+  if sheared.equals(v.minus(u)) {
+    cross_respects(u, u, sheared, v.minus(u))
+    own_step_is_ignored(u, v)
+  } else {
+    exact.plus_commutes(v, u)
+    exact.minus_respects(sheared, u.plus(v), u, u)
+    exact.difference_cancels(u, v)
+    cross_respects(u, u, sheared.minus(u), v)
+    own_step_is_ignored(u, sheared)
+    exact.equals_both_ways(cross(u, sheared.minus(u)), cross(u, sheared))
+  }
+}
+
+proof fn own_step_is_ignored(u: Exact, v: Exact) {
+  claim cross(u, v.minus(u)).equals(cross(u, v))
+
+  (product, zero) = (cross(u, v), Exact.fraction(0, 1))
+  cross_of_difference(u, v, u)
+  cross_swaps(u, u)
+  exact.only_zero_is_its_own_negative(cross(u, u))
+  exact.negated_zero(cross(u, u))
+  exact.plus_respects(product, product, cross(u, u).negated(), zero)
+  exact.plus_commutes(product, zero)
+  exact.zero_adds_nothing(product)
+}
+
 // Lines
 
 pub proof fn Course.has_respects(self, point: Exact, same: Exact) {
