@@ -3,7 +3,7 @@
 pub module
 
 part division, laws, measuring, terms, value_proofs
-part geometry/drawings, geometry/lines, geometry/pens, geometry/points
+part geometry/drawings, geometry/glances, geometry/lines, geometry/pens, geometry/points
 part geometry/polygons, geometry/ranks, geometry/segments
 part geometry/line_proofs, geometry/sign_proofs
 

@@ -156,3 +156,17 @@ proof fn inverse_gives_crossing(pair: Pair, inverse: Exact, share: Exact) {
     real_share_gives_crossing(pair, share)
   }
 }
+
+proof fn common_end_is_shared(a: Segment, b: Segment, end: Cyclotomic) {
+  require a.has_end(end), b.has_end(end)
+
+  spec first = a.course()
+  spec second = b.course()
+  claim first.has(end.value()) and second.has(end.value()) and first.reaches_rationally(second)
+  claim first.crosses(second) or first.is_in_line_with(second)
+
+  (along_a, along_b) = (if end == a.first { 0 } else { 1 }, if end == b.first { 0 } else { 1 })
+  plane.ends_are_whole_steps(a.first.value(), a.second.value())
+  plane.ends_are_whole_steps(b.first.value(), b.second.value())
+  plane.lines_share_point(first, along_a, second, along_b, end.value())
+}

@@ -23,8 +23,7 @@ pub fn Segment.new(take a: Cyclotomic, take b: Cyclotomic) -> Segment {
 
 // Whether the two have any point in common. This never divides, so it never fails.
 pub fn Segment.touches(self, other: Segment) -> Bool {
-  pair = @paired_with(other)
-  if pair.is_in_line() { @overlap(other) is not :nothing } else { pair.crosses_between_ends() }
+  @contact_with(other) is not :shared(:nothing)
 }
 
 // Fails only if the two touch, and their lines' crossing is too fine.
@@ -34,22 +33,48 @@ pub fn Segment.shared_with(self, other: Segment) -> Shared fails TooFineToDivide
   claim fails == (@touches(other) and is_too_fine_to_cross(first, second))
   claim if fails TooFineToDivide(refusal) { refusal.describes_turn(first, second) }
   claim if succeeds { (result is not :nothing) == @touches(other) }
-  claim if succeeds {
-    match result {
-      :nothing => true
-      :point(point) => point.is_crossing_of(first, second) or first.is_in_line_with(second)
-      :segment(shared) =>
-        first.is_in_line_with(second) and not shared.first.equals(shared.second.value())
-    }
-  }
+  claim if succeeds { result.is_on(self, other) }
 
-  pair = @paired_with(other)
-  if pair.is_in_line() { return @overlap(other) }
-  if pair.crosses_between_ends() { :point(pair.crossing()) } else { :nothing }
+  match take @contact_with(other) {
+    :shared(shared) => shared
+    :crossing(pair) => :point(pair.crossing())
+  }
 }
 
-fn Segment.paired_with(self, other: Segment) -> Pair {
-  Pair(@first, @second, other.first, other.second)
+spec fn Shared.is_on(self, a: Segment, b: Segment) -> Bool {
+  (first, second) = (a.course(), b.course())
+  match self {
+    :nothing => true
+    :point(point) => first.is_in_line_with(second)
+      or (first.crosses(second)
+        and first.has(point.value())
+        and second.has(point.value())
+        and (point.is_canonical() or a.has_end(point)))
+    :segment(shared) =>
+      first.is_in_line_with(second) and not shared.first.equals(shared.second.value())
+  }
+}
+
+// All that can be known of what two segments share without dividing.
+type Contact = shared(Shared) | crossing(Pair)
+
+fn Segment.contact_with(self, other: Segment) -> Contact {
+  spec first = @course()
+  spec second = other.course()
+  claim match result {
+    :shared(shared) =>
+      shared.is_on(self, other) and (shared is :nothing or not is_too_fine_to_cross(first, second))
+    :crossing(pair) => pair.is_of(first, second) and first.crosses(second)
+  }
+
+  if @glance_at(other) is some(shared) {
+    proof if shared is :point(end) { common_end_is_shared(self, other, end) }
+    return :shared(shared)
+  }
+
+  pair = Pair(@first, @second, other.first, other.second)
+  if pair.is_in_line() { return :shared(@overlap(other)) }
+  if pair.crosses_between_ends() { :crossing(pair) } else { :shared(:nothing) }
 }
 
 // Returns what two segments of one line share. Points lie along any line in their own order.

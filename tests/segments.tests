@@ -1,7 +1,7 @@
 import big
-import cyclotomic { Segment, Shared, TooFineToDivide, i, one, root, zero }
+import cyclotomic { Segment, Shared, TooFineToDivide, fraction, i, one, root, zero }
 import ./grid { Stroke, placed }
-import ./places { Layout, at, close_points, fine, golden, huge, layouts }
+import ./places { Layout, at, close_points, fine, golden, huge, layouts, long_speck }
 
 // Expects the same from either segment, and that `touches` agrees.
 fn expect_shared(a: Segment, b: Segment, shared: Shared) {
@@ -45,6 +45,28 @@ fn expect_as_in_model(a: Stroke, b: Stroke, layout: Layout) {
 
 test "segments agree with the model, however the grid is laid" (a: Stroke, b: Stroke) {
   for layout in layouts { expect_as_in_model(a, b, layout) }
+}
+
+test "segments with long ends agree with the model too" (a: Stroke, b: Stroke, choice: u8) {
+  layout = layouts[Int(choice) % layouts.size]
+  expect_as_in_model(a, b, Layout { ..layout, origin: layout.origin.add(long_speck) })
+}
+
+test "segments with long ends are told apart at any angle, however fine" {
+  (bits, turn) = (each(10, 40, 46, 47, 48, 53, 60), each(one, root(1, 7), huge.mul(root(2, 5))))
+  layout = Layout { origin: long_speck, across: turn, up: turn.mul(fraction(1, 1 << bits)).mul(i) }
+  strokes: List<Stroke> = [
+    Stroke { from: (-2, 0), to: (2, 0) },
+    Stroke { from: (-2, 0), to: (1, 0) },
+    Stroke { from: (-2, 0), to: (2, 1) },
+    Stroke { from: (-1, 1), to: (2, 2) },
+    Stroke { from: (-1, 1), to: (1, 0) },
+    Stroke { from: (-1, 1), to: (1, -1) },
+  ]
+
+  for k, a in strokes {
+    for b in strokes[..k] { expect_as_in_model(a, b, layout) }
+  }
 }
 
 test "every two segments of a small grid agree with the model" {

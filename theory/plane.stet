@@ -265,3 +265,63 @@ pub proof fn Cramer.finds_rational_crossings(self, first: Course, second: Course
     @crosses_along_second(first, second, Exact.fraction(ratio.numerator, ratio.denominator))
   }
 }
+
+pub proof fn ends_are_whole_steps(from: Exact, to: Exact) {
+  spec course = Course.between(from, to)
+  claim from.equals(course.at(Exact.fraction(0, 1))) and to.equals(course.at(Exact.fraction(1, 1)))
+
+  (zero, one) = (Exact.fraction(0, 1), Exact.fraction(1, 1))
+  exact.equals_itself(zero)
+  exact.zero_times(zero, course.step)
+  exact.plus_respects(from, from, zero.times(course.step), zero)
+  exact.plus_commutes(from, zero)
+  exact.zero_adds_nothing(from)
+  exact.equals_both_ways(course.at(zero), from)
+
+  exact.times_one(course.step)
+  exact.plus_respects(from, from, one.times(course.step), course.step)
+  exact.plus_commutes(from, course.step)
+  exact.difference_cancels(to, from)
+  exact.equals_both_ways(course.at(one), to)
+}
+
+// Two lines that reach the same point by whole steps cross there, unless they're one line.
+pub proof fn lines_share_point(first: Course, j: Int, second: Course, k: Int, point: Exact) {
+  spec along_first = Exact.fraction(j, 1)
+  spec along_second = Exact.fraction(k, 1)
+
+  require point.equals(first.at(along_first)), point.equals(second.at(along_second))
+
+  claim first.has(point) and second.has(point) and first.reaches_rationally(second)
+  claim first.crosses(second) or first.is_in_line_with(second)
+
+  exact.fraction_is_real(j, 1)
+  exact.fraction_is_real(k, 1)
+  first.has_its_points(along_first)
+  second.has_its_points(along_second)
+  first.has_respects(point, first.at(along_first))
+  second.has_respects(point, second.at(along_second))
+  exact.equals_both_ways(point, first.at(along_first))
+  exact.equals_both_ways(point, second.at(along_second))
+  second.has_respects(first.at(along_first), point)
+  first.has_respects(second.at(along_second), point)
+  ratio = Ratio { numerator: j, denominator: 1 }
+  prove second.has(first.at(Exact.fraction(ratio.numerator, ratio.denominator)))
+
+  if not first.crosses(second) {
+    gap = second.start.minus(first.start)
+    cramer = Cramer {
+      turn: first.turn_to(second),
+      along_first: cross(gap, second.step),
+      along_second: cross(gap, first.step),
+    }
+
+    cramer.finds_one_line(first, second)
+    cramer.crosses_along_first(first, second, along_first)
+    cramer.crosses_along_second(first, second, along_second)
+    exact.zero_times(cramer.turn, along_first)
+    exact.zero_times(cramer.turn, along_second)
+    exact.equals_both_ways(along_first.times(cramer.turn), cramer.along_first)
+    exact.equals_both_ways(along_second.times(cramer.turn), cramer.along_second)
+  }
+}
