@@ -1,0 +1,29 @@
+// Cuts up a finely tilted cross twice in the built package, with limits on time and memory.
+import cyclotomic { PenSegment, Segment, cut_up, cut_up_with_pens }
+import ./limits { at, check }
+
+fn main() {
+  tilted = Segment(at(0, -1), at(0, -1).add(at(0, 2).rotate(1, 1_296_000)))
+  flat = Segment(at(-2, 0), at(2, 0))
+  check("a tilted cross, cut up twice", 500, () => {
+    drawing = cut_up([flat, tilted])
+    [_, _, crossing, _, _] = drawing.vertices else return false
+    drawing.edges.size == 4
+      and crossing.terms().size == 120_960
+      and crossing.to_float() == -0.000004848136811133344
+      and cut_up(drawing.edges) == drawing
+      and drawing.edges.all(a => drawing.edges.all(b => {
+        a == b or (a.touches(b) and a.shared_with(b) is :point(point) and point == crossing)
+      }))
+  })
+
+  check("that cross with pens, cut up twice", 500, () => {
+    drawing = cut_up_with_pens([
+      PenSegment { segment: flat, pen: 1 },
+      PenSegment { segment: tilted, pen: 2 },
+    ])
+
+    drawing.edges.map(edge => edge.pen) == [1, 2, 2, 1]
+      and cut_up_with_pens(drawing.edges) == drawing
+  })
+}
