@@ -6,11 +6,12 @@ import ./penrose { Half }
 fn picture(halves: [Half]) -> Html {
   // Floats are only made here, once for each vertex.
   var places = Map<Cyclotomic, Text>(), dots = List<Html>()
-  for vertex, count in penrose.vertices(halves) {
+  stars = penrose.stars(halves)
+  for vertex, _ in penrose.vertices(halves) {
     point = vertex.to_point()
     (x, y) = ((500.0 * point.x).to_fixed(2), (-500.0 * point.y).to_fixed(2))
     places[vertex] = "{x},{y}"
-    if count == 10 {
+    if stars.has(vertex) {
       dots.push("<circle cx='{x}' cy='{y}' r='5' fill='#fdf6e3'/>")
     }
   }

@@ -34,6 +34,19 @@ pub fn vertices(halves: [Half]) -> Map<Cyclotomic, Int> {
   counts
 }
 
+// Returns the vertices where five thick rhombuses make a star. A thick half has a tenth of a turn
+// at each end of its diagonal, so ten of those leave room for nothing else.
+pub fn stars(halves: [Half]) -> Set<Cyclotomic> {
+  var tenths = Map<Cyclotomic, Int>()
+  for half in halves {
+    if half.kind != :thick { continue }
+    tenths.increment(half.left)
+    tenths.increment(half.right)
+  }
+
+  Set.of(tenths.keys().filter(vertex => tenths.get(vertex) == 10))
+}
+
 fn Half.cut(self) -> List<Half> {
   match @kind {
     :thin => {
