@@ -1,7 +1,7 @@
 # Notes
 
 ## Open questions about the spec
-- **Which pen does an edge get where segments with different pens overlap?** The ticket gives an edge "the pen of the segment that it's a piece of", but a fold line along an outline makes a piece of two. The edge can only come once (rule 12), and the first or last pen drawn would depend on the order (rule 9). For now it gets the lowest of those pens, and the others don't show on it. Would you rather have the highest, or all of them?
+None.
 
 ## Rules that must always hold
 1. Arithmetic is exact. Five turns of 72 degrees bring me back to where I started, and sine squared plus cosine squared is exactly one, however large the numbers get.
@@ -16,6 +16,9 @@
 10. Geometry always answers, however large or close the points are, with two exceptions. Two equal points make no line. And I get `TooFineToDivide` for a crossing just when it's an irrational part of the way along both lines or segments, and I couldn't divide 1 by the cross product of their directions.
 11. An edge never comes with a pen that I didn't draw the whole of that edge with.
 12. With pens, I get just the vertices and edges that I get without them, in the same order, or else the same error.
+13. Where segments overlap, an edge gets the lowest of their pens, so I choose the winner by numbering.
+14. Cutting up a cut-up drawing's edges never fails, and gives just those edges again, in the same order and with the same pens.
+15. The demo has a dot just where five thick rhombuses make a star.
 
 ## Other rules
 - "The coarsest division" may use negative coefficients. So -1 has order 1, a sixth of a turn has order 3, and an order is never twice an odd number.
