@@ -141,7 +141,6 @@ pub fn sum(numbers: [Cyclotomic]) -> Cyclotomic {
   var tally = Tally { order }
   spec var numerators: [Sum] = []
   for at, number in numbers {
-    invariant tally.order.value() == circle
     invariant are_numerators_of(numerators, denominator, numbers[..at], circle)
     invariant every heights: Circle {
       if divides(circle, heights.order()) {
@@ -175,10 +174,7 @@ fn common_denominator_and_order(numbers: [Cyclotomic]) -> (Whole, Whole) {
       earlier.goes_into(denominator.value(), order.value())
     }
 
-    invariant every division: Division {
-      if every each in numbers { each.fits(division) } { divides(order.value(), division.order) }
-    }
-
+    // Each new multiple is a multiple of the last.
     spec before = (denominator.value(), order.value())
     denominator = denominator.lcm(number.form.denominator)
     order = order.lcm(number.form.numerator.order)

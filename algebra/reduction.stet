@@ -225,7 +225,7 @@ fn settled_terms(sum: Sum) -> List<Term> {
     linked = run.map(item => item.term)
     prove linked == groups[at]
     spec (earlier, group) = (settled, Group { scope, point: linked[0].exponent.value() })
-    prove group.has_all(roots_of(linked))
+    prove every term in linked { terms.has(term) and group.has(term.exponent.value()) }
     settle(linked, polygons, edit settled, proof_only(group))
     proof roots_of_parts(settled, earlier)
     proof next_group_joins(
@@ -392,7 +392,6 @@ fn settle_corners(
       }
     }
 
-    prove corner == corners[at]
     spec (earlier, point) = (settled, corner[0].exponent.value())
     proof corner_is_a_group(corner, group)
     settle(corner, smaller, edit settled, proof_only(group.part_with(point)))

@@ -40,7 +40,6 @@ proof fn large_polygons_are_sparse(points: [Int], scope: Scope) {
   prove every sides in scope.limit..scope.order + 1 {
     if has_polygon(scope.order, sides) { is_sparse(points, scope.order, sides) }
   } by {
-    if sides == scope.limit { divisibility.is_multiple(sides, 2, points.size) }
     few_points_are_sparse(points, scope.order, sides)
   }
 }
@@ -84,13 +83,7 @@ proof fn powers_divide_product(polygons: [Polygon]) {
       last.power.value(),
       product_of_powers(rest),
     )
-    prove every polygon in rest { divides(polygon.power.value(), product_of_powers(polygons)) } by {
-      divisibility.divides_multiple(
-        polygon.power.value(),
-        product_of_powers(rest),
-        last.power.value(),
-      )
-    }
+    prove every polygon in rest { divides(polygon.power.value(), product_of_powers(polygons)) }
   }
 }
 
@@ -114,7 +107,6 @@ proof fn remainders_show_sparseness(polygons: [Polygon], points: [Int], remainde
         == numbering.corner(polygon.order(), polygon.sides, point)
     } by {
       move = modulus * over(point, modulus)
-      divisibility.divides_multiple(polygon.power.value(), modulus, over(point, modulus))
       numbering.corner_is_kept(polygon.order(), polygon.sides, remainder(point, modulus), move)
     }
 

@@ -128,10 +128,7 @@ pub fn Whole.gcd(self, other: Whole) -> Whole {
   claim result.value() == gcd(@value(), other.value())
 
   // A running gcd usually reaches 1 after a few terms.
-  if self is :small(1) {
-    proof divisibility.gcd_divides(1, other.value())
-    return one
-  }
+  if self is :small(1) { return one }
 
   if self is :small(a) and other is :small(b) and short_gcd(a, b) is some(n) { return :small(n) }
   Whole.from_big(long_gcd(@to_big(), other.to_big()))

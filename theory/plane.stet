@@ -103,6 +103,7 @@ pub proof fn shear_keeps_cross(u: Exact, v: Exact, sheared: Exact) {
     cross_respects(u, u, sheared, v.minus(u))
     own_step_is_ignored(u, v)
   } else {
+    // Taking u off the sum gives v again, so this is the first case backward.
     exact.plus_commutes(v, u)
     exact.minus_respects(sheared, u.plus(v), u, u)
     exact.difference_cancels(u, v)
@@ -119,7 +120,6 @@ proof fn own_step_is_ignored(u: Exact, v: Exact) {
   cross_of_difference(u, v, u)
   cross_swaps(u, u)
   exact.only_zero_is_its_own_negative(cross(u, u))
-  exact.negated_zero(cross(u, u))
   exact.plus_respects(product, product, cross(u, u).negated(), zero)
   exact.plus_commutes(product, zero)
   exact.zero_adds_nothing(product)
@@ -271,7 +271,6 @@ pub proof fn ends_are_whole_steps(from: Exact, to: Exact) {
   claim from.equals(course.at(Exact.fraction(0, 1))) and to.equals(course.at(Exact.fraction(1, 1)))
 
   (zero, one) = (Exact.fraction(0, 1), Exact.fraction(1, 1))
-  exact.equals_itself(zero)
   exact.zero_times(zero, course.step)
   exact.plus_respects(from, from, zero.times(course.step), zero)
   exact.plus_commutes(from, zero)
@@ -282,7 +281,6 @@ pub proof fn ends_are_whole_steps(from: Exact, to: Exact) {
   exact.plus_respects(from, from, one.times(course.step), course.step)
   exact.plus_commutes(from, course.step)
   exact.difference_cancels(to, from)
-  exact.equals_both_ways(course.at(one), to)
 }
 
 // Two lines that reach the same point by whole steps cross there, unless they're one line.
@@ -295,6 +293,7 @@ pub proof fn lines_share_point(first: Course, j: Int, second: Course, k: Int, po
   claim first.has(point) and second.has(point) and first.reaches_rationally(second)
   claim first.crosses(second) or first.is_in_line_with(second)
 
+  // Each line has the point that it reaches, and so has the equal one that the other reaches.
   exact.fraction_is_real(j, 1)
   exact.fraction_is_real(k, 1)
   first.has_its_points(along_first)
@@ -305,8 +304,6 @@ pub proof fn lines_share_point(first: Course, j: Int, second: Course, k: Int, po
   exact.equals_both_ways(point, second.at(along_second))
   second.has_respects(first.at(along_first), point)
   first.has_respects(second.at(along_second), point)
-  ratio = Ratio { numerator: j, denominator: 1 }
-  prove second.has(first.at(Exact.fraction(ratio.numerator, ratio.denominator)))
 
   if not first.crosses(second) {
     gap = second.start.minus(first.start)
