@@ -57,7 +57,7 @@ A number's *spacing* is the least n for which the turns in its `terms` all diffe
 The first three take about as long as adding the two numbers would, unless the quotient is itself a very long fraction, which has to be put in lowest terms. `inverse` is one divided by the number. A negative `pow` fails just when `inverse` does, and in the same way. Other powers never fail.
 
 ## Costs
-A number's *size* is its number of terms times their *length*. All its terms are stored in one division and over one denominator, so the length is the digits of its order plus those of a coefficient over that denominator. Only the order's digits count, so `cos(1, 1_000_000_007)` is as cheap as `cos(1, 7)`. But both are least common multiples, so many different divisions or denominators make every term long.
+A number's *size* is its number of terms times their *length*. All its terms are stored in one division and over one denominator, so the length is the digits of its order plus those of a coefficient over that denominator. A fine division has few digits, so `cos(1, 1_000_000_007)` is as cheap as `cos(1, 7)`. But the order and the denominator are least common multiples, so many different divisions or denominators make every term long.
 
 A call's cost follows the sizes of all the numbers that it works out on the way, which can be far larger than its arguments or its result:
 
@@ -169,7 +169,7 @@ Apart from `NoLine`, everything else always answers, even for points that are to
 ### What geometry costs
 For points of order 5, `compare_points` takes 15 µs, `side_of` 30 µs, and `meet`, `touches` or `shared_with` 80 µs. `area` and `locate` take 10 to 30 µs for each corner. The costs to watch above apply here too. In particular, a crossing that isn't a rational multiple of the way needs an inverse, and points that are very close have terms that nearly cancel.
 
-A cross product is a `mul` of two directions, so its time is the terms of one times those of the other. `area`, `side_of` and `locate` take one for each side, and two lines or segments take three, of their directions and the way from one to the other. `area` then takes a `sum`. A crossing can have as many terms as an inverse, so a cross product of crossings can take minutes. In these cases, a few passes over the terms take its place:
+A cross product is a `mul` of two directions, so its time is the terms of one times those of the other. `side_of` takes one, `area` and `locate` up to one for each side, and two lines or segments take three, of their directions and the way from one to the other. `area` then takes a `sum`. A crossing can have as many terms as an inverse, so a cross product of crossings can take minutes. In these cases, a few passes over the terms take its place:
 - Only one of the points has many terms, however often it's used.
 - Two segments meet only at an end of both, or not at all, as a cut-up drawing's edges do. That doesn't hold if a turn of about 1e-14 radians would make them overlap or touch elsewhere.
 
