@@ -372,6 +372,20 @@ test "a number prints its stored form" {
   expect "{fraction(1, 2).add(i).add(root(1, 7))}" == "1/2 + root(1, 7) + root(1, 4)"
 }
 
+test "what most of a pentagon's corners hold is taken off them all, in the text and the hash" {
+  two = one.add(root(1, 5))
+  three = two.add(root(2, 5))
+  expect "{two}" == "1 + root(1, 5)" and two.hash() == 8_345_694_230_419_340_766
+  expect "{three}" == "-root(3, 5) - root(4, 5)" and three.hash() == 8_377_248_690_500_690_878
+}
+
+test "a turn can give a number far more terms, and turning back undoes that" {
+  number = sum([3, 5, 7].flat_map(p => List.filled_by(p, k => integer(k).rotate(k, p))))
+  turned = number.rotate(-1, 3).rotate(-1, 5).rotate(-1, 7)
+  expect number.terms().size == 10 and turned.terms().size == 48
+  expect turned.rotate(1, 3).rotate(1, 5).rotate(1, 7) == number
+}
+
 fn parse_integer(text: Str) -> big.Integer {
   big.Integer.parse_decimal(text) else panic("not an integer: {text}")
 }

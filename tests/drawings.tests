@@ -35,6 +35,13 @@ test "overlaps, repeats, an end on a stroke and lone points are each counted onc
   expect cut_up([]) == Drawing { vertices: [], edges: [] }
 }
 
+test "cutting up the edges again keeps a lone point that cut one, and loses any other" {
+  drawing = cut_up(segments_of([(0, 0, 2, 0), (1, 0, 1, 0), (5, 5, 5, 5)]))
+  expect drawing.vertices == [at(0, 0), at(1, 0), at(2, 0), at(5, 5)]
+  expect drawing.edges == segments_of([(0, 0, 1, 0), (1, 0, 2, 0)])
+  expect cut_up(drawing.edges) == Drawing { ..drawing, vertices: [at(0, 0), at(1, 0), at(2, 0)] }
+}
+
 test "a pentagram has 10 vertices and 15 edges" {
   drawing = cut_up(List.filled_by(5, k => Segment(root(2 * k, 5), root(2 * k + 2, 5))))
   expect drawing.vertices.size == 10 and drawing.edges.size == 15
@@ -183,6 +190,20 @@ test "overlapping segments don't fail just because they would as one" {
   ])
 
   expect drawing.vertices.size == 6 and drawing.edges.size == 5
+}
+
+test "a new stroke can be too fine to cross an edge, though it crosses the whole segment" {
+  [left, right, middle] = [(-1, 359), (1, 360), (0, 12)].map(((x, n)) => {
+    Segment(at(x, -1), at(x, -1).add(at(0, 2).rotate(1, n)))
+  }) else never
+
+  axis = Segment(at(-2, 0), at(2, 0))
+  (before, after) = (cut_up([axis, left, right]), cut_up([axis, left, right, middle]))
+  expect before.vertices.size == 8 and before.edges.size == 7
+  expect after.vertices.size == 11 and after.edges.size == 10
+
+  refusal = TooFineToDivide { spacing: big.Integer.from_int(64_620), limit: 50_000 }
+  expect cut_up(before.edges + [middle]) fails TooFineToDivide(e) and e == refusal
 }
 
 fn refusal_of(segments: [Segment]) -> TooFineToDivide? {

@@ -1,4 +1,4 @@
-import cyclotomic { Polygon, fraction, integer, one, root, sin, zero }
+import cyclotomic { Cyclotomic, Polygon, fraction, integer, one, root, sin, zero }
 import ./grid { unit }
 import ./places { Layout, Small, at, close_points, golden, huge, layouts }
 
@@ -25,6 +25,16 @@ test "listing a square backward negates its area, and changes nothing else" {
     expect square.area() == integer(area) and square.locate(zero) == :inside
     expect square.locate(at(-2, 0)) == :outside and square.locate(at(-2, 1)) == :outside
   }
+}
+
+test "going around a square again doubles its area, and going back around cancels it" {
+  around: List<Cyclotomic> = [at(0, 0), at(2, 0), at(2, 2), at(0, 2)]
+  twice = Polygon { corners: around + around }
+  expect twice.area() == integer(8) and twice.locate(at(1, 1)) == :inside
+
+  undone = Polygon { corners: around + [at(0, 0), at(0, 2), at(2, 2), at(2, 0)] }
+  expect undone.area() == zero and undone.locate(at(1, 1)) == :outside
+  expect twice.locate(at(1, 0)) == :boundary and undone.locate(at(1, 0)) == :boundary
 }
 
 test "the regular 12-gon has area 3" {

@@ -1,5 +1,5 @@
 import big
-import cyclotomic { Segment, Shared, TooFineToDivide, fraction, i, one, root, zero }
+import cyclotomic { Segment, Shared, TooFineToDivide, fraction, i, one, root, sum, zero }
 import ./grid { Stroke, placed }
 import ./places { Layout, at, close_points, fine, golden, huge, layouts, long_speck }
 
@@ -69,6 +69,16 @@ test "segments with long ends are told apart at any angle, however fine" {
   }
 }
 
+test "segments with long ends overlap, though rounding makes their directions differ" {
+  start = sum(List.filled_by(300, k => root(k, 1009)))
+
+  // This slope is just above halfway between two floats, so it can be rounded to either.
+  slope = sum([fraction(1, 2), fraction(1, 1 << 54), fraction(1, 1 << 40).pow(2)])
+  step = one.add(slope.mul(i))
+  shorter = Segment(start, start.add(step.mul(golden.pow(-20))))
+  expect_shared(Segment(start, start.add(step)), shorter, :segment(shorter))
+}
+
 test "every two segments of a small grid agree with the model" {
   var strokes = List<Stroke>()
   for from in 0..12 {
@@ -108,4 +118,11 @@ test "a crossing can be too fine to give, but only for segments that touch" {
   expect axis.touches(slanted) and slanted.touches(axis)
   expect axis.shared_with(slanted) fails TooFineToDivide(e) and e == refusal
   expect slanted.shared_with(axis) fails TooFineToDivide(e) and e == refusal
+}
+
+test "chords of two modest divisions can be too fine to cross" {
+  (a, b) = (Segment(root(1, 359), root(180, 359)), Segment(root(89, 360), root(271, 360)))
+  refusal = TooFineToDivide { spacing: big.Integer.from_int(64_620), limit: 50_000 }
+  expect a.touches(b)
+  expect a.shared_with(b) fails TooFineToDivide(e) and e == refusal
 }
