@@ -2,8 +2,8 @@
 
 pub module
 
-part division, laws, measuring, terms, value_proofs
-part geometry/drawings, geometry/glances, geometry/lines, geometry/pens, geometry/points
+part bearings, division, laws, measuring, terms, value_proofs
+part geometry/drawings, geometry/lines, geometry/long_points, geometry/pens, geometry/points
 part geometry/polygons, geometry/ranks, geometry/segments
 part geometry/line_proofs, geometry/sign_proofs
 

@@ -88,6 +88,8 @@ pub fn Cyclotomic.terms(self) -> List<Term> {
   terms
 }
 
+fn Cyclotomic.term_count(self) -> Size { @form.numerator.terms.size }
+
 // Returns a hash that equal numbers share, in every run. A Map or a Set doesn't need it. Anyone can
 // find different numbers that have the same hash.
 pub fn Cyclotomic.hash(self) -> u64 { fnv.hash_64("{self}".bytes) }

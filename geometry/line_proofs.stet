@@ -157,6 +157,18 @@ proof fn inverse_gives_crossing(pair: Pair, inverse: Exact, share: Exact) {
   }
 }
 
+proof fn common_ends_are_shared(a: Segment, b: Segment) {
+  claim if b.has_end(a.first) { is_shared_without_dividing(a.first, a, b) }
+  claim if b.has_end(a.second) { is_shared_without_dividing(a.second, a, b) }
+
+  if b.has_end(a.first) { common_end_is_shared(a, b, a.first) }
+  if b.has_end(a.second) { common_end_is_shared(a, b, a.second) }
+}
+
+spec fn is_shared_without_dividing(point: Cyclotomic, a: Segment, b: Segment) -> Bool {
+  Shared.point(point).is_on(a, b) and not is_too_fine_to_cross(a.course(), b.course())
+}
+
 proof fn common_end_is_shared(a: Segment, b: Segment, end: Cyclotomic) {
   require a.has_end(end), b.has_end(end)
 

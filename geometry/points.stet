@@ -41,34 +41,14 @@ spec fn is_order_of(order: Int, a: Exact, b: Exact) -> Bool {
 fn cross(u: Cyclotomic, v: Cyclotomic) -> Cyclotomic {
   claim result.is_form_of(plane.cross(u.value(), v.value()))
 
-  // Adding u to v, or taking it off, leaves their cross product alone. If both directions start or
-  // end at the same long point, one of those cancels its terms.
-  if u.is_long() and v.is_long() {
-    for shorter in [v.sub(u), v.add(u)] {
-      if 2 * shorter.term_count() < v.term_count() {
-        proof plane.shear_keeps_cross(u.value(), v.value(), shorter.value())
-        return multiplied_cross(u, shorter)
-      }
-    }
-  }
-
-  multiplied_cross(u, v)
-}
-
-fn multiplied_cross(u: Cyclotomic, v: Cyclotomic) -> Cyclotomic {
-  claim result.is_form_of(plane.cross(u.value(), v.value()))
-
+  shorter = shorter_for_cross(u, v)
+  w = shorter else v
   mirror = u.conjugate()
-  product = mirror.mul(v)
-  proof exact.times_respects(mirror.value(), u.value().mirrored(), v.value(), v.value())
-  proof exact.imaginary_part_respects(product.value(), u.value().mirrored().times(v.value()))
+  product = mirror.mul(w)
+  proof exact.times_respects(mirror.value(), u.value().mirrored(), w.value(), w.value())
+  proof exact.imaginary_part_respects(product.value(), u.value().mirrored().times(w.value()))
   product.imaginary_part()
 }
-
-// Multiplying two long numbers costs far more than a few passes over their terms.
-fn Cyclotomic.is_long(self) -> Bool { @term_count() > 256 }
-
-fn Cyclotomic.term_count(self) -> Size { @form.numerator.terms.size }
 
 fn sign_of(real: Cyclotomic) -> Int {
   claim if real.is_canonical() { is_sign_of(result, real.value()) }

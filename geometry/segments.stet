@@ -22,9 +22,7 @@ pub fn Segment.new(take a: Cyclotomic, take b: Cyclotomic) -> Segment {
 }
 
 // Whether the two have any point in common. This never divides, so it never fails.
-pub fn Segment.touches(self, other: Segment) -> Bool {
-  @contact_with(other) is not :shared(:nothing)
-}
+pub fn Segment.touches(self, other: Segment) -> Bool { @contact_with(other) is not :nothing }
 
 // Fails only if the two touch, and their lines' crossing is too fine.
 pub fn Segment.shared_with(self, other: Segment) -> Shared fails TooFineToDivide {
@@ -36,7 +34,9 @@ pub fn Segment.shared_with(self, other: Segment) -> Shared fails TooFineToDivide
   claim if succeeds { result.is_on(self, other) }
 
   match take @contact_with(other) {
-    :shared(shared) => shared
+    :nothing => :nothing
+    :point(point) => :point(point)
+    :segment(segment) => :segment(segment)
     :crossing(pair) => :point(pair.crossing())
   }
 }
@@ -55,30 +55,46 @@ spec fn Shared.is_on(self, a: Segment, b: Segment) -> Bool {
   }
 }
 
-// All that can be known of what two segments share without dividing.
-type Contact = shared(Shared) | crossing(Pair)
+spec fn Segment.has_end(self, point: Cyclotomic) -> Bool { point == @first or point == @second }
+
+// What two segments share, except that a crossing isn't worked out yet, since that takes a
+// division.
+type Contact = nothing | point(Cyclotomic) | segment(Segment) | crossing(Pair)
 
 fn Segment.contact_with(self, other: Segment) -> Contact {
   spec first = @course()
   spec second = other.course()
   claim match result {
-    :shared(shared) =>
-      shared.is_on(self, other) and (shared is :nothing or not is_too_fine_to_cross(first, second))
+    :nothing => true
+    :point(point) => is_shared_without_dividing(point, self, other)
+    :segment(segment) =>
+      Shared.segment(segment).is_on(self, other) and not is_too_fine_to_cross(first, second)
     :crossing(pair) => pair.is_of(first, second) and first.crosses(second)
   }
 
-  if @glance_at(other) is some(shared) {
-    proof if shared is :point(end) { common_end_is_shared(self, other, end) }
-    return :shared(shared)
+  // A segment's points all lie between its ends, in the order of points. So if one segment ends
+  // where the other starts, that's all that they share.
+  proof common_ends_are_shared(self, other)
+  if @second == other.first { return :point(@second) }
+  if @first == other.second { return :point(@first) }
+
+  // The cross products below would give the same answers, but are slow if the ends are long.
+  if have_several_long_ends(self, other) {
+    if @first == other.first or @second == other.second {
+      end = if @first == other.first { @first } else { @second }
+      if @is_surely_at_an_angle_to(other) { return :point(end) }
+    } else if @is_surely_apart_from(other) {
+      return :nothing
+    }
   }
 
   pair = Pair(@first, @second, other.first, other.second)
-  if pair.is_in_line() { return :shared(@overlap(other)) }
-  if pair.crosses_between_ends() { :crossing(pair) } else { :shared(:nothing) }
+  if pair.is_in_line() { return @overlap(other) }
+  if pair.crosses_between_ends() { :crossing(pair) } else { :nothing }
 }
 
 // Returns what two segments of one line share. Points lie along any line in their own order.
-fn Segment.overlap(self, other: Segment) -> Shared {
+fn Segment.overlap(self, other: Segment) -> Contact {
   first = if @first.compare_points(other.first) < 0 { other.first } else { @first }
   second = if @second.compare_points(other.second) < 0 { @second } else { other.second }
   order = first.compare_points(second)
