@@ -34,20 +34,16 @@ fn Cyclotomic.bearing_to(self, other: Cyclotomic) -> Bearing {
   if direction.is_zero() { return Bearing { x: 0.0, y: 0.0 } }
   across = direction.form.numerator
   up = across.mul(i.neg().form.numerator)
-  var bits = first_precision
 
-  // allow(may-not-terminate): The bounds close in on a point that isn't zero.
-  loop {
+  // The bounds close in on a point that isn't zero.
+  with_enough_bits(bits => {
     (x, y) = (bounds.real_part(across, bits), bounds.real_part(up, bits))
     size = if x.low.magnitude.compare(y.low.magnitude) < 0 { y.low.abs() } else { x.low.abs() }
     error = x.high.sub(x.low).add(y.high.sub(y.low))
-    if error.shl(bearing_bits).compare(size) < 0 {
-      return Bearing {
-        x: x.low.divide_to_float(size) else panic("no coordinate is above the size"),
-        y: y.low.divide_to_float(size) else panic("no coordinate is above the size"),
-      }
+    if error.shl(bearing_bits).compare(size) >= 0 { return none }
+    Bearing {
+      x: x.low.divide_to_float(size) else panic("no coordinate is above the size"),
+      y: y.low.divide_to_float(size) else panic("no coordinate is above the size"),
     }
-
-    bits *= 2
-  }
+  })
 }

@@ -19,6 +19,18 @@ TooLargeForFloat is Shown {
 // This is nearly always enough, unless a number's terms cancel.
 const first_precision: Size = 96
 
+// Tries more and more bits of precision, until they're enough for an answer. Each caller says why
+// some number of bits will be.
+fn with_enough_bits<T>(answer_at: fn(Size) -> T?) -> T {
+  var bits = first_precision
+
+  // allow(may-not-terminate): The bounds close in on the exact value as the bits grow.
+  loop {
+    if answer_at(bits) is some(answer) { return answer }
+    bits *= 2
+  }
+}
+
 // Returns -1, 0 or 1, as this real number is negative, zero or positive.
 pub fn Cyclotomic.sign(self) -> Int fails NotReal {
   claim fails == not @is_real()
@@ -27,16 +39,13 @@ pub fn Cyclotomic.sign(self) -> Int fails NotReal {
 
   if not @is_real() { fail NotReal {} }
   if @is_zero() { return 0 }
-  var bits = first_precision
 
-  // allow(may-not-terminate): The bounds close in on a number that isn't zero.
-  loop {
+  // The bounds close in on a number that isn't zero.
+  with_enough_bits(bits => {
     range = bounds.real_part(@form.numerator, bits)
     proof bounds_show_sign(self, range, bits)
-    if range.low.sign() > 0 { return 1 }
-    if range.high.sign() < 0 { return -1 }
-    bits *= 2
-  }
+    if range.low.sign() > 0 { 1 } else if range.high.sign() < 0 { -1 } else { none }
+  })
 }
 
 // Returns -1, 0 or 1, as this real number is less than, equal to or greater than another.
@@ -77,20 +86,24 @@ pub fn Cyclotomic.to_point(self) -> Point fails TooLargeForFloat {
 fn Cyclotomic.nearest_float(self) -> F64? {
   claim @rounds_to(result)
 
-  if @to_fraction() is some(value) { return value.numerator.divide_to_float(value.denominator) }
-  var bits = first_precision
+  @rounded_by((numerator, denominator) => numerator.divide_to_float(denominator))
+}
 
-  // allow(may-not-terminate): An irrational number is never halfway between two floats.
-  loop {
+// Rounds this real number as `round` does a numerator and a denominator. Each answer of `round`
+// must be for one unbroken range of fractions, whose ends are rational.
+fn Cyclotomic.rounded_by<T: Equal + Owned>(self, round: fn(big.Integer, big.Integer) -> T) -> T {
+  if @to_fraction() is some(value) { return round(value.numerator, value.denominator) }
+
+  // An irrational number is never zero, or at an end of such a range.
+  with_enough_bits(bits => {
     range = bounds.real_part(@form.numerator, bits)
     scale = @form.denominator.to_big().shl(bits)
-    nearest = range.low.divide_to_float(scale)
-    if range.low.sign() == range.high.sign() and nearest == range.high.divide_to_float(scale) {
-      return nearest
-    }
+    rounded = round(range.low, scale)
 
-    bits *= 2
-  }
+    // A float's two zeros are equal, so the signs are compared too.
+    if range.low.sign() != range.high.sign() or rounded != round(range.high, scale) { return none }
+    some(rounded)
+  })
 }
 
 // Whether some bounds on this number's real part both have this sign.

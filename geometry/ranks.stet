@@ -37,24 +37,9 @@ fn places_of(reals: [Cyclotomic]) -> List<Int> {
 // Sorts real numbers from the highest down, by their rounded distance from an origin. Those that
 // round alike stay together, in no order.
 fn falling_runs(reals: [Cyclotomic], origin: Cyclotomic) -> List<List<Cyclotomic>> {
-  var runs = reals.group_by(real => real.sub(origin).rounded()).entry_list()
+  var runs = reals.group_by(real => real.sub(origin).rounded_by(wide_float)).entry_list()
   runs.sort_by(run => -run.key)
   runs.map(run => run.value)
-}
-
-// Returns `wide_float` of this number, which must be real.
-fn Cyclotomic.rounded(self) -> i128 {
-  if @to_fraction() is some(value) { return wide_float(value.numerator, value.denominator) }
-  var bits = first_precision
-
-  // allow(may-not-terminate): An irrational number is never zero, or halfway between two floats.
-  loop {
-    range = bounds.real_part(@form.numerator, bits)
-    scale = @form.denominator.to_big().shl(bits)
-    nearest = wide_float(range.low, scale)
-    if nearest == wide_float(range.high, scale) { return nearest }
-    bits *= 2
-  }
 }
 
 // Rounds a fraction to a float whose exponent has no limit, and returns that float's place among
