@@ -65,7 +65,7 @@ pub fn fraction(numerator: Int, denominator: Denominator) -> Cyclotomic {
 pub fn root(steps: Int, divisions: Denominator) -> Cyclotomic {
   claim result.is_form_of(Exact.root(steps, divisions))
 
-  term = sums.Term { exponent: :small(steps), coefficient: whole.one }
+  term = sums.SumTerm { exponent: :small(steps), coefficient: whole.one }
   quotient(Sum { order: :small(divisions), terms: [term] }, whole.one)
 }
 
@@ -287,7 +287,7 @@ fn rational(numerator: Whole, denominator: Whole) -> Cyclotomic {
   require denominator.is_positive()
   claim result.is_form_of(Exact.fraction(numerator.value(), denominator.value()))
 
-  term = sums.Term { exponent: whole.zero, coefficient: numerator }
+  term = sums.SumTerm { exponent: whole.zero, coefficient: numerator }
   quotient(Sum { order: whole.one, terms: [term] }, denominator)
 }
 

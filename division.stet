@@ -257,7 +257,7 @@ fn Cyclotomic.chord_cofactor(self) -> Cyclotomic {
   step = b.exponent.mul(:small(2)).sub(start).add(if is_sum { half_turn } else { whole.zero })
   :small(count) = order.floor_div(order.gcd(step)) else panic("the spacing has a limit")
   terms = List.filled_by(count, k => {
-    sums.Term { exponent: step.mul(:small(k)).sub(start), coefficient: :small(k) }
+    sums.SumTerm { exponent: step.mul(:small(k)).sub(start), coefficient: :small(k) }
   })
 
   quotient(Sum { order, terms }, whole.one)

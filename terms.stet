@@ -95,7 +95,7 @@ fn Cyclotomic.term_count(self) -> Size { @form.numerator.terms.size }
 pub fn Cyclotomic.hash(self) -> u64 { fnv.hash_64("{self}".bytes) }
 
 // Returns one of the numerator's terms, as callers see it.
-fn Cyclotomic.listed(self, term: sums.Term) -> Term {
+fn Cyclotomic.listed(self, term: sums.SumTerm) -> Term {
   spec root = exact.Root { steps: term.exponent.value(), coefficient: term.coefficient.value() }
   claim result.value().equals(@value().with_roots([root]))
   claim result.coefficient.is_lowest() and result.turn.is_lowest()
@@ -115,7 +115,7 @@ fn Term.number(self) -> Cyclotomic {
     if divides(@turn.denominator.value(), division.order) { result.fits(division) }
   }
 
-  term = sums.Term {
+  term = sums.SumTerm {
     exponent: Whole.from_big(copy @turn.numerator),
     coefficient: Whole.from_big(copy @coefficient.numerator),
   }

@@ -1,7 +1,7 @@
-import ./sums { Term }
+import ./sums { SumTerm }
 
 fn cosine_bounds(steps: Int, order: Int, bits: Size) -> Bounds {
-  term = Term { exponent: :small(steps), coefficient: :small(1) }
+  term = SumTerm { exponent: :small(steps), coefficient: :small(1) }
   real_part(Sum { order: :small(order), terms: [term] }, bits)
 }
 

@@ -6,7 +6,7 @@
 // all. The outcome doesn't depend on what had been added to every corner, so it's the same for
 // equal values. Unlike a fixed basis, this leaves a lone root as one term, and never has to factor
 // a large order, since a few terms can't fill most corners of a large polygon.
-part form_proofs, polygon_proofs, reduction_proofs, sparse_proofs
+part settling_proofs, prime_polygon_proofs, reduction_proofs, sparse_proofs
 
 import ../theory/canonical
 import ../theory/circle { Circle }
@@ -18,7 +18,7 @@ import ../theory/primes { is_prime, power_in, rest_of }
 import ../theory/readings { Point, held }
 import ../theory/scopes { Scope, has_polygon }
 import ../theory/settled as settling
-import ./sums { Sum, Term, exponents_of, roots_of }
+import ./sums { Sum, SumTerm, exponents_of, roots_of }
 import ./whole { Whole, one, zero }
 
 // Returns the stored form, which has the least order that can express the value. Its exponents rise
@@ -55,7 +55,7 @@ pub fn reduced(sum: Sum) -> Sum {
 }
 
 // The regular polygons with a prime number of sides, in a circle of some order.
-type Polygon {
+type PrimePolygon {
   sides: Int,
   // The difference between the exponents of neighboring corners.
   step: Whole,
@@ -71,7 +71,7 @@ type Polygon {
   claim divides(@power.value(), @inverse.value() * rest_of(@sides * @step.value(), @sides) - 1)
 
 // Returns none if the circle has no such polygon.
-fn Polygon.of(sides: Int, order: Whole) -> Polygon? {
+fn PrimePolygon.of(sides: Int, order: Whole) -> PrimePolygon? {
   require sides > 1
   proved require is_prime(sides), order.value() > 0
   claim (result is not none) == divides(sides, order.value())
@@ -99,14 +99,14 @@ fn Polygon.of(sides: Int, order: Whole) -> Polygon? {
 
   inverse = order.floor_div(power).inverse_mod(power)
   proof primes.rest_is_coprime(order.value(), sides)
-  Polygon { sides, step: order.floor_div(prime), power, lower_power, inverse }
+  PrimePolygon { sides, step: order.floor_div(prime), power, lower_power, inverse }
 }
 
 // Numbers the corners from 0. A fraction of a turn is a sum of one fraction for each prime, with a
 // power of that prime below the line, and the corner is the first digit of this prime's fraction.
 // So it's the same in a circle of any order, and a step along another prime's polygon doesn't
 // change it.
-fn Polygon.corner(self, exponent: Whole) -> Int {
+fn PrimePolygon.corner(self, exponent: Whole) -> Int {
   claim result == numbering.corner(@sides * @step.value(), @sides, exponent.value())
 
   proof corner_by_inverse(self, exponent.value())
@@ -118,12 +118,12 @@ fn Polygon.corner(self, exponent: Whole) -> Int {
 }
 
 // Returns the polygons, smallest first, for the odd primes below `limit` that divide the order.
-fn odd_polygons(order: Whole, limit: Int) -> List<Polygon> {
+fn odd_polygons(order: Whole, limit: Int) -> List<PrimePolygon> {
   proved require order.value() > 0
   claim every polygon in result { polygon.fits(order.value()) }
   claim are_polygons_of(result, Scope { order: order.value(), limit })
 
-  var polygons = List<Polygon>(), unfactored = order
+  var polygons = List<PrimePolygon>(), unfactored = order
   for sides in 2..limit {
     // What's left has no smaller factor, so any `sides` that divides it is prime.
     invariant is_unfactored(unfactored.value(), order.value(), sides)
@@ -132,7 +132,7 @@ fn odd_polygons(order: Whole, limit: Int) -> List<Polygon> {
     proof factoring_step(unfactored.value(), order.value(), sides, limit)
     if unfactored == one { break }
     if not unfactored.floor_mod(:small(sides)).is_zero() { continue }
-    polygon = Polygon.of(sides, order) else panic("what's unfactored divides the order")
+    polygon = PrimePolygon.of(sides, order) else panic("what's unfactored divides the order")
     unfactored = unfactored.floor_div(polygon.power)
     if sides != 2 { polygons.push(polygon) }
   }
@@ -147,7 +147,7 @@ const few_polygons = 8
 // corners of each later one. A sum of many divisions has hundreds of those, so this rules them out
 // in batches: exponents with the same remainder by a batch's powers are on the same corners.
 // allow(deep-input): Each level has half the polygons.
-fn needed_count(polygons: [Polygon], exponents: [Whole]) -> Size {
+fn needed_count(polygons: [PrimePolygon], exponents: [Whole]) -> Size {
   claim result <= polygons.size
   claim every at in result..polygons.size { polygons[at].is_sparse(values_of(exponents)) }
   decreases polygons.size
@@ -170,7 +170,7 @@ fn needed_count(polygons: [Polygon], exponents: [Whole]) -> Size {
 }
 
 // Returns the terms of the stored form, with exponents for the sum's own order.
-fn settled_terms(sum: Sum) -> List<Term> {
+fn settled_terms(sum: Sum) -> List<SumTerm> {
   claim canonical.is_tidy(roots_of(result), sum.order.value())
   claim have_same_value(result, sum.terms, sum.order)
 
@@ -189,22 +189,22 @@ fn settled_terms(sum: Sum) -> List<Term> {
   proof large_polygons_are_sparse(exponents_of(folded), widest)
   proof sparse_polygons_are_left_out(all, polygons.size, exponents_of(folded), widest)
 
-  // Steps along those polygons only link exponents that differ by a multiple of this.
-  var spacing = sum.order
+  // Steps along those polygons link the exponents that have the same remainder by this.
+  var group_count = sum.order
   for at, polygon in polygons {
-    invariant spacing.value() == spacing_of(polygons[..at], sum.order.value())
+    invariant group_count.value() == group_count_of(polygons[..at], sum.order.value())
 
-    spacing = spacing.floor_div(:small(polygon.sides))
+    group_count = group_count.floor_div(:small(polygon.sides))
   }
 
-  proof spacing_is_right(polygons, scope)
+  proof group_count_is_right(polygons, scope)
   proof settling.lone_root_is_settled([], scope)
 
-  var keyed = folded.map(term => Keyed { key: term.exponent.floor_mod(spacing), term })
+  var keyed = folded.map(term => Keyed { key: term.exponent.floor_mod(group_count), term })
   spec (items, terms) = (keyed, keyed.map(item => item.term))
   sort_by_key(edit keyed)
   spec groups = runs_in(keyed)
-  var settled = List<Term>()
+  var settled = List<SumTerm>()
   settled.reserve(keyed.size)
   proof all_are_balanced(polygons, sum.order)
   proof runs_by_rank(groups, items, terms, term => scope.group(term.exponent.value()))
@@ -245,7 +245,7 @@ fn settled_terms(sum: Sum) -> List<Term> {
 }
 
 // A key is worked out before the sort, which is only proved to sort if its comparison can't panic.
-data Keyed { key: Whole, term: Term }
+data Keyed { key: Whole, term: SumTerm }
 
 fn sort_by_key(edit keyed: List<Keyed>) {
   claim are_runs_of(runs_in(keyed), old keyed)
@@ -256,13 +256,13 @@ fn sort_by_key(edit keyed: List<Keyed>) {
 
 // Brings the exponents into range. Opposite roots are each other's negatives, so of each such pair,
 // only one is left in use.
-fn folded_terms(sum: Sum) -> List<Term> {
+fn folded_terms(sum: Sum) -> List<SumTerm> {
   claim result.size == sum.terms.size
     and every term in result { is_folded(term.exponent.value(), sum.order.value()) }
   claim have_same_value(result, sum.terms, sum.order)
 
-  diameter = Polygon.of(2, sum.order)
-  var folded = List<Term>()
+  diameter = PrimePolygon.of(2, sum.order)
+  var folded = List<SumTerm>()
   folded.reserve(sum.terms.size)
   for at, term in sum.terms {
     invariant have_same_value(folded, sum.terms[..at], sum.order)
@@ -273,12 +273,12 @@ fn folded_terms(sum: Sum) -> List<Term> {
       opposite = term.exponent.add(ends.step)
       proof height_repeats(opposite, sum.order)
       proof opposites_cancel(term.exponent, ends)
-      folded.push(Term {
+      folded.push(SumTerm {
         exponent: opposite.floor_mod(sum.order),
         coefficient: term.coefficient.neg(),
       })
     } else {
-      folded.push(Term { ..term, exponent: term.exponent.floor_mod(sum.order) })
+      folded.push(SumTerm { ..term, exponent: term.exponent.floor_mod(sum.order) })
     }
   }
 
@@ -290,9 +290,9 @@ fn folded_terms(sum: Sum) -> List<Term> {
 // hundreds of levels, and each would otherwise hold a copy of nearly all of them.
 // allow(deep-input): Each level is another prime factor of the order.
 fn settle(
-  take terms: List<Term>,
-  polygons: [Polygon],
-  edit out: List<Term>,
+  take terms: List<SumTerm>,
+  polygons: [PrimePolygon],
+  edit out: List<SumTerm>,
   group: ProofOnly<Group>,
 ) {
   proved require are_polygons_of(polygons, group.scope), group.has_all(roots_of(terms))
@@ -339,7 +339,7 @@ fn settle(
 }
 
 // Appends the sum of some terms that have the same exponent, unless it's zero.
-fn merge(terms: [Term], edit out: List<Term>) {
+fn merge(terms: [SumTerm], edit out: List<SumTerm>) {
   claim (old out).is_prefix_of(out) and out.size <= old out.size + min(terms.size, 1)
   claim every term in out[old out.size..] {
     term.exponent == terms[0].exponent and not term.coefficient.is_zero()
@@ -360,16 +360,16 @@ fn merge(terms: [Term], edit out: List<Term>) {
     coefficient = coefficient.add(term.coefficient)
   }
 
-  if not coefficient.is_zero() { out.push(Term { exponent: first.exponent, coefficient }) }
+  if not coefficient.is_zero() { out.push(SumTerm { exponent: first.exponent, coefficient }) }
 }
 
 // Settles what each corner holds, so that corners with equal values have matching terms.
 fn settle_corners(
-  take terms: List<Term>,
-  polygon: Polygon,
-  smaller: [Polygon],
+  take terms: List<SumTerm>,
+  polygon: PrimePolygon,
+  smaller: [PrimePolygon],
   group: ProofOnly<Group>,
-) -> List<Term> {
+) -> List<SumTerm> {
   proved require polygon.is_largest_of(group.scope), are_polygons_of(smaller, group.scope.smaller())
   proved require group.has_all(roots_of(terms))
   claim group.has_settled_corners(roots_of(result))
@@ -381,7 +381,7 @@ fn settle_corners(
 
   runs = split_by_corner(terms, polygon, group)
   spec corners = runs
-  var settled = List<Term>()
+  var settled = List<SumTerm>()
   proof settling.lone_root_is_settled([], group.scope.smaller())
   for at, corner in take runs {
     // The corners come in order, so each one's terms can follow those before it.
@@ -409,10 +409,10 @@ fn settle_corners(
 
 // Returns what each corner holds, in order, and leaves out the empty ones.
 fn split_by_corner(
-  take terms: List<Term>,
-  polygon: Polygon,
+  take terms: List<SumTerm>,
+  polygon: PrimePolygon,
   group: ProofOnly<Group>,
-) -> List<List<Term>> {
+) -> List<List<SumTerm>> {
   proved require polygon.is_largest_of(group.scope)
   claim are_runs_by_rank(result, old terms, term => group.scope.corner(term.exponent.value()))
 
@@ -430,7 +430,11 @@ fn split_by_corner(
 
 // Returns the terms that the most corners hold, which may be none, with exponents below one step. A
 // tie goes by the corners' numbers, since what they hold depends on how the value was written.
-fn commonest_corner(terms: [Term], polygon: Polygon, group: ProofOnly<Group>) -> List<Term> {
+fn commonest_corner(
+  terms: [SumTerm],
+  polygon: PrimePolygon,
+  group: ProofOnly<Group>,
+) -> List<SumTerm> {
   spec roots = roots_of(terms)
   spec scope = group.scope
   proved require polygon.is_largest_of(scope), group.has_settled_corners(roots)
@@ -449,18 +453,21 @@ fn commonest_corner(terms: [Term], polygon: Polygon, group: ProofOnly<Group>) ->
   }
 
   proof divisibility.is_multiple(scope.order, polygon.sides, polygon.step.value())
-  var corners = List.filled(polygon.sides, List<Term>())
+  var corners = List.filled(polygon.sides, List<SumTerm>())
   for at, term in terms {
     invariant are_corners_of(corners, roots[..at], scope)
 
     exponent = term.exponent.floor_mod(polygon.step)
-    corners[polygon.corner(term.exponent)].push(Term { ..term, exponent })
+    corners[polygon.corner(term.exponent)].push(SumTerm { ..term, exponent })
   }
 
-  var counts = Map<List<Term>, Int>(), commonest = 0, most = 0
+  var counts = Map<List<SumTerm>, Int>(), commonest = 0, most = 0
   spec tallies = settling.tallies(roots, scope, group.point)
   for at, corner in corners {
-    invariant every list: List<Term> { (counts.get(list) else 0) == corners[..at].count_of(list) }
+    invariant every list: List<SumTerm> {
+      (counts.get(list) else 0) == corners[..at].count_of(list)
+    }
+
     invariant commonest == settling.last_highest(tallies[..at])
       and most == if at == 0 { 0 } else { tallies[commonest] }
 
@@ -482,9 +489,9 @@ fn commonest_corner(terms: [Term], polygon: Polygon, group: ProofOnly<Group>) ->
 
 // Takes what one corner holds off every corner.
 fn subtract_everywhere(
-  common: [Term],
-  polygon: Polygon,
-  edit terms: List<Term>,
+  common: [SumTerm],
+  polygon: PrimePolygon,
+  edit terms: List<SumTerm>,
   group: ProofOnly<Group>,
 ) {
   proved require polygon.is_largest_of(group.scope),
@@ -510,7 +517,7 @@ fn subtract_everywhere(
 }
 
 // Subtracts a term at every corner of its polygon, which adds zero in all.
-fn subtract_from_corners(term: Term, polygon: Polygon, edit terms: List<Term>) {
+fn subtract_from_corners(term: SumTerm, polygon: PrimePolygon, edit terms: List<SumTerm>) {
   claim roots_of(terms) == roots_of(old terms) + polygon.negatives(term, polygon.sides)
   claim every heights: Circle {
     if heights.balances(polygon.sides) and polygon.fits(heights.order()) {
@@ -533,11 +540,11 @@ fn subtract_from_corners(term: Term, polygon: Polygon, edit terms: List<Term>) {
     }
 
     exponent = term.exponent.add(polygon.step.mul(:small(steps)))
-    terms.push(Term { exponent, coefficient: term.coefficient.neg() })
+    terms.push(SumTerm { exponent, coefficient: term.coefficient.neg() })
   }
 }
 
-spec fn have_same_value(a: [Term], b: [Term], order: Whole) -> Bool {
+spec fn have_same_value(a: [SumTerm], b: [SumTerm], order: Whole) -> Bool {
   every heights: Circle {
     if heights.is_balanced() and heights.order() == order.value() {
       total(a, heights) == total(b, heights)
@@ -545,16 +552,18 @@ spec fn have_same_value(a: [Term], b: [Term], order: Whole) -> Bool {
   }
 }
 
-spec fn Polygon.fits(self, order: Int) -> Bool { @sides > 1 and @sides * @step.value() == order }
+spec fn PrimePolygon.fits(self, order: Int) -> Bool {
+  @sides > 1 and @sides * @step.value() == order
+}
 
-spec fn balances_all(heights: Circle, polygons: [Polygon]) -> Bool {
+spec fn balances_all(heights: Circle, polygons: [PrimePolygon]) -> Bool {
   every polygon in polygons {
     polygon.fits(heights.order()) and heights.balances(polygon.sides)
   }
 }
 
-spec fn total(terms: [Term], heights: Circle) -> Int { terms.sum(term => worth(term, heights)) }
+spec fn total(terms: [SumTerm], heights: Circle) -> Int { terms.sum(term => worth(term, heights)) }
 
-spec fn worth(term: Term, heights: Circle) -> Int {
+spec fn worth(term: SumTerm, heights: Circle) -> Int {
   term.coefficient.value() * heights.at(term.exponent.value())
 }

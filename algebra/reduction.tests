@@ -5,7 +5,7 @@ import /tests/model { Model, primes_of }
 fn sum_of(order: Int, terms: [(Int, Int)]) -> Sum {
   Sum {
     order: :small(order),
-    terms: terms.map(((k, c)) => Term { exponent: :small(k), coefficient: :small(c) }),
+    terms: terms.map(((k, c)) => SumTerm { exponent: :small(k), coefficient: :small(c) }),
   }
 }
 
@@ -101,7 +101,7 @@ test "the form is the same with many primes, and in a circle too fine for an Int
   factor = Whole.from_big(big.Integer.from_int(2 + rng.below(20)).pow(64))
   finer = Sum {
     order: factor.mul(:small(order)),
-    terms: disguised.map(((k, c)) => Term {
+    terms: disguised.map(((k, c)) => SumTerm {
       exponent: factor.mul(:small(k)),
       coefficient: :small(c),
     }),
@@ -120,7 +120,7 @@ test "leaving out the polygons that are less than half full doesn't change the f
   start = Whole.small(rng.below(3))
 
   // Each polygon is just under half full, or just over.
-  var terms = List<Term>()
+  var terms = List<SumTerm>()
   for sides in primes.filter(_ => rng.below(3) == 0) {
     terms.append(corners_of(order, start, sides, sides / 2 + rng.below(2)))
   }
@@ -129,7 +129,7 @@ test "leaving out the polygons that are less than half full doesn't change the f
   expect reduced(Sum { order, terms }) == reduced(Sum { order, terms: terms + full })
 }
 
-fn corners_of(order: Whole, start: Whole, sides: Int, count: Size) -> List<Term> {
+fn corners_of(order: Whole, start: Whole, sides: Int, count: Size) -> List<SumTerm> {
   step = order.floor_div(:small(sides))
-  List.filled_by(count, k => Term { exponent: start.add(step.mul(:small(k))), coefficient: one })
+  List.filled_by(count, k => SumTerm { exponent: start.add(step.mul(:small(k))), coefficient: one })
 }

@@ -9,7 +9,7 @@ proof fn height_repeats(exponent: Whole, order: Whole) {
   }
 }
 
-proof fn all_are_balanced(polygons: [Polygon], order: Whole) {
+proof fn all_are_balanced(polygons: [PrimePolygon], order: Whole) {
   require every polygon in polygons { polygon.fits(order.value()) }
   claim every heights: Circle {
     if heights.is_balanced() and heights.order() == order.value() {
@@ -18,7 +18,7 @@ proof fn all_are_balanced(polygons: [Polygon], order: Whole) {
   }
 }
 
-proof fn corners_cancel(start: Whole, polygon: Polygon) {
+proof fn corners_cancel(start: Whole, polygon: PrimePolygon) {
   claim every heights: Circle {
     if heights.balances(polygon.sides) and polygon.fits(heights.order()) {
       heights.around(start.value(), polygon.step.value(), polygon.sides) == 0
@@ -28,7 +28,7 @@ proof fn corners_cancel(start: Whole, polygon: Polygon) {
   }
 }
 
-proof fn opposites_cancel(start: Whole, diameter: Polygon) {
+proof fn opposites_cancel(start: Whole, diameter: PrimePolygon) {
   require diameter.sides == 2
   claim every heights: Circle {
     if heights.is_balanced() and diameter.fits(heights.order()) {
@@ -39,17 +39,17 @@ proof fn opposites_cancel(start: Whole, diameter: Polygon) {
   }
 }
 
-proof fn order_is_ignored(a: [Term], b: [Term]) {
+proof fn order_is_ignored(a: [SumTerm], b: [SumTerm]) {
   require is_permutation(a, b)
   claim every heights: Circle { total(a, heights) == total(b, heights) }
 }
 
-spec fn total_of_pieces(pieces: [[Term]], heights: Circle) -> Int {
+spec fn total_of_pieces(pieces: [[SumTerm]], heights: Circle) -> Int {
   pieces.sum(piece => total(piece, heights))
 }
 
 // What holds for the heights of a sum's own circle holds for those of a finer one.
-proof fn finer_heights_agree(a: [Term], b: [Term], order: Whole) {
+proof fn finer_heights_agree(a: [SumTerm], b: [SumTerm], order: Whole) {
   require have_same_value(a, b, order)
   claim every heights: Circle {
     if heights.is_balanced() and divides(order.value(), heights.order()) {
@@ -62,7 +62,7 @@ proof fn finer_heights_agree(a: [Term], b: [Term], order: Whole) {
   }
 }
 
-proof fn total_in_own_circle(terms: [Term], order: Whole, heights: Circle) {
+proof fn total_in_own_circle(terms: [SumTerm], order: Whole, heights: Circle) {
   require divides(order.value(), heights.order())
 
   spec stretch = over(heights.order(), order.value())

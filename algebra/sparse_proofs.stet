@@ -13,9 +13,9 @@ spec fn Corners.are_few_and_hold(self, points: [Int], order: Int, sides: Int) ->
     and every point in points { @used.has(numbering.corner(order, sides, point)) }
 }
 
-spec fn Polygon.order(self) -> Int { @sides * @step.value() }
+spec fn PrimePolygon.order(self) -> Int { @sides * @step.value() }
 
-spec fn Polygon.is_sparse(self, points: [Int]) -> Bool { is_sparse(points, @order(), @sides) }
+spec fn PrimePolygon.is_sparse(self, points: [Int]) -> Bool { is_sparse(points, @order(), @sides) }
 
 spec fn is_sparse_beyond(points: [Int], scope: Scope) -> Bool {
   every sides in scope.limit..scope.order + 1 {
@@ -52,7 +52,12 @@ spec fn narrowed(scope: Scope, count: Int) -> Scope {
   if count <= 0 { scope } else { narrowed(scope.smaller(), count - 1) }
 }
 
-proof fn sparse_polygons_are_left_out(polygons: [Polygon], kept: Int, points: [Int], scope: Scope) {
+proof fn sparse_polygons_are_left_out(
+  polygons: [PrimePolygon],
+  kept: Int,
+  points: [Int],
+  scope: Scope,
+) {
   require are_polygons_of(polygons, scope), is_sparse_beyond(points, scope)
   require 0 <= kept <= polygons.size,
     every at in kept..polygons.size { polygons[at].is_sparse(points) }
@@ -66,12 +71,12 @@ proof fn sparse_polygons_are_left_out(polygons: [Polygon], kept: Int, points: [I
   }
 }
 
-spec fn product_of_powers(polygons: [Polygon]) -> Int {
+spec fn product_of_powers(polygons: [PrimePolygon]) -> Int {
   last = polygons.last() else return 1
   product_of_powers(polygons[..polygons.size - 1]) * last.power.value()
 }
 
-proof fn powers_divide_product(polygons: [Polygon]) {
+proof fn powers_divide_product(polygons: [PrimePolygon]) {
   claim product_of_powers(polygons) > 0
   claim every polygon in polygons { divides(polygon.power.value(), product_of_powers(polygons)) }
 
@@ -87,7 +92,7 @@ proof fn powers_divide_product(polygons: [Polygon]) {
   }
 }
 
-proof fn remainders_show_sparseness(polygons: [Polygon], points: [Int], remainders: [Int]) {
+proof fn remainders_show_sparseness(polygons: [PrimePolygon], points: [Int], remainders: [Int]) {
   spec modulus = product_of_powers(polygons)
 
   require every point in points { remainders.has(remainder(point, modulus)) }

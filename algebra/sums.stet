@@ -7,10 +7,10 @@ import ../theory/exact { Division, Exact, Root }
 import ./whole { Whole, one, zero }
 
 // Stands for `coefficient` times the point that's `exponent / order` of the way around the circle.
-pub data Term { exponent: Whole, coefficient: Whole }
+pub data SumTerm { exponent: Whole, coefficient: Whole }
 
 // Until the sum is reduced, its terms may repeat and be in any order.
-pub data Sum { order: Whole, terms: List<Term> } where order.is_positive()
+pub data Sum { order: Whole, terms: List<SumTerm> } where order.is_positive()
 
 // None of these operations reduces its result.
 
@@ -19,13 +19,13 @@ pub fn Sum.scaled(self, factor: Whole) -> Sum {
   claim are_in_proportion(result.terms, 1, @terms, factor.value())
   claim every heights: Circle { result.height(heights) == factor.value() * @height(heights) }
 
-  terms = @terms.map(term => Term { ..term, coefficient: term.coefficient.mul(factor) })
+  terms = @terms.map(term => SumTerm { ..term, coefficient: term.coefficient.mul(factor) })
   proof totals_in_proportion(terms, 1, @terms, factor.value())
   Sum { order: copy @order, terms }
 }
 
 // Writes the terms for a finer circle, whose order must be a multiple of this one's.
-fn Sum.terms_at(take self, order: Whole) -> List<Term> {
+fn Sum.terms_at(take self, order: Whole) -> List<SumTerm> {
   spec coarse = old self
   claim every heights: Circle {
     if divides(coarse.order.value(), order.value()) and divides(order.value(), heights.order()) {
@@ -93,7 +93,7 @@ pub fn Tally.to_sum(self) -> Sum {
 
   Sum {
     order: @order,
-    terms: @totals.map((exponent, coefficient) => Term { exponent, coefficient }),
+    terms: @totals.map((exponent, coefficient) => SumTerm { exponent, coefficient }),
   }
 }
 
@@ -140,7 +140,7 @@ pub fn Sum.mul(self, other: Sum) -> Sum {
     proof row_is_applied(order, a, others, other)
   }
 
-  terms = totals.map((exponent, coefficient) => Term { exponent, coefficient })
+  terms = totals.map((exponent, coefficient) => SumTerm { exponent, coefficient })
   Sum { order, terms }
 }
 
@@ -164,7 +164,8 @@ pub fn Sum.with_roots_raised(self, power: Whole) -> Sum {
     }
   }
 
-  terms = @terms.map(term => Term { ..term, exponent: term.exponent.mul(power).floor_mod(@order) })
+  terms =
+    @terms.map(term => SumTerm { ..term, exponent: term.exponent.mul(power).floor_mod(@order) })
   proof if power.value() == -1 { mirroring_reflects(terms, @terms, @order) }
   Sum { order: @order, terms }
 }
@@ -212,7 +213,7 @@ pub fn Sum.ratio_to(self, other: Sum) -> (Whole, Whole)? {
 
 // Whether `a` times `down` and `b` times `up` have coefficients with the same remainders. That
 // rules out nearly all that aren't equal, in one pass over their digits.
-fn may_be_in_proportion(a: [Term], down: Whole, b: [Term], up: Whole) -> Bool {
+fn may_be_in_proportion(a: [SumTerm], down: Whole, b: [SumTerm], up: Whole) -> Bool {
   require a.size == b.size
   claim if are_in_proportion(a, down.value(), b, up.value()) { result }
 
@@ -244,20 +245,22 @@ pub spec fn Sum.over(self, denominator: Int) -> Exact {
   Exact { order: @order.value(), roots: roots_of(@terms), denominator }
 }
 
-pub spec fn roots_of(terms: [Term]) -> [Root] {
+pub spec fn roots_of(terms: [SumTerm]) -> [Root] {
   terms.map(term => Root { steps: term.exponent.value(), coefficient: term.coefficient.value() })
 }
 
-pub spec fn exponents_of(terms: [Term]) -> [Int] { terms.map(term => term.exponent.value()) }
+pub spec fn exponents_of(terms: [SumTerm]) -> [Int] { terms.map(term => term.exponent.value()) }
 
-pub spec fn coefficients_of(terms: [Term]) -> [Int] { terms.map(term => term.coefficient.value()) }
+pub spec fn coefficients_of(terms: [SumTerm]) -> [Int] {
+  terms.map(term => term.coefficient.value())
+}
 
 // Whether the heights cover this sum's points.
 pub spec fn Sum.fits(self, heights: Circle) -> Bool { divides(@order.value(), heights.order()) }
 
 pub spec fn Sum.height(self, heights: Circle) -> Int { height_in(@order, @terms, heights) }
 
-pub spec fn height_in(order: Whole, terms: [Term], heights: Circle) -> Int {
+pub spec fn height_in(order: Whole, terms: [SumTerm], heights: Circle) -> Int {
   terms.sum(term => worth(order, term.exponent, term.coefficient, heights))
 }
 

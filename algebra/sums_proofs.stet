@@ -1,14 +1,14 @@
 // Lemmas about the heights of lists of terms.
 part of sums
 
-proof fn roots_have_same_height(order: Whole, terms: [Term], heights: Circle) {
+proof fn roots_have_same_height(order: Whole, terms: [SumTerm], heights: Circle) {
   claim exact.total(roots_of(terms), heights, over(heights.order(), order.value()), 0)
     == height_in(order, terms, heights)
 }
 
 // Two lists have the same exponents, and the first's coefficients times `down` are the second's
 // times `up`.
-pub spec fn are_in_proportion(a: [Term], down: Int, b: [Term], up: Int) -> Bool {
+pub spec fn are_in_proportion(a: [SumTerm], down: Int, b: [SumTerm], up: Int) -> Bool {
   a.size == b.size and every i in 0..a.size {
     a[i].exponent == b[i].exponent
       and a[i].coefficient.value() * down == b[i].coefficient.value() * up
@@ -28,12 +28,12 @@ pub spec fn Sum.is_in_proportion_to(self, other: Sum) -> Bool {
     )
 }
 
-proof fn proportion_cancels(a: [Term], down: Int, b: [Term], up: Int, factor: Int) {
+proof fn proportion_cancels(a: [SumTerm], down: Int, b: [SumTerm], up: Int, factor: Int) {
   require factor != 0, are_in_proportion(a, down * factor, b, up * factor)
   claim are_in_proportion(a, down, b, up)
 }
 
-pub proof fn totals_in_proportion(a: [Term], down: Int, b: [Term], up: Int) {
+pub proof fn totals_in_proportion(a: [SumTerm], down: Int, b: [SumTerm], up: Int) {
   require are_in_proportion(a, down, b, up)
   claim every order: Whole, heights: Circle {
     height_in(order, a, heights) * down == height_in(order, b, heights) * up
@@ -44,9 +44,9 @@ pub proof fn totals_in_proportion(a: [Term], down: Int, b: [Term], up: Int) {
 
 proof fn heights_in_proportion(
   order: Whole,
-  a: [Term],
+  a: [SumTerm],
   down: Int,
-  b: [Term],
+  b: [SumTerm],
   up: Int,
   heights: Circle,
 ) {
@@ -61,7 +61,7 @@ proof fn heights_in_proportion(
   }
 }
 
-pub spec fn is_stretched(fine: [Term], coarse: [Term], factor: Int) -> Bool {
+pub spec fn is_stretched(fine: [SumTerm], coarse: [SumTerm], factor: Int) -> Bool {
   fine.size == coarse.size and every i in 0..fine.size {
     fine[i].exponent.value() == coarse[i].exponent.value() * factor
       and fine[i].coefficient == coarse[i].coefficient
@@ -69,9 +69,9 @@ pub spec fn is_stretched(fine: [Term], coarse: [Term], factor: Int) -> Bool {
 }
 
 pub proof fn stretching_keeps_height(
-  fine: [Term],
+  fine: [SumTerm],
   fine_order: Whole,
-  coarse: [Term],
+  coarse: [SumTerm],
   coarse_order: Whole,
 ) {
   require is_stretched(fine, coarse, over(fine_order.value(), coarse_order.value()))
@@ -88,10 +88,10 @@ pub proof fn stretching_keeps_height(
 
 proof fn same_worths(
   a_order: Whole,
-  a: [Term],
+  a: [SumTerm],
   a_heights: Circle,
   b_order: Whole,
-  b: [Term],
+  b: [SumTerm],
   b_heights: Circle,
 ) {
   require a.size == b.size,
@@ -118,7 +118,7 @@ proof fn exponent_wraps(order: Int, exponent: Int, heights: Circle) {
   heights.repeats(exponent * stretch, wrapped)
 }
 
-proof fn mirroring_reflects(mirrored: [Term], terms: [Term], order: Whole) {
+proof fn mirroring_reflects(mirrored: [SumTerm], terms: [SumTerm], order: Whole) {
   require mirrored.size == terms.size,
     every i in 0..terms.size {
       mirrored[i].exponent.value()
@@ -153,17 +153,17 @@ spec fn height_of_totals(order: Whole, totals: Map<Whole, Whole>, heights: Circl
 }
 
 // The height of one term's products with some others.
-spec fn height_of_row(order: Whole, a: Term, others: [Term], heights: Circle) -> Int {
+spec fn height_of_row(order: Whole, a: SumTerm, others: [SumTerm], heights: Circle) -> Int {
   others.sum(b => worth_of_product(order, a, b, heights))
 }
 
-spec fn worth_of_product(order: Whole, a: Term, b: Term, heights: Circle) -> Int {
+spec fn worth_of_product(order: Whole, a: SumTerm, b: SumTerm, heights: Circle) -> Int {
   exponent = a.exponent.value() + b.exponent.value()
   a.coefficient.value() * b.coefficient.value()
     * heights.at(exponent * over(heights.order(), order.value()))
 }
 
-proof fn product_wraps(order: Whole, a: Term, b: Term) {
+proof fn product_wraps(order: Whole, a: SumTerm, b: SumTerm) {
   spec exponent = a.exponent.value() + b.exponent.value()
   claim every heights: Circle {
     if divides(order.value(), heights.order()) {
@@ -176,7 +176,7 @@ proof fn product_wraps(order: Whole, a: Term, b: Term) {
   }
 }
 
-proof fn row_is_applied(order: Whole, a: Term, others: [Term], other: Sum) {
+proof fn row_is_applied(order: Whole, a: SumTerm, others: [SumTerm], other: Sum) {
   require divides(other.order.value(), order.value())
   require is_stretched(others, other.terms, over(order.value(), other.order.value()))
   claim every heights: Circle {
@@ -219,7 +219,7 @@ proof fn row_is_applied(order: Whole, a: Term, others: [Term], other: Sum) {
   }
 }
 
-pub proof fn roots_tell_terms_apart(a: [Term], b: [Term]) {
+pub proof fn roots_tell_terms_apart(a: [SumTerm], b: [SumTerm]) {
   claim (roots_of(a) == roots_of(b)) == (a == b)
 
   if roots_of(a) == roots_of(b) {

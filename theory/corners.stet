@@ -1,4 +1,4 @@
-// Numbers the corners of a circle's polygons, as reduction.stet's `Polygon.corner` does.
+// Numbers the corners of a circle's polygons, as reduction.stet's `PrimePolygon.corner` does.
 import ./divisibility { bezout, divides, division_is, is_multiple, over, remainder }
 import ./primes { is_prime, power_in, rest_of, splits }
 

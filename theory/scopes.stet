@@ -54,10 +54,11 @@ pub spec fn Scope.span(self) -> Int {
   @below(@limit - 1).span() * if has_polygon(@order, @limit - 1) { @limit - 1 } else { 1 }
 }
 
-pub spec fn Scope.spacing(self) -> Int { over(@order, @span()) }
+// How many groups the circle's points fall into.
+pub spec fn Scope.group_count(self) -> Int { over(@order, @span()) }
 
 // Two points are in the same group if steps along the polygons link them.
-pub spec fn Scope.group(self, point: Int) -> Int { remainder(point, @spacing()) }
+pub spec fn Scope.group(self, point: Int) -> Int { remainder(point, @group_count()) }
 
 pub proof fn Scope.span_by_largest(self) {
   decreases @limit
@@ -78,30 +79,30 @@ proof fn Scope.span_leaves_out(self, prime: Int) {
   }
 }
 
-pub proof fn Scope.spacing_fits(self) {
+pub proof fn Scope.group_count_fits(self) {
   decreases @limit
-  claim @spacing() > 0 and @spacing() * @span() == @order
+  claim @group_count() > 0 and @group_count() * @span() == @order
   claim if @is_empty() {
-    @spacing() == @order
+    @group_count() == @order
   } else {
-    @smaller().spacing() == @spacing() * @sides()
+    @smaller().group_count() == @group_count() * @sides()
   }
 
   @span_by_largest()
   if not @is_empty() {
     smaller = @smaller()
-    smaller.spacing_fits()
+    smaller.group_count_fits()
     smaller.span_leaves_out(@sides())
-    primes.prime_divides_product(@sides(), smaller.spacing(), smaller.span())
-    is_multiple(@order, @span(), over(smaller.spacing(), @sides()))
+    primes.prime_divides_product(@sides(), smaller.group_count(), smaller.span())
+    is_multiple(@order, @span(), over(smaller.group_count(), @sides()))
   }
 }
 
 pub proof fn Scope.same_group(self, a: Int, b: Int) {
-  claim (@group(a) == @group(b)) == divides(@spacing(), a - b)
+  claim (@group(a) == @group(b)) == divides(@group_count(), a - b)
 
-  @spacing_fits()
-  divisibility.same_remainder(@spacing(), a, b)
+  @group_count_fits()
+  divisibility.same_remainder(@group_count(), a, b)
 }
 
 pub proof fn Scope.groups_move_together(self, a: Int, b: Int, move: Int) {
@@ -115,9 +116,9 @@ pub proof fn Scope.steps_stay_in_group(self, point: Int, steps: Int) {
   require not @is_empty()
   claim @group(point + steps * @step()) == @group(point)
 
-  @spacing_fits()
+  @group_count_fits()
   @span_by_largest()
-  is_multiple(steps * @step(), @spacing(), steps * @smaller().span())
+  is_multiple(steps * @step(), @group_count(), steps * @smaller().span())
   @same_group(point + steps * @step(), point)
 }
 
@@ -125,8 +126,8 @@ pub proof fn Scope.turns_stay_in_group(self, a: Int, b: Int) {
   require divides(@order, a - b)
   claim @group(a) == @group(b)
 
-  @spacing_fits()
-  is_multiple(a - b, @spacing(), over(a - b, @order) * @span())
+  @group_count_fits()
+  is_multiple(a - b, @group_count(), over(a - b, @order) * @span())
   @same_group(a, b)
 }
 
@@ -136,11 +137,11 @@ pub proof fn Scope.group_shares_corner(self, prime: Int, a: Int, b: Int) {
   claim corner(@order, prime, a) == corner(@order, prime, b)
 
   power = power_in(@order, prime)
-  @spacing_fits()
+  @group_count_fits()
   @span_leaves_out(prime)
   primes.splits(@order, prime)
   primes.power_is_coprime(@order, prime, @span())
-  divisibility.coprime_factor_is_ignored(power, @span(), @spacing())
+  divisibility.coprime_factor_is_ignored(power, @span(), @group_count())
   corners.corner_is_kept(@order, prime, b, a - b)
 }
 
@@ -151,22 +152,22 @@ pub proof fn Scope.group_splits(self, a: Int, b: Int) {
     == (@group(a) == @group(b) and @corner(a) == @corner(b))
 
   (smaller, sides) = (@smaller(), @sides())
-  @spacing_fits()
+  @group_count_fits()
   @span_by_largest()
   @same_group(a, b)
   smaller.same_group(a, b)
   if smaller.group(a) == smaller.group(b) {
     smaller.group_shares_corner(sides, a, b)
-    is_multiple(a - b, @spacing(), over(a - b, smaller.spacing()) * sides)
+    is_multiple(a - b, @group_count(), over(a - b, smaller.group_count()) * sides)
   } else if @group(a) == @group(b) and @corner(a) == @corner(b) {
     // The move from b to a is some steps along the largest polygon, and some along the others.
     smaller.span_leaves_out(sides)
     primes.prime_is_coprime(sides, smaller.span())
     (x, y) = bezout(sides, smaller.span())
-    count = over(a - b, @spacing())
-    is_multiple(@order, sides, @spacing() * smaller.span())
+    count = over(a - b, @group_count())
+    is_multiple(@order, sides, @group_count() * smaller.span())
     between = b + count * y * @step()
-    is_multiple(a - between, smaller.spacing(), count * x)
+    is_multiple(a - between, smaller.group_count(), count * x)
     smaller.same_group(a, between)
     smaller.group_shares_corner(sides, a, between)
     corners.corner_after_steps(@order, sides, b, count * y)
@@ -219,13 +220,13 @@ pub proof fn Scope.groups_in_finer_circle(self, factor: Int, a: Int, b: Int) {
     == (@group(a) == @group(b))
 
   finer = @finer(factor)
-  @spacing_fits()
-  finer.spacing_fits()
+  @group_count_fits()
+  finer.group_count_fits()
   @same_group(a, b)
   finer.same_group(a * factor, b * factor)
   @extra_sides_are_ignored(factor, a - b)
-  divisibility.factor_cancels(@spacing(), a - b, @span())
-  divisibility.factor_cancels(finer.spacing(), a * factor - b * factor, finer.span())
+  divisibility.factor_cancels(@group_count(), a - b, @span())
+  divisibility.factor_cancels(finer.group_count(), a * factor - b * factor, finer.span())
   divisibility.factor_cancels(@order, (a - b) * finer.span(), factor)
 }
 

@@ -10,7 +10,7 @@ pub proof fn limit_is_ignored(roots: [Root], a: Scope, b: Scope) {
 
   a.span_by_largest()
   b.span_by_largest()
-  prove a.spacing() == b.spacing()
+  prove a.group_count() == b.group_count()
   prove every point: Point { is_settled_at(roots, b, point.steps) } by {
     prove every i in 0..a.sides() {
       every j in 0..a.sides() {

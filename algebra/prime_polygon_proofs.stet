@@ -1,7 +1,7 @@
 // Lemmas for the proof that the code finds every polygon, and numbers its corners rightly.
 part of reduction
 
-proof fn corner_by_inverse(polygon: Polygon, point: Int) {
+proof fn corner_by_inverse(polygon: PrimePolygon, point: Int) {
   spec order = polygon.sides * polygon.step.value()
   spec numerator = remainder(point * polygon.inverse.value(), polygon.power.value())
   claim over(numerator, polygon.lower_power.value())
@@ -15,7 +15,7 @@ proof fn corner_by_inverse(polygon: Polygon, point: Int) {
 }
 
 // Whether a list has just the scope's polygons, smallest first.
-spec fn are_polygons_of(polygons: [Polygon], scope: Scope) -> Bool {
+spec fn are_polygons_of(polygons: [PrimePolygon], scope: Scope) -> Bool {
   largest = polygons.last() else return scope.is_empty()
   largest.sides == scope.sides()
     and largest.fits(scope.order)

@@ -2,22 +2,22 @@
 // facts in theory/.
 part of reduction
 
-spec fn Polygon.is_largest_of(self, scope: Scope) -> Bool {
+spec fn PrimePolygon.is_largest_of(self, scope: Scope) -> Bool {
   @sides == scope.sides() and @fits(scope.order)
 }
 
-proof fn roots_of_parts(all: [Term], start: [Term]) {
+proof fn roots_of_parts(all: [SumTerm], start: [SumTerm]) {
   require start.is_prefix_of(all)
   claim roots_of(all) == roots_of(start) + roots_of(all[start.size..])
 }
 
 // Runs
 
-spec fn runs_in(keyed: [Keyed]) -> [[Term]] {
+spec fn runs_in(keyed: [Keyed]) -> [[SumTerm]] {
   keyed.chunks_by(item => item.key).map(run => run.map(item => item.term))
 }
 
-spec fn are_runs_of(runs: [[Term]], keyed: [Keyed]) -> Bool {
+spec fn are_runs_of(runs: [[SumTerm]], keyed: [Keyed]) -> Bool {
   (every run in runs { run.size > 0 })
     and (any keys: Keys { are_keys_of(keys.rising, runs, keyed) })
     and every heights: Circle {
@@ -27,7 +27,7 @@ spec fn are_runs_of(runs: [[Term]], keyed: [Keyed]) -> Bool {
 
 spec data Keys { rising: List<Int> }
 
-spec fn are_keys_of(keys: [Int], runs: [[Term]], keyed: [Keyed]) -> Bool {
+spec fn are_keys_of(keys: [Int], runs: [[SumTerm]], keyed: [Keyed]) -> Bool {
   keys.size == runs.size
     and (every j in 0..keys.size {
       every i in 0..j { keys[i] < keys[j] }
@@ -39,7 +39,7 @@ spec fn are_keys_of(keys: [Int], runs: [[Term]], keyed: [Keyed]) -> Bool {
     }
 }
 
-proof fn sorted_chunks_are_runs(runs: [[Term]], sorted: [Keyed], keyed: [Keyed]) {
+proof fn sorted_chunks_are_runs(runs: [[SumTerm]], sorted: [Keyed], keyed: [Keyed]) {
   spec chunks = sorted.chunks_by(item => item.key)
 
   require is_permutation(sorted, keyed), sorted.sorted((a, b) => a.key.value() < b.key.value())
@@ -95,13 +95,18 @@ proof fn chunks_rise(sorted: [Keyed]) {
 }
 
 // If each term's key is its rank, there's one run for each rank, in order.
-proof fn runs_by_rank(runs: [[Term]], keyed: [Keyed], terms: [Term], rank: fn(Term) -> Int) {
+proof fn runs_by_rank(
+  runs: [[SumTerm]],
+  keyed: [Keyed],
+  terms: [SumTerm],
+  rank: fn(SumTerm) -> Int,
+) {
   require are_runs_of(runs, keyed), keyed.map(item => item.term) == terms
   require every item in keyed { item.key.value() == rank(item.term) }
   claim are_runs_by_rank(runs, terms, rank)
 }
 
-spec fn are_runs_by_rank(runs: [[Term]], terms: [Term], rank: fn(Term) -> Int) -> Bool {
+spec fn are_runs_by_rank(runs: [[SumTerm]], terms: [SumTerm], rank: fn(SumTerm) -> Int) -> Bool {
   (every run in runs {
     run.size > 0 and every term in run { terms.has(term) and rank(term) == rank(run[0]) }
   })
@@ -139,23 +144,23 @@ proof fn wrapping_keeps_corner(point: Int, order: Int) {
 
 // Groups
 
-spec fn spacing_of(polygons: [Polygon], order: Int) -> Int {
+spec fn group_count_of(polygons: [PrimePolygon], order: Int) -> Int {
   largest = polygons.last() else return order
-  over(spacing_of(polygons[..polygons.size - 1], order), largest.sides)
+  over(group_count_of(polygons[..polygons.size - 1], order), largest.sides)
 }
 
-proof fn spacing_is_right(polygons: [Polygon], scope: Scope) {
+proof fn group_count_is_right(polygons: [PrimePolygon], scope: Scope) {
   require are_polygons_of(polygons, scope)
-  claim spacing_of(polygons, scope.order) == scope.spacing() and scope.spacing() > 0
+  claim group_count_of(polygons, scope.order) == scope.group_count() and scope.group_count() > 0
 
-  scope.spacing_fits()
+  scope.group_count_fits()
   if polygons.size > 0 {
-    spacing_is_right(polygons[..polygons.size - 1], scope.smaller())
+    group_count_is_right(polygons[..polygons.size - 1], scope.smaller())
   }
 }
 
 // Whether some roots are what settling some of the groups of `terms` gives.
-spec fn are_settled_groups(roots: [Root], terms: [Term], scope: Scope) -> Bool {
+spec fn are_settled_groups(roots: [Root], terms: [SumTerm], scope: Scope) -> Bool {
   settling.is_settled(roots, scope)
     and canonical.are_apart(roots, scope.order)
     and every root in roots {
@@ -165,7 +170,13 @@ spec fn are_settled_groups(roots: [Root], terms: [Term], scope: Scope) -> Bool {
     }
 }
 
-proof fn next_group_joins(earlier: [Root], next: [Root], terms: [Term], first: Term, scope: Scope) {
+proof fn next_group_joins(
+  earlier: [Root],
+  next: [Root],
+  terms: [SumTerm],
+  first: SumTerm,
+  scope: Scope,
+) {
   spec point = first.exponent.value()
 
   require are_settled_groups(earlier, terms, scope),
@@ -180,7 +191,12 @@ proof fn next_group_joins(earlier: [Root], next: [Root], terms: [Term], first: T
   corner_lists.arranged_are_apart(next, scope, scope.order)
 }
 
-proof fn sorting_makes_tidy(sorted: [Term], by_group: [Term], terms: [Term], scope: Scope) {
+proof fn sorting_makes_tidy(
+  sorted: [SumTerm],
+  by_group: [SumTerm],
+  terms: [SumTerm],
+  scope: Scope,
+) {
   require is_sparse_beyond(exponents_of(terms), scope),
     every term in terms { is_folded(term.exponent.value(), scope.order) }
   require are_settled_groups(roots_of(by_group), terms, scope), is_permutation(sorted, by_group)
@@ -200,7 +216,7 @@ proof fn sorting_makes_tidy(sorted: [Term], by_group: [Term], terms: [Term], sco
 
 // Settling doesn't change a root's corner on the polygons that it leaves out. So the opposite
 // points stay unused, and so do most corners of each large polygon.
-proof fn other_polygons_are_settled(roots: [Root], terms: [Term], scope: Scope) {
+proof fn other_polygons_are_settled(roots: [Root], terms: [SumTerm], scope: Scope) {
   require is_sparse_beyond(exponents_of(terms), scope),
     every term in terms { is_folded(term.exponent.value(), scope.order) }
   require are_settled_groups(roots, terms, scope)
@@ -230,7 +246,7 @@ proof fn other_polygons_are_settled(roots: [Root], terms: [Term], scope: Scope) 
   }
 }
 
-proof fn corner_was_used(root: Root, terms: [Term], scope: Scope, prime: Int) {
+proof fn corner_was_used(root: Root, terms: [SumTerm], scope: Scope, prime: Int) {
   require is_prime(prime), prime == 2 or prime >= scope.limit
   require any term in terms {
     scope.group(term.exponent.value()) == scope.group(root.steps)
@@ -246,7 +262,7 @@ proof fn corner_was_used(root: Root, terms: [Term], scope: Scope, prime: Int) {
   }
 }
 
-proof fn stride_leaves_it_reduced(terms: [Term], order: Int, settled: [Term], stride: Int) {
+proof fn stride_leaves_it_reduced(terms: [SumTerm], order: Int, settled: [SumTerm], stride: Int) {
   require order > 0, stride > 0, sums.is_stretched(settled, terms, stride)
   require canonical.is_tidy(roots_of(settled), order * stride),
     gcd_of(order * stride, exponents_of(settled)) == stride
@@ -263,7 +279,7 @@ proof fn stride_leaves_it_reduced(terms: [Term], order: Int, settled: [Term], st
 
 // Corners
 
-proof fn corner_is_a_group(terms: [Term], group: Group) {
+proof fn corner_is_a_group(terms: [SumTerm], group: Group) {
   require not group.scope.is_empty(),
     terms.size > 0,
     every term in terms {
@@ -280,13 +296,19 @@ proof fn corner_is_a_group(terms: [Term], group: Group) {
   }
 }
 
-spec fn are_corners_of(corners: [List<Term>], roots: [Root], scope: Scope) -> Bool {
+spec fn are_corners_of(corners: [List<SumTerm>], roots: [Root], scope: Scope) -> Bool {
   corners.size == scope.sides() and every corner in 0..corners.size {
     roots_of(corners[corner]) == on_corner(roots, scope, corner)
   }
 }
 
-proof fn count_is_tally(corners: [List<Term>], roots: [Root], group: Group, corner: Int, end: Int) {
+proof fn count_is_tally(
+  corners: [List<SumTerm>],
+  roots: [Root],
+  group: Group,
+  corner: Int,
+  end: Int,
+) {
   require are_corners_of(corners, roots, group.scope), group.has_settled_corners(roots)
   require 0 <= corner < corners.size, 0 <= end <= corners.size
   claim corners[..end].count_of(corners[corner])
@@ -301,11 +323,11 @@ proof fn count_is_tally(corners: [List<Term>], roots: [Root], group: Group, corn
 
 // Subtracting
 
-spec fn are_below_one_step(terms: [Term], group: Group) -> Bool {
+spec fn are_below_one_step(terms: [SumTerm], group: Group) -> Bool {
   every root in roots_of(terms) { group.has(root.steps) and root.steps < group.scope.step() }
 }
 
-spec fn Polygon.negatives(self, term: Term, count: Int) -> [Root] {
+spec fn PrimePolygon.negatives(self, term: SumTerm, count: Int) -> [Root] {
   root = Root { steps: term.exponent.value(), coefficient: term.coefficient.value() }
   corner_lists.negatives_around(root, @step.value(), count)
 }
@@ -313,9 +335,9 @@ spec fn Polygon.negatives(self, term: Term, count: Int) -> [Root] {
 proof fn subtraction_step(
   now: [Root],
   before: [Root],
-  common: [Term],
+  common: [SumTerm],
   at: Int,
-  polygon: Polygon,
+  polygon: PrimePolygon,
   group: Group,
 ) {
   spec scope = group.scope
@@ -341,7 +363,7 @@ proof fn subtraction_step(
 }
 
 // A reading is a total of heights that balance the scope's polygons.
-proof fn same_readings(a: [Term], b: [Term], polygons: [Polygon], scope: Scope) {
+proof fn same_readings(a: [SumTerm], b: [SumTerm], polygons: [PrimePolygon], scope: Scope) {
   require are_polygons_of(polygons, scope),
     every heights: Circle {
       if balances_all(heights, polygons) { total(a, heights) == total(b, heights) }
@@ -368,11 +390,11 @@ proof fn same_readings(a: [Term], b: [Term], polygons: [Polygon], scope: Scope) 
   }
 }
 
-proof fn total_of_roots(terms: [Term], heights: Circle) {
+proof fn total_of_roots(terms: [SumTerm], heights: Circle) {
   claim exact.total(roots_of(terms), heights, 1, 0) == total(terms, heights)
 }
 
-proof fn polygons_are_in_scope(polygons: [Polygon], scope: Scope) {
+proof fn polygons_are_in_scope(polygons: [PrimePolygon], scope: Scope) {
   require are_polygons_of(polygons, scope)
   claim every polygon in polygons {
     polygon.fits(scope.order)
