@@ -6,7 +6,8 @@
 // all. The outcome doesn't depend on what had been added to every corner, so it's the same for
 // equal values. Unlike a fixed basis, this leaves a lone root as one term, and never has to factor
 // a large order, since a few terms can't fill most corners of a large polygon.
-part settling_proofs, prime_polygon_proofs, reduction_proofs, sparse_proofs
+part prime_polygons
+part prime_polygon_proofs, reduction_proofs, settling_proofs, sparse_proofs
 
 import ../theory/canonical
 import ../theory/circle { Circle }
@@ -54,160 +55,36 @@ pub fn reduced(sum: Sum) -> Sum {
   Sum { order, terms }
 }
 
-// The regular polygons with a prime number of sides, in a circle of some order.
-type PrimePolygon {
-  sides: Int,
-  // The difference between the exponents of neighboring corners.
-  step: Whole,
-  // The highest power of `sides` that divides the order, and the power before it.
-  power: Whole,
-  lower_power: Whole,
-  // The inverse of the rest of the order, modulo `power`.
-  inverse: Whole,
-}
-  claim is_prime(@sides) and @sides * @step.value() > 0
-  claim @power.value() == power_in(@sides * @step.value(), @sides)
-  claim @lower_power.value() * @sides == @power.value()
-  claim divides(@power.value(), @inverse.value() * rest_of(@sides * @step.value(), @sides) - 1)
-
-// Returns none if the circle has no such polygon.
-fn PrimePolygon.of(sides: Int, order: Whole) -> PrimePolygon? {
-  require sides > 1
-  proved require is_prime(sides), order.value() > 0
-  claim (result is not none) == divides(sides, order.value())
-  claim if result is some(polygon) { polygon.sides == sides and polygon.fits(order.value()) }
-
-  prime: Whole = :small(sides)
-  if not order.floor_mod(prime).is_zero() { return none }
-  var lower_power = one, power = prime
-
-  while order.floor_div(power).floor_mod(prime).is_zero() {
-    invariant power.value() > 0
-      and power.value() == lower_power.value() * sides
-      and divides(power.value(), order.value())
-    invariant power.value() * power_in(over(order.value(), power.value()), sides)
-      == power_in(order.value(), sides)
-    decreases over(order.value(), power.value())
-
-    proof divisibility.is_multiple(
-      order.value(),
-      power.value() * sides,
-      over(over(order.value(), power.value()), sides),
-    )
-    (lower_power, power) = (power, power.mul(prime))
-  }
-
-  inverse = order.floor_div(power).inverse_mod(power)
-  proof primes.rest_is_coprime(order.value(), sides)
-  PrimePolygon { sides, step: order.floor_div(prime), power, lower_power, inverse }
-}
-
-// Numbers the corners from 0. A fraction of a turn is a sum of one fraction for each prime, with a
-// power of that prime below the line, and the corner is the first digit of this prime's fraction.
-// So it's the same in a circle of any order, and a step along another prime's polygon doesn't
-// change it.
-fn PrimePolygon.corner(self, exponent: Whole) -> Int {
-  claim result == numbering.corner(@sides * @step.value(), @sides, exponent.value())
-
-  proof corner_by_inverse(self, exponent.value())
-  :small(corner) = exponent.mul(@inverse).floor_mod(@power).floor_div(@lower_power) else {
-    panic("a corner is below the number of sides")
-  }
-
-  corner
-}
-
-// Returns the polygons, smallest first, for the odd primes below `limit` that divide the order.
-fn odd_polygons(order: Whole, limit: Int) -> List<PrimePolygon> {
-  proved require order.value() > 0
-  claim every polygon in result { polygon.fits(order.value()) }
-  claim are_polygons_of(result, Scope { order: order.value(), limit })
-
-  var polygons = List<PrimePolygon>(), unfactored = order
-  for sides in 2..limit {
-    // What's left has no smaller factor, so any `sides` that divides it is prime.
-    invariant is_unfactored(unfactored.value(), order.value(), sides)
-    invariant are_polygons_of(polygons, Scope { order: order.value(), limit: sides })
-
-    proof factoring_step(unfactored.value(), order.value(), sides, limit)
-    if unfactored == one { break }
-    if not unfactored.floor_mod(:small(sides)).is_zero() { continue }
-    polygon = PrimePolygon.of(sides, order) else panic("what's unfactored divides the order")
-    unfactored = unfactored.floor_div(polygon.power)
-    if sides != 2 { polygons.push(polygon) }
-  }
-
-  polygons
-}
-
-// Settling on this many polygons costs about as much as finding out that it isn't needed.
-const few_polygons = 8
-
-// Returns how many of the polygons have to be settled on. The exponents use fewer than half the
-// corners of each later one. A sum of many divisions has hundreds of those, so this rules them out
-// in batches: exponents with the same remainder by a batch's powers are on the same corners.
-// allow(deep-input): Each level has half the polygons.
-fn needed_count(polygons: [PrimePolygon], exponents: [Whole]) -> Size {
-  claim result <= polygons.size
-  claim every at in result..polygons.size { polygons[at].is_sparse(values_of(exponents)) }
-  decreases polygons.size
-
-  var modulus = one
-  for at, polygon in polygons {
-    invariant modulus.value() == product_of_powers(polygons[..at])
-
-    modulus = modulus.mul(polygon.power)
-  }
-
-  remainders = Set.of(exponents.map(exponent => exponent.floor_mod(modulus))).keys()
-  proof remainders_show_sparseness(polygons, values_of(exponents), values_of(remainders))
-  if polygons.all(polygon => 2 * remainders.size < polygon.sides) { return 0 }
-  if polygons.size == 1 { return 1 }
-
-  half = polygons.size / 2
-  larger = needed_count(polygons[half..], remainders)
-  if larger > 0 { half + larger } else { needed_count(polygons[..half], remainders) }
-}
-
 // Returns the terms of the stored form, with exponents for the sum's own order.
 fn settled_terms(sum: Sum) -> List<SumTerm> {
   claim canonical.is_tidy(roots_of(result), sum.order.value())
   claim have_same_value(result, sum.terms, sum.order)
 
   folded = folded_terms(sum)
+  polygons = polygons_to_settle(folded, sum.order)
+  var settled = settle_groups(folded, polygons, sum.order)
+  spec by_group = settled
+  settled.sort_with((a, b) => a.exponent.is_less_than(b.exponent))
+  proof order_is_ignored(settled, by_group)
+  proof sorting_makes_tidy(settled, by_group, folded, scope_of(polygons, sum.order.value()))
+  settled
+}
 
-  // Any larger polygon has more empty corners than full ones, so nothing would be taken off it.
-  var polygons = odd_polygons(sum.order, 2 * folded.size)
-  spec (all, widest) = (polygons, Scope { order: sum.order.value(), limit: 2 * folded.size })
-  if polygons.size > few_polygons {
-    exponents = folded.map(term => term.exponent)
-    prove values_of(exponents) == exponents_of(folded)
-    polygons.truncate(needed_count(polygons, exponents))
-  }
+// Settles each group of terms that steps along the polygons link, one group after another.
+fn settle_groups(terms: [SumTerm], polygons: [PrimePolygon], order: Whole) -> List<SumTerm> {
+  spec scope = scope_of(polygons, order.value())
+  proved require order.value() > 0, are_polygons_of(polygons, scope)
+  proved require every term in terms { is_folded(term.exponent.value(), order.value()) }
+  claim are_settled_groups(roots_of(result), terms, scope)
+  claim have_same_value(result, terms, order)
 
-  spec scope = narrowed(widest, all.size - polygons.size)
-  proof large_polygons_are_sparse(exponents_of(folded), widest)
-  proof sparse_polygons_are_left_out(all, polygons.size, exponents_of(folded), widest)
-
-  // Steps along those polygons link the exponents that have the same remainder by this.
-  var group_count = sum.order
-  for at, polygon in polygons {
-    invariant group_count.value() == group_count_of(polygons[..at], sum.order.value())
-
-    group_count = group_count.floor_div(:small(polygon.sides))
-  }
-
-  proof group_count_is_right(polygons, scope)
-  proof settling.lone_root_is_settled([], scope)
-
-  var keyed = folded.map(term => Keyed { key: term.exponent.floor_mod(group_count), term })
-  spec (items, terms) = (keyed, keyed.map(item => item.term))
-  sort_by_key(edit keyed)
+  keyed = sorted_by_group(terms, polygons, order)
   spec groups = runs_in(keyed)
   var settled = List<SumTerm>()
   settled.reserve(keyed.size)
-  proof all_are_balanced(polygons, sum.order)
-  proof runs_by_rank(groups, items, terms, term => scope.group(term.exponent.value()))
+  proof settling.lone_root_is_settled([], scope)
+  proof polygons_are_in_scope(polygons, scope)
+  proof all_are_balanced(polygons, order)
   for at, run in keyed.chunks_by(item => item.key) {
     invariant are_settled_groups(roots_of(settled), terms, scope)
     invariant every root in roots_of(settled) {
@@ -217,7 +94,7 @@ fn settled_terms(sum: Sum) -> List<SumTerm> {
     }
 
     invariant every heights: Circle {
-      if heights.is_balanced() and heights.order() == sum.order.value() {
+      if heights.is_balanced() and heights.order() == order.value() {
         total(settled, heights) == total_of_pieces(groups[..at], heights)
       }
     }
@@ -237,11 +114,29 @@ fn settled_terms(sum: Sum) -> List<SumTerm> {
     )
   }
 
-  spec by_group = settled
-  settled.sort_with((a, b) => a.exponent.is_less_than(b.exponent))
-  proof order_is_ignored(settled, by_group)
-  proof sorting_makes_tidy(settled, by_group, terms, scope)
   settled
+}
+
+// Returns the terms with each one's group as its key, in order of that.
+fn sorted_by_group(terms: [SumTerm], polygons: [PrimePolygon], order: Whole) -> List<Keyed> {
+  spec scope = scope_of(polygons, order.value())
+  proved require order.value() > 0, are_polygons_of(polygons, scope)
+  claim are_runs_by_rank(runs_in(result), terms, term => scope.group(term.exponent.value()))
+
+  // Steps along the polygons link the exponents that have the same remainder by this.
+  var group_count = order
+  for at, polygon in polygons {
+    invariant group_count.value() == group_count_of(polygons[..at], order.value())
+
+    group_count = group_count.floor_div(:small(polygon.sides))
+  }
+
+  proof group_count_is_right(polygons, scope)
+  var keyed = terms.map(term => Keyed { key: term.exponent.floor_mod(group_count), term })
+  spec items = keyed
+  sort_by_key(edit keyed)
+  proof runs_by_rank(runs_in(keyed), items, terms, term => scope.group(term.exponent.value()))
+  keyed
 }
 
 // A key is worked out before the sort, which is only proved to sort if its comparison can't panic.
@@ -446,7 +341,7 @@ fn commonest_corner(
 
   claim are_below_one_step(result, group)
 
-  if 2 * terms.size < polygon.sides {
+  if polygon.sides > most_sides_for(terms.size) {
     proof settling.sparse_is_settled(roots, scope, roots.map(root => scope.corner(root.steps)))
     proof settling.settled_at(roots, scope, Point { steps: group.point })
     return []
@@ -550,10 +445,6 @@ spec fn have_same_value(a: [SumTerm], b: [SumTerm], order: Whole) -> Bool {
       total(a, heights) == total(b, heights)
     }
   }
-}
-
-spec fn PrimePolygon.fits(self, order: Int) -> Bool {
-  @sides > 1 and @sides * @step.value() == order
 }
 
 spec fn balances_all(heights: Circle, polygons: [PrimePolygon]) -> Bool {

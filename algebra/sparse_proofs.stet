@@ -44,12 +44,19 @@ proof fn large_polygons_are_sparse(points: [Int], scope: Scope) {
   }
 }
 
-// The scope without this many of its largest polygons.
-spec fn narrowed(scope: Scope, count: Int) -> Scope {
-  decreases count
-  claim result.order == scope.order
+// The scope that ends with the last of some polygons.
+spec fn scope_of(polygons: [PrimePolygon], order: Int) -> Scope {
+  require order > 0
 
-  if count <= 0 { scope } else { narrowed(scope.smaller(), count - 1) }
+  Scope { order, limit: if polygons.last() is some(largest) { largest.sides + 1 } else { 0 } }
+}
+
+// Whether a list has each odd polygon up to its last, and the points are sparse on all the others.
+spec fn are_enough_for(polygons: [PrimePolygon], points: [Int], order: Int) -> Bool {
+  require order > 0
+
+  scope = scope_of(polygons, order)
+  are_polygons_of(polygons, scope) and is_sparse_beyond(points, scope)
 }
 
 proof fn sparse_polygons_are_left_out(
@@ -63,8 +70,7 @@ proof fn sparse_polygons_are_left_out(
     every at in kept..polygons.size { polygons[at].is_sparse(points) }
   decreases polygons.size
 
-  spec rest = narrowed(scope, polygons.size - kept)
-  claim are_polygons_of(polygons[..kept], rest) and is_sparse_beyond(points, rest)
+  claim are_enough_for(polygons[..kept], points, scope.order)
 
   if kept < polygons.size {
     sparse_polygons_are_left_out(polygons[..polygons.size - 1], kept, points, scope.smaller())
