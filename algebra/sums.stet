@@ -59,12 +59,26 @@ pub fn Sum.add(take self, take other: Sum) -> Sum {
   Sum { order, terms }
 }
 
-// Adds up many sums in one circle. Like terms are gathered as they come, since a short term can be
-// very long once it's written for that circle and over a common denominator.
+// Gathers like terms in one circle as they come, so it needs memory only for the different roots.
 pub data Tally { order: Whole, totals: Map<Whole, Whole> = Map() } where order.is_positive()
 
 pub spec fn Tally.height(self, heights: Circle) -> Int {
-  height_of_totals(@order, @totals, heights)
+  @totals.entry_list().sum(entry => worth(@order, entry.key, entry.value, heights))
+}
+
+inline fn Tally.add_term(edit self, exponent: Whole, coefficient: Whole) {
+  claim @order == old @order
+  claim every heights: Circle {
+    @height(heights) == (old self).height(heights) + worth(@order, exponent, coefficient, heights)
+  }
+
+  edit total = @totals.get_or_insert(exponent, zero)
+  spec before = total
+  total = total.add(coefficient)
+  prove every heights: Circle {
+    worth(@order, exponent, total, heights)
+      == worth(@order, exponent, before, heights) + worth(@order, exponent, coefficient, heights)
+  }
 }
 
 // The tally's order must be a multiple of the sum's.
@@ -83,7 +97,7 @@ pub fn Tally.add(edit self, take sum: Sum) {
       @height(heights) == (old self).height(heights) + height_in(@order, terms[..at], heights)
     }
 
-    gather(edit @totals, term.exponent, term.coefficient)
+    @add_term(term.exponent, term.coefficient)
   }
 }
 
@@ -109,49 +123,34 @@ pub fn Sum.mul(self, other: Sum) -> Sum {
   others = (copy other).terms_at(order)
   own = (copy self).terms_at(order)
 
-  // Like terms are gathered as they come, since there may be far more products than exponents.
-  var totals = Map<Whole, Whole>()
+  // There may be far more products than exponents.
+  var tally = Tally { order }
   for at, a in own {
+    invariant tally.order == order
     invariant every heights: Circle {
       if divides(order.value(), heights.order()) {
-        height_of_totals(order, totals, heights)
-          == height_in(order, own[..at], other.over(1).applied_to(heights))
+        tally.height(heights) == height_in(order, own[..at], other.over(1).applied_to(heights))
       }
     }
 
-    spec before = totals
+    spec before = tally
     for done, b in others {
+      invariant tally.order == order
       invariant every heights: Circle {
         if divides(order.value(), heights.order()) {
-          height_of_totals(order, totals, heights)
-            == height_of_totals(order, before, heights)
-              + height_of_row(order, a, others[..done], heights)
+          tally.height(heights)
+            == before.height(heights) + height_of_row(order, a, others[..done], heights)
         }
       }
 
       proof product_wraps(order, a, b)
-      gather(
-        edit totals,
-        a.exponent.add(b.exponent).floor_mod(order),
-        a.coefficient.mul(b.coefficient),
-      )
+      tally.add_term(a.exponent.add(b.exponent).floor_mod(order), a.coefficient.mul(b.coefficient))
     }
 
     proof row_is_applied(order, a, others, other)
   }
 
-  terms = totals.map((exponent, coefficient) => SumTerm { exponent, coefficient })
-  Sum { order, terms }
-}
-
-inline fn gather(edit totals: Map<Whole, Whole>, exponent: Whole, coefficient: Whole) {
-  claim every order: Whole, heights: Circle {
-    height_of_totals(order, totals, heights)
-      == height_of_totals(order, old totals, heights) + worth(order, exponent, coefficient, heights)
-  }
-
-  edit total = totals.get_or_insert(exponent, zero)
-  total = total.add(coefficient)
+  tally.to_sum()
 }
 
 // Raises each root to a power. If that shares no factor with the order, this is a symmetry of the

@@ -148,10 +148,6 @@ proof fn mirroring_reflects(mirrored: [SumTerm], terms: [SumTerm], order: Whole)
   }
 }
 
-spec fn height_of_totals(order: Whole, totals: Map<Whole, Whole>, heights: Circle) -> Int {
-  totals.entry_list().sum(entry => worth(order, entry.key, entry.value, heights))
-}
-
 // The height of one term's products with some others.
 spec fn height_of_row(order: Whole, a: SumTerm, others: [SumTerm], heights: Circle) -> Int {
   others.sum(b => worth_of_product(order, a, b, heights))
