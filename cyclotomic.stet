@@ -121,11 +121,14 @@ pub fn Cyclotomic.is_rational(self) -> Bool {
 pub fn Cyclotomic.add(self, other: Cyclotomic) -> Cyclotomic {
   claim result.is_form_of(@value().plus(other.value()))
 
+  // This joins the two lists of terms, and leaves like terms for the reduction to merge. For just
+  // two numbers, that's quicker than the tally that `sum` needs.
   denominator = @form.denominator.lcm(other.form.denominator)
   (first, second) = (@numerator_over(denominator), other.numerator_over(denominator))
-  spec numerators = (first, second)
+  spec numerators = [first, second]
   total = first.add(second)
-  proof numerators_of_two_add(self, other, numerators.0, numerators.1, total, denominator)
+  proof numerators_add([self, other], numerators, total, denominator)
+  proof exact.sum_of_two(@value(), other.value())
   quotient(total, denominator)
 }
 
@@ -136,7 +139,9 @@ pub fn sum(numbers: [Cyclotomic]) -> Cyclotomic {
     if every number in numbers { number.fits(division) } { result.fits(division) }
   }
 
-  (denominator, order) = common_denominator_and_order(numbers)
+  // Like terms are gathered as they come, since a short term can be very long once it's written in
+  // the common order and over the common denominator.
+  Common { denominator, order } = Common.of(numbers)
   spec circle = order.value()
   var tally = Tally { order }
   spec var numerators: [Sum] = []
@@ -158,12 +163,18 @@ pub fn sum(numbers: [Cyclotomic]) -> Cyclotomic {
   quotient(total, denominator)
 }
 
-fn common_denominator_and_order(numbers: [Cyclotomic]) -> (Whole, Whole) {
-  claim result.0.value() > 0 and result.1.value() > 0
-  claim every number in numbers { number.goes_into(result.0.value(), result.1.value()) }
+// The least denominator and order that some numbers can all be written with.
+type Common { denominator: Whole, order: Whole }
+
+fn Common.of(numbers: [Cyclotomic]) -> Common {
+  claim result.denominator.value() > 0 and result.order.value() > 0
+  claim every number in numbers {
+    number.goes_into(result.denominator.value(), result.order.value())
+  }
+
   claim every division: Division {
     if every number in numbers { number.fits(division) } {
-      divides(result.1.value(), division.order)
+      divides(result.order.value(), division.order)
     }
   }
 
@@ -175,18 +186,22 @@ fn common_denominator_and_order(numbers: [Cyclotomic]) -> (Whole, Whole) {
     }
 
     // Each new multiple is a multiple of the last.
-    spec before = (denominator.value(), order.value())
+    spec (last_denominator, last_order) = (denominator.value(), order.value())
     denominator = denominator.lcm(number.form.denominator)
     order = order.lcm(number.form.numerator.order)
     prove every earlier in numbers[..at] {
       earlier.goes_into(denominator.value(), order.value())
     } by {
-      divisibility.divides_in_turn(earlier.value().denominator, before.0, denominator.value())
-      divisibility.divides_in_turn(earlier.value().order, before.1, order.value())
+      divisibility.divides_in_turn(
+        earlier.value().denominator,
+        last_denominator,
+        denominator.value(),
+      )
+      divisibility.divides_in_turn(earlier.value().order, last_order, order.value())
     }
   }
 
-  (denominator, order)
+  Common { denominator, order }
 }
 
 spec fn Cyclotomic.goes_into(self, denominator: Int, order: Int) -> Bool {

@@ -53,48 +53,6 @@ spec fn is_numerator_of(numerator: Sum, denominator: Whole, number: Cyclotomic) 
   }
 }
 
-proof fn numerators_of_two_add(
-  a: Cyclotomic,
-  b: Cyclotomic,
-  first: Sum,
-  second: Sum,
-  total: Sum,
-  denominator: Whole,
-) {
-  require denominator.value() > 0,
-    is_numerator_of(first, denominator, a),
-    is_numerator_of(second, denominator, b)
-  require divides(first.order.value(), total.order.value()),
-    divides(second.order.value(), total.order.value())
-  require every heights: Circle {
-    if total.fits(heights) {
-      total.height(heights) == first.height(heights) + second.height(heights)
-    }
-  }
-
-  claim total.over(denominator.value()).equals(a.value().plus(b.value()))
-
-  (left, right) = (total.over(denominator.value()), a.value().plus(b.value()))
-  divisibility.lcm_divides(a.value().order, b.value().order, left.order)
-  prove every heights: Circle {
-    if total.fits(heights) { left.is_level_with(right, heights) }
-  } by {
-    exact.height_of_plus(a.value(), b.value(), heights, 0)
-    over_common_denominator(
-      first.height(heights),
-      second.height(heights),
-      denominator.value(),
-      a.value().height(heights, 0),
-      a.value().denominator,
-      b.value().height(heights, 0),
-      b.value().denominator,
-    )
-  }
-
-  divisibility.is_multiple(left.order, left.order, 1)
-  exact.equal_by_heights(left, right, left.order)
-}
-
 proof fn over_common_denominator(x: Int, y: Int, common: Int, a: Int, p: Int, b: Int, q: Int) {
   require x * p == a * common, y * q == b * common
   claim (x + y) * (p * q) == (a * q + b * p) * common

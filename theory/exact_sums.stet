@@ -162,6 +162,16 @@ pub proof fn zero_adds_nothing(a: Exact) {
   equal_when_level(a.minus(a), zero)
 }
 
+pub proof fn sum_of_two(a: Exact, b: Exact) {
+  claim Exact.sum([a, b]).equals(a.plus(b))
+
+  prove Exact.sum([a]) == Exact.fraction(0, 1).plus(a)
+
+  zero_adds_nothing(a)
+  equals_itself(b)
+  plus_respects(Exact.sum([a]), a, b, b)
+}
+
 pub proof fn no_difference_means_equal(a: Exact, b: Exact) {
   claim a.minus(b).is_zero() == a.equals(b)
 
