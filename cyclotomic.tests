@@ -1,15 +1,8 @@
 import math { tau }
 import random
 import /tests/model { Model }
-
-fn int_of(n: Whole) -> Int {
-  n.to_big().to_int() else panic("the model only has small numbers")
-}
-
-fn Cyclotomic.model(self) -> Model {
-  terms = @form.numerator.terms.map(term => (int_of(term.exponent), int_of(term.coefficient)))
-  Model.new(int_of(@form.numerator.order), terms, int_of(@form.denominator))
-}
+import /tests/places { golden, too_fine }
+import /tests/to_model { model_of }
 
 fn number_of(model: Model) -> Cyclotomic {
   var number = zero
@@ -37,11 +30,9 @@ fn random_numbers(seed: u64, count: Size) -> List<Cyclotomic> {
   random_models(seed, count).map(number_of)
 }
 
-fn golden_ratio() -> Cyclotomic { cos(1, 10).mul(integer(2)) }
-
 // Expects the right value, in the coarsest division and in lowest terms.
 fn expect_value(number: Cyclotomic, expected: Model) {
-  model = number.model()
+  model = model_of(number.form.numerator, number.form.denominator)
   expect model.equals(expected)
   expect model.has_least_order()
   var factor = model.denominator
@@ -222,7 +213,7 @@ test "a zero in disguise can't be divided by" {
 }
 
 test "quotients have their textbook values" {
-  expect golden_ratio().inverse() == golden_ratio().sub(one)
+  expect golden.inverse() == golden.sub(one)
   expect sin(1, 8).div(cos(1, 8)) == one
   expect fraction(-2, 3).inverse() == fraction(-3, 2)
 
@@ -248,7 +239,7 @@ test "a power is repeated multiplication" (seed: u64) {
 
 test "coefficients can outgrow an Int" {
   // The 200th Lucas number.
-  lucas = golden_ratio().pow(200).add(golden_ratio().pow(-200)).to_fraction()
+  lucas = golden.pow(200).add(golden.pow(-200)).to_fraction()
   expect lucas.map(value => "{value}") == "627376215338105766356982006981782561278127"
 }
 
@@ -264,19 +255,19 @@ test "a root converts to the nearest floats" {
 }
 
 test "a float is right when terms cancel, and at the ends of its range" {
-  expect golden_ratio().pow(-1000).to_float() == 1.0288682133997336e-209
+  expect golden.pow(-1000).to_float() == 1.0288682133997336e-209
   expect one.sub(cos(1, Int.max_value())).to_float() == 2.3203328436662653e-37
-  expect golden_ratio().pow(-1540).to_float() == 1.43e-322
-  expect golden_ratio().pow(-2000).to_float().bits() == 0
-  expect golden_ratio().pow(1474).to_float() == 1.1163020658834682e308
-  expect golden_ratio().pow(1475).to_float() fails TooLargeForFloat {}
-  expect golden_ratio().pow(1475).mul(i).to_point() fails TooLargeForFloat {}
+  expect golden.pow(-1540).to_float() == 1.43e-322
+  expect golden.pow(-2000).to_float().bits() == 0
+  expect golden.pow(1474).to_float() == 1.1163020658834682e308
+  expect golden.pow(1475).to_float() fails TooLargeForFloat {}
+  expect golden.pow(1475).mul(i).to_point() fails TooLargeForFloat {}
   expect integer(-2).pow(1025).to_point() fails TooLargeForFloat {}
 }
 
 test "a number next to halfway between two floats rounds to its own side" {
   halfway = one.add(fraction(1, 1 << 53))
-  speck = golden_ratio().pow(-500)
+  speck = golden.pow(-500)
   expect halfway.to_float() == 1.0
   expect halfway.sub(speck).to_float() == 1.0
   expect halfway.add(speck).to_float() == 1.0 + F64.epsilon()
@@ -318,7 +309,7 @@ test "rounding changes just at the halfway points, and a tie goes to the even fl
 }
 
 test "a number that's too small for a float keeps its sign" {
-  for speck in [golden_ratio().pow(-2000), power_of_two(-2000)] {
+  for speck in [golden.pow(-2000), power_of_two(-2000)] {
     expect speck.to_float().bits() == 0 and speck.neg().to_float().bits() == 1 << 63
   }
 
@@ -350,7 +341,7 @@ test "points and signs agree with a sum of floats" (seed: u64) {
 }
 
 test "numbers are compared exactly, even when their floats are the same" {
-  speck = golden_ratio().pow(-2000)
+  speck = golden.pow(-2000)
   expect cos(1, 7).add(speck).compare(cos(1, 7)) == 1
   expect cos(1, 7).compare(cos(1, 7).add(speck)) == -1
   expect cos(1, 7).compare(sin(3, 28)) == 0 and cos(1, 7).compare(sin(4, 28)) == -1
@@ -562,10 +553,6 @@ test "a quotient that only looks rational is still exact" {
     dividend = sum([one, integer(2).rotate(1, 7), last])
     expect dividend.div(divisor).mul(divisor) == dividend
   }
-}
-
-fn too_fine(spacing: Int, limit: Int) -> TooFineToDivide {
-  TooFineToDivide { spacing: big.Integer.from_int(spacing), limit }
 }
 
 test "a division that's too fine fails, and the program goes on" {

@@ -1,21 +1,13 @@
 import big
 import random
 import /tests/model { Model, primes_of }
+import /tests/to_model { int_of, model_of }
 
 fn sum_of(order: Int, terms: [(Int, Int)]) -> Sum {
   Sum {
     order: :small(order),
     terms: terms.map(((k, c)) => SumTerm { exponent: :small(k), coefficient: :small(c) }),
   }
-}
-
-fn int_of(n: Whole) -> Int {
-  n.to_big().to_int() else panic("these tests use small numbers")
-}
-
-fn model_of(sum: Sum) -> Model {
-  terms = sum.terms.map(term => (int_of(term.exponent), int_of(term.coefficient)))
-  Model.new(int_of(sum.order), terms)
 }
 
 // Checks all that `reduced` promises of one sum, and returns the stored form.

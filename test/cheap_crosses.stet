@@ -1,6 +1,7 @@
 // Cuts up a finely tilted cross twice in the built package, with limits on time and memory.
 import cyclotomic { PenSegment, Segment, cut_up, cut_up_with_pens }
-import ./limits { at, check }
+import /tests/places { at }
+import ./limits { check }
 
 fn main() {
   tilted = Segment(at(0, -1), at(0, -1).add(at(0, 2).rotate(1, 1_296_000)))

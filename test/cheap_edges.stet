@@ -1,7 +1,8 @@
 // Cuts up edges whose ends are all long with the built package, with limits on time and memory.
 import cyclotomic { Segment, cut_up, root, sum }
 import random
-import ./limits { at, check }
+import /tests/places { at }
+import ./limits { check }
 
 // Returns the edges of a few random strokes, with the plane stretched so that every vertex, and
 // every step between two of them, has thousands of terms.

@@ -1,6 +1,7 @@
 // Uses a crossing of 120,960 terms in the built package, with limits on time and memory.
 import cyclotomic { Line, Polygon, Segment, cut_up }
-import ./limits { at, check }
+import /tests/places { at }
+import ./limits { check }
 
 fn main() {
   flat = Segment(at(-2, 0), at(2, 0))

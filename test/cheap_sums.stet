@@ -1,6 +1,7 @@
 // Adds up many fractions in the built package, with limits on time and memory.
 import cyclotomic { Polygon, fraction, sum }
-import ./limits { at, check }
+import /tests/places { at }
+import ./limits { check }
 
 fn main() {
   check("the area of 30,000 rational corners", 50, () => {

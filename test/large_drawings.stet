@@ -4,6 +4,7 @@ import cyclotomic {
   zero,
 }
 import random
+import /tests/places { fine, golden, huge, speck }
 
 data Wrong { job: Text }
 
@@ -48,14 +49,13 @@ fn crossed_cells(
 fn lattice(j: Int, k: Int) -> Cyclotomic { integer(j).add(integer(k).rotate(1, 5)) }
 
 fn main() {
-  (golden, huge) = (cos(1, 10).mul(integer(2)), integer(10).pow(400))
   for (job, scale, origin) in [
     ("21,600 segments of rhombuses", one, zero),
-    ("those, turned by a very fine angle", root(1, 1_000_000_007), zero),
+    ("those, turned by a very fine angle", fine, zero),
     ("those, too large for floats", huge, zero),
     ("those, too small for floats", huge.inverse(), zero),
     ("those, far away", one, huge.rotate(1, 8)),
-    ("those, too close for floats", golden.pow(-200), one.add(i)),
+    ("those, too close for floats", speck, one.add(i)),
   ] {
     drawn = crossed_cells(60, 60, (j, k) => lattice(j, k).mul(scale).add(origin))
     check(job, drawn, 7321, (7320, 14_400))

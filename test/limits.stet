@@ -1,5 +1,4 @@
 // What the scripts that limit time and memory share.
-import cyclotomic { Cyclotomic, i, integer }
 import tasks
 
 pub data Wrong { job: Text }
@@ -10,5 +9,3 @@ pub fn check<E: Copy>(job: Str, megabytes: Size, is_right: concurrent fn() -> Bo
   limits = tasks.Limits { cpu: :total(100s), memory: megabytes << 20 }
   if not tasks.isolated(limits: limits, is_right) { fail Wrong { job } }
 }
-
-pub fn at(x: Int, y: Int) -> Cyclotomic { integer(x).add(integer(y).mul(i)) }

@@ -1,11 +1,12 @@
-import big
 import cyclotomic {
   Cyclotomic, Drawing, PenDrawing, PenSegment, Segment, TooFineToDivide, cut_up, cut_up_with_pens,
   fraction, i, integer, one, root, sum, zero,
 }
 import random
 import ./grid { Stroke, placed }
-import ./places { at, fine, golden, huge, in_order, layouts, speck, upright_layouts }
+import ./places {
+  at, fine, fine_refusal, golden, huge, in_order, layouts, speck, too_fine, upright_layouts,
+}
 
 fn segments_of(ends: [(Int, Int, Int, Int)]) -> List<Segment> {
   ends.map(((a, b, c, d)) => Segment(at(a, b), at(c, d)))
@@ -169,9 +170,9 @@ test "a drawing covers just what was drawn, and its edges meet only at their end
 }
 
 test "a drawing fails if two segments would, even if a third gives their crossing" {
-  refusal = TooFineToDivide { spacing: big.Integer.from_int(4_000_000_028), limit: 50_000 }
   axis = Segment(at(-2, 0), at(2, 0))
-  expect cut_up([axis, Segment(at(0, -1), fine.add(i))]) fails TooFineToDivide(e) and e == refusal
+  expect cut_up([axis, Segment(at(0, -1), fine.add(i))]) fails TooFineToDivide(e)
+    and e == fine_refusal
 
   // The axis crosses the middle of the short one, but an irrational part of the way along the long.
   (crossing, step) = (fine.real_part(), fine.add(at(0, 2)))
@@ -202,8 +203,7 @@ test "a new stroke can be too fine to cross an edge, though it crosses the whole
   expect before.vertices.size == 8 and before.edges.size == 7
   expect after.vertices.size == 11 and after.edges.size == 10
 
-  refusal = TooFineToDivide { spacing: big.Integer.from_int(64_620), limit: 50_000 }
-  expect cut_up(before.edges + [middle]) fails TooFineToDivide(e) and e == refusal
+  expect cut_up(before.edges + [middle]) fails TooFineToDivide(e) and e == too_fine(64_620, 50_000)
 }
 
 fn refusal_of(segments: [Segment]) -> TooFineToDivide? {
@@ -284,11 +284,10 @@ test "the diagonals of a 12-gon keep a pen for each length" {
 }
 
 test "a crossing that's too fine fails with pens too" {
-  refusal = TooFineToDivide { spacing: big.Integer.from_int(4_000_000_028), limit: 50_000 }
   expect cut_up_with_pens([
     PenSegment { segment: Segment(at(-2, 0), at(2, 0)), pen: 1 },
     PenSegment { segment: Segment(at(0, -1), fine.add(i)), pen: 2 },
-  ]) fails TooFineToDivide(e) and e == refusal
+  ]) fails TooFineToDivide(e) and e == fine_refusal
 }
 
 test "where segments overlap, an edge gets the lowest pen of those that cover all of it" {

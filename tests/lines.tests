@@ -1,6 +1,5 @@
-import big
 import cyclotomic { Cyclotomic, Line, NoLine, Side, TooFineToDivide, fraction, i, one, root, zero }
-import ./places { Small, at, close_points, fine, huge, layouts, long_speck }
+import ./places { Small, at, close_points, fine, fine_refusal, huge, layouts, long_speck, too_fine }
 
 test "lines are the same, are parallel or cross" {
   line = Line(at(0, 0), at(4, 0))
@@ -76,11 +75,10 @@ test "a fine crossing is given if it's a rational multiple of the way along eith
 }
 
 test "any other fine crossing fails as dividing by the cross product does" {
-  refusal = TooFineToDivide { spacing: big.Integer.from_int(4_000_000_028), limit: 50_000 }
   for axis in both_ways(at(-2, 0), at(2, 0)) {
     for line in both_ways(at(0, -1), fine.add(i)) {
-      expect axis.meet(line) fails TooFineToDivide(e) and e == refusal
-      expect line.meet(axis) fails TooFineToDivide(e) and e == refusal
+      expect axis.meet(line) fails TooFineToDivide(e) and e == fine_refusal
+      expect line.meet(axis) fails TooFineToDivide(e) and e == fine_refusal
       expect not axis.is_same_as(line) and not axis.is_parallel_to(line)
     }
   }
@@ -93,8 +91,8 @@ test "a cross product that's a lone sine has the higher limit" {
   expect point.is_real()
     and point.mul(root(1, 60_000).imaginary_part()) == root(1, 60_000).real_part().neg()
 
-  refusal = TooFineToDivide { spacing: big.Integer.from_int(1_000_000_007), limit: 2_000_000 }
-  expect axis.meet(Line(i, i.add(fine))) fails TooFineToDivide(e) and e == refusal
+  expect axis.meet(Line(i, i.add(fine))) fails TooFineToDivide(e)
+    and e == too_fine(1_000_000_007, 2_000_000)
 }
 
 test "lines through one long point agree with those through a short point in its place" (

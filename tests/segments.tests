@@ -1,7 +1,8 @@
-import big
 import cyclotomic { Segment, Shared, TooFineToDivide, fraction, i, one, root, sum, zero }
 import ./grid { Stroke, placed }
-import ./places { Layout, at, close_points, fine, golden, huge, layouts, long_speck }
+import ./places {
+  Layout, at, close_points, fine, fine_refusal, golden, huge, layouts, long_speck, too_fine,
+}
 
 // Expects the same from either segment, and that `touches` agrees.
 fn expect_shared(a: Segment, b: Segment, shared: Shared) {
@@ -114,15 +115,13 @@ test "a crossing can be too fine to give, but only for segments that touch" {
   expect_shared(axis, Segment(at(0, 1), fine.add(at(0, 2))), :nothing)
 
   slanted = Segment(at(0, -1), fine.add(i))
-  refusal = TooFineToDivide { spacing: big.Integer.from_int(4_000_000_028), limit: 50_000 }
   expect axis.touches(slanted) and slanted.touches(axis)
-  expect axis.shared_with(slanted) fails TooFineToDivide(e) and e == refusal
-  expect slanted.shared_with(axis) fails TooFineToDivide(e) and e == refusal
+  expect axis.shared_with(slanted) fails TooFineToDivide(e) and e == fine_refusal
+  expect slanted.shared_with(axis) fails TooFineToDivide(e) and e == fine_refusal
 }
 
 test "chords of two modest divisions can be too fine to cross" {
   (a, b) = (Segment(root(1, 359), root(180, 359)), Segment(root(89, 360), root(271, 360)))
-  refusal = TooFineToDivide { spacing: big.Integer.from_int(64_620), limit: 50_000 }
   expect a.touches(b)
-  expect a.shared_with(b) fails TooFineToDivide(e) and e == refusal
+  expect a.shared_with(b) fails TooFineToDivide(e) and e == too_fine(64_620, 50_000)
 }

@@ -1,5 +1,9 @@
-// Points for the tests of geometry.
-import cyclotomic { Cyclotomic, Denominator, cos, fraction, i, integer, one, root, sum, zero }
+// Points that the tests share. This isn't a .tests file, so that the scripts in test/ can use it
+// too.
+import big
+import cyclotomic {
+  Cyclotomic, Denominator, TooFineToDivide, cos, fraction, i, integer, one, root, sum, zero,
+}
 
 // The point (x, y), divided by `over`.
 pub fn at(x: Int, y: Int, over: Denominator = 1) -> Cyclotomic {
@@ -20,6 +24,13 @@ pub const huge: Cyclotomic = integer(10).pow(400)
 
 // A turn whose sine is too fine to divide by.
 pub const fine: Cyclotomic = root(1, 1_000_000_007)
+
+pub fn too_fine(spacing: Int, limit: Int) -> TooFineToDivide {
+  TooFineToDivide { spacing: big.Integer.from_int(spacing), limit }
+}
+
+// What the x axis and the way from (0, -1) to `fine.add(i)` give in place of their crossing.
+pub const fine_refusal: TooFineToDivide = too_fine(4_000_000_028, 50_000)
 
 pub fn in_order(points: [Cyclotomic]) -> List<Cyclotomic> {
   var sorted = copy points
