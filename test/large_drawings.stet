@@ -1,29 +1,28 @@
 // Cuts up large drawings with the built package, and prints how long each takes.
 import cyclotomic {
-  Cyclotomic, PenSegment, Segment, cos, cut_up, cut_up_with_pens, fraction, i, integer, one, root,
+  Cyclotomic, Drawing, PenSegment, Segment, cut_up, cut_up_with_pens, fraction, i, integer, one,
   zero,
 }
 import random
 import /tests/places { fine, golden, huge, speck }
-
-data Wrong { job: Text }
+import ./jobs { check }
 
 // `edges` says how many edges have pen 0, and how many have pen 1.
-fn check(job: Str, drawn: [PenSegment], vertices: Int, edges: (Int, Int)) {
+fn check_drawing(job: Str, drawn: [PenSegment], vertices: Int, edges: (Int, Int)) {
   segments = drawn.map(item => item.segment)
-  start = Clock.monotonic()
-  drawing = cut_up(segments)
-  middle = Clock.monotonic()
-  with_pens = cut_up_with_pens(drawn)
-  Console.print("{job}: {middle - start}, and with pens {Clock.monotonic() - middle}")
+  var plain = Drawing { vertices: [], edges: [] }
+  check(job, () => {
+    plain = cut_up(segments)
+    plain.vertices.size == vertices and plain.edges.size == edges.0 + edges.1
+  })
 
-  pens = with_pens.edges.map(edge => edge.pen)
-  is_right = drawing.vertices.size == vertices
-    and drawing.edges.size == edges.0 + edges.1
-    and with_pens.vertices == drawing.vertices
-    and with_pens.edges.map(edge => edge.segment) == drawing.edges
-    and (pens.count(pen => pen == 0), pens.count(pen => pen == 1)) == edges
-  if not is_right { fail Wrong { job } }
+  check("{job}, with pens", () => {
+    drawing = cut_up_with_pens(drawn)
+    pens = drawing.edges.map(edge => edge.pen)
+    drawing.vertices == plain.vertices
+      and drawing.edges.map(edge => edge.segment) == plain.edges
+      and (pens.count(pen => pen == 0), pens.count(pen => pen == 1)) == edges
+  })
 }
 
 // Draws each cell of a grid, given where its corners are. Sides have pen 0, and diagonals pen 1.
@@ -58,7 +57,7 @@ fn main() {
     ("those, too close for floats", speck, one.add(i)),
   ] {
     drawn = crossed_cells(60, 60, (j, k) => lattice(j, k).mul(scale).add(origin))
-    check(job, drawn, 7321, (7320, 14_400))
+    check_drawing(job, drawn, 7321, (7320, 14_400))
   }
 
   var rng = random.new(1)
@@ -66,8 +65,8 @@ fn main() {
     lattice(j, k).add(fraction(rng.below(100), 1000).rotate(rng.below(5), 5))
   })
 
-  check("those, with every corner out of place", shaken, 7321, (7320, 14_400))
+  check_drawing("those, with every corner out of place", shaken, 7321, (7320, 14_400))
 
   column = crossed_cells(1, 4000, (j, k) => integer(j).add(golden.mul(integer(k)).mul(i)))
-  check("24,000 segments in one column", column, 12_002, (12_001, 16_000))
+  check_drawing("24,000 segments in one column", column, 12_002, (12_001, 16_000))
 }

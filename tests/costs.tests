@@ -1,5 +1,6 @@
 // Draws jobs whose arguments and answers are modest, and stops any that needs far more than those.
-// Each takes up to a second, so they have only a few seeds.
+// Each takes up to a second, so they have only a few seeds. A slower job belongs in a `cost_of_`
+// script in test/.
 import big
 import cyclotomic { Cyclotomic, Fraction, Term, fraction, from_terms, one, root, sum, zero }
 import random

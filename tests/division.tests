@@ -149,7 +149,7 @@ test "a division that's too fine fails, and the program goes on" {
   expect y.add(one).div(y) fails TooFineToDivide(e) and e == too_fine(1_009_091, 50_000)
 }
 
-// test/large.stet has the divisors that are just at their limits.
+// test/large_numbers.stet has the divisors that are just at their limits.
 test "the limit depends on whether two coefficients are the same size" {
   for (first, n, limit) in [
     (2, 50_001, 50_000),

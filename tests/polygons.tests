@@ -1,6 +1,6 @@
 import cyclotomic { Cyclotomic, Polygon, fraction, integer, one, root, sin, zero }
 import ./grid { unit }
-import ./places { Layout, Small, at, close_points, golden, huge, layouts }
+import ./places { Small, at, close_points, golden, huge, layouts }
 
 test "a pentagram's middle counts twice, and is inside" {
   star = Polygon { corners: [0, 2, 4, 1, 3].map(k => root(k, 5)) }

@@ -1,17 +1,7 @@
 // Runs large numbers through the built package, and prints how long each job takes.
 import cyclotomic { Cyclotomic, Denominator, cos, integer, one, root, sin, sum, zero }
 import /demo/penrose
-
-data Wrong { job: Text }
-
-fn check(
-  job: Str,
-  is_right: fn() -> Bool fails cyclotomic.DivisionByZero | cyclotomic.TooFineToDivide,
-) {
-  start = Clock.monotonic()
-  if not is_right() { fail Wrong { job } }
-  Console.print("{job}: {Clock.monotonic() - start}")
-}
+import ./jobs { check }
 
 fn corners(sides: Denominator) -> List<Cyclotomic> { List.filled_by(sides, k => root(k, sides)) }
 

@@ -2,7 +2,7 @@
 import cyclotomic { Segment, cut_up, root, sum }
 import random
 import /tests/places { at }
-import ./limits { check }
+import ./jobs { check_within }
 
 // Returns the edges of a few random strokes, with the plane stretched so that every vertex, and
 // every step between two of them, has thousands of terms.
@@ -27,7 +27,7 @@ fn long_edges(seed: Int) -> List<Segment> {
 
 fn main() {
   for seed in 0..2 {
-    check("the edges of a random drawing with long vertices, with seed {seed}", 500, () => {
+    check_within("the edges of a random drawing with long vertices, with seed {seed}", 500, () => {
       edges = long_edges(seed)
       Set.of(cut_up(edges).edges) == Set.of(edges) and edges[1..].all(edge => {
         edge.touches(edges[0])

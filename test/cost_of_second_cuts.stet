@@ -1,12 +1,10 @@
 // Cuts up a finely tilted cross twice in the built package, with limits on time and memory.
-import cyclotomic { PenSegment, Segment, cut_up, cut_up_with_pens }
-import /tests/places { at }
-import ./limits { check }
+import cyclotomic { PenSegment, cut_up, cut_up_with_pens }
+import ./jobs { check_within }
+import ./tilted_cross { flat, tilted }
 
 fn main() {
-  tilted = Segment(at(0, -1), at(0, -1).add(at(0, 2).rotate(1, 1_296_000)))
-  flat = Segment(at(-2, 0), at(2, 0))
-  check("a tilted cross, cut up twice", 500, () => {
+  check_within("a tilted cross, cut up twice", 500, () => {
     drawing = cut_up([flat, tilted])
     [_, _, crossing, _, _] = drawing.vertices else return false
     drawing.edges.size == 4
@@ -18,7 +16,7 @@ fn main() {
       }))
   })
 
-  check("that cross with pens, cut up twice", 500, () => {
+  check_within("that cross with pens, cut up twice", 500, () => {
     drawing = cut_up_with_pens([
       PenSegment { segment: flat, pen: 1 },
       PenSegment { segment: tilted, pen: 2 },
