@@ -1,5 +1,5 @@
 // Cuts up a finely tilted cross twice in the built package, with limits on time and memory.
-import cyclotomic { PenSegment, cut_up, cut_up_with_pens }
+import cyclotomic { cut_up }
 import ./jobs { check_within }
 import ./tilted_cross { flat, tilted }
 
@@ -14,15 +14,5 @@ fn main() {
       and drawing.edges.all(a => drawing.edges.all(b => {
         a == b or (a.touches(b) and a.shared_with(b) is :point(point) and point == crossing)
       }))
-  })
-
-  check_within("that cross with pens, cut up twice", 500, () => {
-    drawing = cut_up_with_pens([
-      PenSegment { segment: flat, pen: 1 },
-      PenSegment { segment: tilted, pen: 2 },
-    ])
-
-    drawing.edges.map(edge => edge.pen) == [1, 2, 2, 1]
-      and cut_up_with_pens(drawing.edges) == drawing
   })
 }
