@@ -440,11 +440,6 @@ pub proof fn imaginary_part_respects(a: Exact, b: Exact) {
   real_part_respects(a.times(Exact.root(-1, 4)), b.times(Exact.root(-1, 4)))
 }
 
-pub proof fn applied_ignores_denominator(a: Exact, b: Exact, heights: Circle) {
-  require a.order == b.order, a.roots == b.roots
-  claim a.applied_to(heights) == b.applied_to(heights)
-}
-
 pub proof fn sum_respects(a: [Exact], b: [Exact]) {
   require a.size == b.size, every i in 0..a.size { a[i].equals(b[i]) }
   claim Exact.sum(a).equals(Exact.sum(b))

@@ -1,8 +1,6 @@
 // The laws of conjugates, and of real and imaginary parts.
 part of exact
 
-pub proof fn mirrored_twice(a: Exact) { claim a.mirrored().mirrored() == a }
-
 pub proof fn mirrored_negative(a: Exact) { claim a.negated().mirrored() == a.mirrored().negated() }
 
 pub proof fn mirrored_sum(a: Exact, b: Exact) {

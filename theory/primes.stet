@@ -11,13 +11,6 @@ pub spec fn is_prime(n: Int) -> Bool {
   n >= 2 and every divisor in 2..n { not divides(divisor, n) }
 }
 
-pub proof fn two_is_prime() { claim is_prime(2) }
-
-pub proof fn only_divisors(prime: Int, divisor: Int) {
-  require is_prime(prime), divides(divisor, prime)
-  claim divisor == 1 or divisor == prime
-}
-
 pub proof fn prime_is_coprime(prime: Int, n: Int) {
   require is_prime(prime), not divides(prime, n)
   claim gcd(prime, n) == 1

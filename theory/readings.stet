@@ -138,11 +138,6 @@ pub spec fn hold_the_same(a: [Root], b: [Root], scope: Scope, point: Int, move: 
   }
 }
 
-pub proof fn same_at(a: [Root], b: [Root], scope: Scope, point: Int, move: Int, other: Point) {
-  require hold_the_same(a, b, scope, point, move), scope.group(other.steps) == scope.group(point)
-  claim held(a, scope.order, other.steps) == held(b, scope.order, other.steps + move)
-}
-
 // A reading depends only on what its point's group holds.
 pub proof fn reading_is_local(a: [Root], b: [Root], scope: Scope, point: Int, move: Int) {
   require hold_the_same(a, b, scope, point, move)
@@ -169,8 +164,6 @@ pub proof fn reading_is_local(a: [Root], b: [Root], scope: Scope, point: Int, mo
   }
 }
 
-pub proof fn reading_of_nothing(scope: Scope, point: Int) { claim reading([], scope, point) == 0 }
-
 // Returns a root that's at a point which holds something.
 pub spec fn root_at(roots: [Root], order: Int, point: Int) -> Root {
   opaque
@@ -184,13 +177,4 @@ pub spec fn root_at(roots: [Root], order: Int, point: Int) -> Root {
   } else {
     root_at(roots[..roots.size - 1], order, point)
   }
-}
-
-pub proof fn held_by_last(roots: [Root], order: Int, point: Int) {
-  require roots.size > 0
-
-  spec last = roots[roots.size - 1]
-  claim held(roots, order, point)
-    == held(roots[..roots.size - 1], order, point)
-      + if divides(order, last.steps - point) { last.coefficient } else { 0 }
 }

@@ -192,8 +192,6 @@ pub spec fn Scope.is_unmoved_by(self, move: Int) -> Bool {
   }
 }
 
-pub proof fn Scope.is_unmoved_by_nothing(self) { claim @is_unmoved_by(0) }
-
 pub proof fn Scope.steps_keep_smaller_corners(self, steps: Int) {
   require not @is_empty()
   claim @smaller().is_unmoved_by(steps * @step())
