@@ -78,7 +78,7 @@ fn settle_groups(terms: [SumTerm], polygons: [PrimePolygon], order: Whole) -> Li
   claim are_settled_groups(roots_of(result), terms, scope)
   claim have_same_value(result, terms, order)
 
-  keyed = sorted_by_group(terms, polygons, order)
+  keyed = sorted_by_group(terms, polygons, order, proof_only(scope))
   spec groups = runs_in(keyed)
   var settled = List<SumTerm>()
   settled.reserve(keyed.size)
@@ -118,9 +118,13 @@ fn settle_groups(terms: [SumTerm], polygons: [PrimePolygon], order: Whole) -> Li
 }
 
 // Returns the terms with each one's group as its key, in order of that.
-fn sorted_by_group(terms: [SumTerm], polygons: [PrimePolygon], order: Whole) -> List<Keyed> {
-  spec scope = scope_of(polygons, order.value())
-  proved require order.value() > 0, are_polygons_of(polygons, scope)
+fn sorted_by_group(
+  terms: [SumTerm],
+  polygons: [PrimePolygon],
+  order: Whole,
+  scope: ProofOnly<Scope>,
+) -> List<Keyed> {
+  proved require scope.order == order.value(), are_polygons_of(polygons, scope)
   claim are_runs_by_rank(runs_in(result), terms, term => scope.group(term.exponent.value()))
 
   // Steps along the polygons link the exponents that have the same remainder by this.
