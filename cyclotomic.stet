@@ -15,7 +15,7 @@ import ./algebra/sums { Sum, Tally }
 import ./algebra/whole { Whole }
 import ./theory/canonical
 import ./theory/circle { Circle }
-import ./theory/divisibility { divides, gcd, lcm, over }
+import ./theory/divisibility { divides, gcd, lcm }
 import ./theory/exact { Division, Exact }
 import ./theory/plane { Course }
 import ./theory/series
@@ -185,10 +185,11 @@ fn Common.of(numbers: [Cyclotomic]) -> Common {
       earlier.goes_into(denominator.value(), order.value())
     }
 
-    // Each new multiple is a multiple of the last.
     spec (last_denominator, last_order) = (denominator.value(), order.value())
     denominator = denominator.lcm(number.form.denominator)
     order = order.lcm(number.form.numerator.order)
+
+    // Each new multiple is a multiple of the last.
     prove every earlier in numbers[..at] {
       earlier.goes_into(denominator.value(), order.value())
     } by {

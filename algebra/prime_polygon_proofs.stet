@@ -57,7 +57,6 @@ proof fn factoring_step(n: Int, order: Int, sides: Int, limit: Int) {
     } by {
       primes.power_is_coprime(n, sides, prime)
       divisibility.divides_gcd(prime, power, prime)
-      divisibility.division_is(1, prime, 0, 1)
       primes.power_of_product(power, rest, prime)
     }
   }

@@ -65,7 +65,6 @@ fn settled_terms(sum: Sum) -> List<SumTerm> {
   var settled = settle_groups(folded, polygons, sum.order)
   spec by_group = settled
   settled.sort_with((a, b) => a.exponent.is_less_than(b.exponent))
-  proof order_is_ignored(settled, by_group)
   proof sorting_makes_tidy(settled, by_group, folded, scope_of(polygons, sum.order.value()))
   settled
 }
@@ -86,7 +85,10 @@ fn settle_groups(terms: [SumTerm], polygons: [PrimePolygon], order: Whole) -> Li
   proof polygons_are_in_scope(polygons, scope)
   proof all_are_balanced(polygons, order)
   for at, run in keyed.chunks_by(item => item.key) {
+    // The groups so far are settled.
     invariant are_settled_groups(roots_of(settled), terms, scope)
+
+    // The groups come in order, so no later one can disturb those.
     invariant every root in roots_of(settled) {
       every later in at..groups.size {
         scope.group(root.steps) < scope.group(groups[later][0].exponent.value())

@@ -39,11 +39,6 @@ proof fn opposites_cancel(start: Whole, diameter: PrimePolygon) {
   }
 }
 
-proof fn order_is_ignored(a: [SumTerm], b: [SumTerm]) {
-  require is_permutation(a, b)
-  claim every heights: Circle { total(a, heights) == total(b, heights) }
-}
-
 spec fn total_of_pieces(pieces: [[SumTerm]], heights: Circle) -> Int {
   pieces.sum(piece => total(piece, heights))
 }

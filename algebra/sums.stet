@@ -3,7 +3,7 @@ part sums_proofs
 
 import ../theory/circle { Circle }
 import ../theory/divisibility { divides, lcm, over }
-import ../theory/exact { Division, Exact, Root }
+import ../theory/exact { Exact, Root }
 import ./whole { Whole, one, zero }
 
 // Stands for `coefficient` times the point that's `exponent / order` of the way around the circle.
@@ -126,7 +126,6 @@ pub fn Sum.mul(self, other: Sum) -> Sum {
   // There may be far more products than exponents.
   var tally = Tally { order }
   for at, a in own {
-    invariant tally.order == order
     invariant every heights: Circle {
       if divides(order.value(), heights.order()) {
         tally.height(heights) == height_in(order, own[..at], other.over(1).applied_to(heights))
@@ -135,7 +134,6 @@ pub fn Sum.mul(self, other: Sum) -> Sum {
 
     spec before = tally
     for done, b in others {
-      invariant tally.order == order
       invariant every heights: Circle {
         if divides(order.value(), heights.order()) {
           tally.height(heights)

@@ -1,6 +1,6 @@
 // Times the package on small numbers, as a tiling has, and on ones with as many terms as their
 // order allows. An argument picks the cases whose names contain it.
-import cyclotomic { Cyclotomic, cos, integer, root, sin }
+import cyclotomic { Cyclotomic, cos, integer, sin }
 import random
 import extra/timing
 

@@ -141,10 +141,10 @@ proof fn inverse_gives_crossing(pair: Pair, inverse: Exact, share: Exact) {
 
   claim pair.is_reached_by(pair.first, share)
 
+  // Both cross products are real, so the share is, and a real share keeps to the first line.
   prove every first: Course, second: Course {
     if pair.is_of(first, second) { pair.is_reached_by(pair.first, share) }
   } by {
-    // Both cross products are real, so the share is, and a real share keeps to the first line.
     gap = second.start.minus(first.start)
     plane.cross_is_real(first.step, second.step)
     plane.cross_is_real(gap, second.step)

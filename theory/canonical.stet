@@ -7,7 +7,6 @@ import ./divisibility { divides, gcd_of, is_multiple, over }
 import ./exact { Division, Exact, Ratio, Root }
 import ./primes
 import ./readings { Point, held, reading }
-import ./scopes { Scope }
 import ./settled { is_scaled, is_settled, whole_circle }
 
 pub spec fn is_canonical(number: Exact) -> Bool {

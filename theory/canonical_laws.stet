@@ -122,8 +122,6 @@ pub proof fn multiple_has_same_roots(multiple: Exact, ratio: Ratio, number: Exac
   scaled = scaled_by(number, ratio)
   exact.equals_both_ways(Exact.fraction(ratio.numerator, ratio.denominator).times(number), multiple)
   if ratio.numerator == 0 {
-    prove every heights: Circle { scaled.is_level_with(Exact.fraction(0, 1), heights) }
-
     exact.equal_by_heights(scaled, Exact.fraction(0, 1), divisibility.lcm(1, number.order))
     zero_has_no_roots(multiple)
     return

@@ -1,8 +1,8 @@
 // The code compares corners by listing their roots. These lemmas show that the lists agree just
 // when the corners are alike, and that taking the commonest list off every corner settles a group.
-import ./canonical { are_apart, is_in_range }
+import ./canonical { are_apart }
 import ./corners
-import ./divisibility { divides, is_multiple, over, remainder }
+import ./divisibility { divides, over, remainder }
 import ./exact { Root }
 import ./readings { Point, held, reading }
 import ./scopes { Scope }
@@ -96,7 +96,6 @@ proof fn same_point_on_corner(scope: Scope, corner: Int, a: Int, b: Int) {
 
   (step, there) = (scope.step(), scope.at_corner(b, corner))
   scope.reaches_corner(b, corner)
-  divisibility.divides_sum(step, a - there - (remainder(a, step) - b), remainder(a, step) - b)
 
   if divides(step, a - there) {
     steps = over(a - there, step)
@@ -168,7 +167,6 @@ pub proof fn lists_show_likeness(roots: [Root], group: Group, i: Int, j: Int) {
       if scope.group(point) != scope.group(group.point) {
         scope.reaches_corner(point, i)
         settled.nothing_in_other_groups(roots, scope, scope.at_corner(point, i))
-        settled.nothing_in_other_groups(roots, scope, scope.at_corner(point, j))
       }
     }
 

@@ -47,11 +47,6 @@ pub proof fn divides_sum(divisor: Int, a: Int, b: Int) {
   division_is(a + b, divisor, over(a, divisor) + over(b, divisor), remainder(b, divisor))
 }
 
-pub proof fn divides_multiple(divisor: Int, n: Int, factor: Int) {
-  require divides(divisor, n)
-  claim divides(divisor, n * factor)
-}
-
 pub proof fn divides_in_turn(a: Int, b: Int, c: Int) {
   require divides(a, b), divides(b, c)
   claim divides(a, c) and over(c, a) == over(c, b) * over(b, a)
@@ -93,20 +88,16 @@ pub proof fn divides_gcd(divisor: Int, a: Int, b: Int) {
   claim divides(divisor, gcd(a, b)) == (divides(divisor, a) and divides(divisor, b))
 
   if divisor <= 0 { return }
-  sign_is_ignored(divisor, b)
   if b == 0 { return }
   divides_gcd(divisor, b.abs(), remainder(a, b.abs()))
   if divides(divisor, b) { divides_sum(divisor, b.abs() * over(a, b.abs()), a) }
-}
-
-pub proof fn sign_is_ignored(divisor: Int, n: Int) {
-  claim divides(divisor, -n) == divides(divisor, n)
 }
 
 pub proof fn gcd_divides(a: Int, b: Int) {
   require a != 0 or b != 0
   claim divides(gcd(a, b), a) and divides(gcd(a, b), b)
 
+  // The gcd divides itself, and whatever divides it divides both.
   divides_gcd(gcd(a, b), a, b)
 }
 

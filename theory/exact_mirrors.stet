@@ -169,7 +169,6 @@ proof fn quarter_turns() {
   } by {
     quarter = over(heights.order(), 4)
     opposites_cancel(heights, -quarter, 2 * quarter)
-    height_of_negated(back, heights, 0)
   }
 
   equal_when_level(ahead, back.negated())

@@ -24,8 +24,6 @@ pub proof fn fractions_are_inverses(a: Int, b: Int, c: Int, d: Int) {
   claim Exact.fraction(a, b).times(Exact.fraction(c, d)).is_one()
 
   (left, right) = (Exact.fraction(a, b), Exact.fraction(c, d))
-  divisibility.is_multiple(1, 1, 1)
-  divisibility.lcm_divides(1, 1, 1)
   prove every heights: Circle {
     if divides(1, heights.order()) {
       left.times(right).is_level_with(Exact.fraction(1, 1), heights)
@@ -34,8 +32,6 @@ pub proof fn fractions_are_inverses(a: Int, b: Int, c: Int, d: Int) {
     height_of_times(left, right, heights, 0)
     height_of_fraction(a, b, right.applied_to(heights), 0)
     applied_at(right, heights, 0)
-    height_of_fraction(c, d, heights, 0)
-    height_of_fraction(1, 1, heights, 0)
   }
 }
 

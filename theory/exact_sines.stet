@@ -68,7 +68,6 @@ proof fn height_of_real_part(number: Exact, point: Int, heights: Circle, turn: I
 
   (twice, half) = (number.plus(number.mirrored()), Exact.fraction(1, 2))
   halved = half.applied_to(heights)
-  divisibility.lcm_divides(twice.order, 1, heights.order())
   height_of_times(twice, half, heights, turn)
   height_of_plus(number, number.mirrored(), halved, turn)
   total_by_last(number.roots, halved, over(heights.order(), number.order), turn)

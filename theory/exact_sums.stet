@@ -165,10 +165,7 @@ pub proof fn zero_adds_nothing(a: Exact) {
 pub proof fn sum_of_two(a: Exact, b: Exact) {
   claim Exact.sum([a, b]).equals(a.plus(b))
 
-  prove Exact.sum([a]) == Exact.fraction(0, 1).plus(a)
-
   zero_adds_nothing(a)
-  equals_itself(b)
   plus_respects(Exact.sum([a]), a, b, b)
 }
 
@@ -200,7 +197,6 @@ pub proof fn negated_zero(a: Exact) {
 
   negated_twice(a)
   only_zero_is_its_own_negative(a)
-  only_zero_is_its_own_negative(a.negated())
   if a.is_zero() { equals_both_ways(a, a.negated()) }
 }
 

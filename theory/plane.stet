@@ -103,11 +103,12 @@ pub proof fn shear_keeps_cross(u: Exact, v: Exact, sheared: Exact) {
     cross_respects(u, u, sheared, v.minus(u))
     own_step_is_ignored(u, v)
   } else {
-    // Taking u off the sum gives v again, so this is the first case backward.
+    // Taking u off the sum gives v again.
     exact.plus_commutes(v, u)
     exact.minus_respects(sheared, u.plus(v), u, u)
     exact.difference_cancels(u, v)
-    cross_respects(u, u, sheared.minus(u), v)
+
+    // So this is the first case backward.
     own_step_is_ignored(u, sheared)
     exact.equals_both_ways(cross(u, sheared.minus(u)), cross(u, sheared))
   }
@@ -205,9 +206,7 @@ pub proof fn Cramer.finds_one_line(self, first: Course, second: Course) {
   claim @along_first.is_zero() == second.has(first.start)
   claim @along_second.is_zero() == first.has(second.start)
 
-  zero = Exact.fraction(0, 1)
   gap_reverses(first, second)
-  same_equation(@along_second, first.offset(second.start).negated(), zero, zero)
   exact.negated_zero(first.offset(second.start))
 }
 
@@ -293,15 +292,13 @@ pub proof fn lines_share_point(first: Course, j: Int, second: Course, k: Int, po
   claim first.has(point) and second.has(point) and first.reaches_rationally(second)
   claim first.crosses(second) or first.is_in_line_with(second)
 
-  // Each line has the point that it reaches, and so has the equal one that the other reaches.
+  // The first line has the point that it reaches.
   exact.fraction_is_real(j, 1)
-  exact.fraction_is_real(k, 1)
   first.has_its_points(along_first)
+
+  // So does the second, and then each has the equal point that the other reaches.
+  exact.fraction_is_real(k, 1)
   second.has_its_points(along_second)
-  first.has_respects(point, first.at(along_first))
-  second.has_respects(point, second.at(along_second))
-  exact.equals_both_ways(point, first.at(along_first))
-  exact.equals_both_ways(point, second.at(along_second))
   second.has_respects(first.at(along_first), point)
   first.has_respects(second.at(along_second), point)
 

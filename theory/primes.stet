@@ -1,7 +1,5 @@
 // Facts about primes and their powers.
-import ./divisibility {
-  bezout, divides, divides_multiple, divisor_is_no_larger, gcd, gcd_divides, is_multiple, over,
-}
+import ./divisibility { bezout, divides, gcd, gcd_divides, is_multiple, over }
 
 pub spec fn is_prime(n: Int) -> Bool {
   opaque

@@ -3,7 +3,7 @@
 // Take the difference between each point and its neighbor on a polygon. That can't see what was
 // added to every corner, and it sees all else. A *reading* does so for each polygon of a scope.
 import ./circle { Circle }
-import ./divisibility { divides, is_multiple, over, remainder }
+import ./divisibility { divides, over, remainder }
 import ./exact { Root, total }
 import ./scopes { Scope, has_polygon }
 
@@ -119,8 +119,6 @@ pub proof fn reading_by_largest(roots: [Root], scope: Scope, point: Int) {
       root.coefficient * probe(scope).at(root.steps * 1 - point)
         == if divides(scope.order, root.steps - point) { root.coefficient } else { 0 }
     }
-
-    prove total(roots, probe(scope), 1, -point) == held(roots, scope.order, point)
   } else {
     total_of_differences(roots, probe(scope.smaller()), scope.step(), -point)
   }

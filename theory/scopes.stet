@@ -1,9 +1,6 @@
 // The polygons that a step of the reduction works with, and the points that they link.
-import ./circle { Circle }
 import ./corners { corner }
-import ./divisibility {
-  bezout, divides, divides_in_turn, divides_multiple, divides_sum, is_multiple, over, remainder,
-}
+import ./divisibility { bezout, divides, is_multiple, over, remainder }
 import ./primes { is_prime, power_in }
 
 // The polygons in a circle whose number of sides is an odd prime below a limit.
@@ -127,6 +124,8 @@ pub proof fn Scope.turns_stay_in_group(self, a: Int, b: Int) {
   claim @group(a) == @group(b)
 
   @group_count_fits()
+
+  // The number of groups divides the order, so it divides any whole number of turns.
   is_multiple(a - b, @group_count(), over(a - b, @order) * @span())
   @same_group(a, b)
 }

@@ -184,12 +184,6 @@ pub proof fn settled_is_local(a: [Root], b: [Root], scope: Scope, point: Int) {
     scope.reaches_corner(other.steps, corner)
   }
 
-  prove every i in 0..scope.sides() {
-    every j in 0..scope.sides() {
-      are_alike(a, scope, point, i, j) == are_alike(b, scope, point, i, j)
-    }
-  }
-
   same_commonest(a, scope, point, b, scope, point)
 }
 

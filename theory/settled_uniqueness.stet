@@ -114,10 +114,6 @@ proof fn reads_the_same_back(a: [Root], b: [Root], scope: Scope, point: Int, mov
   require scope.is_unmoved_by(move), read_the_same(a, b, scope, point, move)
   claim scope.is_unmoved_by(-move) and read_the_same(b, a, scope, point + move, -move)
 
-  prove every sides in 3..scope.limit {
-    if has_polygon(scope.order, sides) { divides(primes.power_in(scope.order, sides), -move) }
-  }
-
   prove every other: Point {
     if scope.group(other.steps) == scope.group(point + move) {
       reading(b, scope, other.steps) == reading(a, scope, other.steps - move)
