@@ -1,5 +1,5 @@
 # What calls cost
-Small numbers, such as the vertices of a tiling, take microseconds. Read this page if your numbers have many terms, your drawing is large, or strangers choose your angles. [README.md](README.md#division) says what a *spacing* is, and when a call is refused.
+Small numbers, such as the vertices of a tiling, take microseconds. Read this page if your numbers have many terms, your drawing is large, or strangers choose your angles. [README.md](README.md#limits) says what a *spacing* is, and when a call is refused.
 
 ## Numbers
 A number's *size* is its number of terms times their *length*. All its terms are stored in one division and over one denominator, so the length is the digits of its order plus those of a coefficient over that denominator. A fine division has few digits, so `cos(1, 1_000_000_007)` is as cheap as `cos(1, 7)`. But the order and the denominator are least common multiples, so many different divisions or denominators make every term long.

@@ -1,15 +1,18 @@
 # cyclotomic
-Exact sines, cosines and rotations by any fraction of a turn, for Stet programs. Patterns close up, and points that coincide compare equal, so they can be keys in a Map. With numbers as the points, it also does exact plane geometry, and cuts up a drawing where its strokes meet.
+This package gives Stet programs exact sines, cosines and rotations by any fraction of a turn. Five turns of 72 degrees end exactly where they began, so patterns close up, and points that coincide compare equal and can be keys in a Map. It also does exact plane geometry with those points, and cuts up a drawing wherever its strokes meet.
 
-A `Cyclotomic` is a complex number that's a fractional combination of equally spaced points on the unit circle. It's kept in the coarsest division of the circle that expresses it, and equal numbers have identical stored forms. Neither its coefficients nor its division can overflow.
+Its one kind of number is a `Cyclotomic`. That's a complex number, made by adding fractional multiples of equally spaced points on the unit circle, and x + iy stands for the point (x, y). It never overflows, and is only rounded when you ask for a float.
 
-Add the package with `stet add PATH_TO_THIS_FOLDER me/cyclotomic`, and then:
+## Getting started
+In your project, run `stet add PATH_TO_THIS_FOLDER me/cyclotomic`. Each example below is a whole program, followed by what it prints.
+
+### Turn and move exactly
+This walks twice around a pentagon, and finds that it has visited only five corners.
 
 ```stet
-import me/cyclotomic { Cyclotomic, cos, integer, one, sin, zero }
+import me/cyclotomic { Cyclotomic, cos, one, sin, zero }
 
 fn main() {
-  // Walk twice around a pentagon, turning by 72 degrees at each corner.
   var position = zero, heading = one, corners = Set<Cyclotomic>()
   for _ in 0..10 {
     position = position.add(heading)
@@ -17,88 +20,46 @@ fn main() {
     corners.add(position)
   }
 
-  Console.print("{position == zero} {corners.size}")  // true 5
-  Console.print("{sin(1, 7).pow(2).add(cos(1, 7).pow(2))}")  // 1
-  Console.print("{cos(72, 360)}")  // 1/2*root(1, 5) + 1/2*root(4, 5)
-
-  golden = cos(36, 360).mul(integer(2))
-  Console.print("{one.div(golden) == golden.sub(one)}")  // true
-
-  point = golden.rotate(1, 4).to_point()
-  Console.print("{point.x} {point.y}")  // 0 1.618033988749895
+  Console.print("{position == zero} {corners.size}")
+  Console.print("{sin(1, 7).pow(2).add(cos(1, 7).pow(2))}")
+  Console.print("{cos(72, 360)} is about {cos(72, 360).to_float()}")
 }
 ```
 
-demo/ draws a Penrose tiling, with its vertices in a Map and a dot on each star of five thick rhombuses. To see it, run `stet build demo/main.stet -o tmp/demo && tmp/demo > tmp/penrose.svg`.
+```
+true 5
+1
+1/2*root(1, 5) + 1/2*root(4, 5) is about 0.30901699437494745
+```
 
-## Calls
-An angle is two Ints, `steps` and `divisions`, and means `steps / divisions` of a turn counterclockwise. Passing a `divisions` or a denominator below 1 is a panic, so check one that comes from outside with `Denominator.of(n)`.
+An angle is two Ints, and `(72, 360)` means 72/360 of a turn counterclockwise. `root(1, 5)` is the point that's 1/5 of a turn around the unit circle.
 
-| To | Use |
-|-|-|
-| Make a number | `zero`, `one`, `i`, `integer(n)`, `fraction(n, d)`, and `root`, `cos` or `sin` of an angle |
-| Calculate | `add`, `sub`, `neg`, `mul`, `rotate`, `conjugate`, `real_part`, `imaginary_part`, `abs_squared`, and `sum(numbers)` |
-| Divide | `div`, `inverse` and `pow`, which fail with `DivisionByZero` or `TooFineToDivide` |
-| Ask, exactly | `==`, `is_zero`, `is_real`, `is_rational`, and `to_fraction`, which is none for an irrational number |
-| Compare real numbers, exactly | `sign` and `compare`, which fail with `NotReal` |
-| Draw | `to_point`, or `to_float` for a real number. They give the nearest floats, and fail with `TooLargeForFloat` in place of an infinity |
-| See the stored form | `order`, `terms`, `hash` and `"{number}"` |
-| Build from big integers | `from_fraction` and `from_terms` |
-
-## Division
-A number's *spacing* is the least n for which the turns in its `terms` all differ by multiples of 1/n. One term has spacing 1. `2 + root(1, 5)` has spacing 5, and still has after a turn of 1/1,000,000,007.
-
-`div` does the first of these that applies:
-1. If the divisor is zero, it fails with `DivisionByZero`.
-2. If the quotient is rational, zero included, it gives it, whatever the order or the spacing.
-3. If the divisor's spacing is above the limit, it fails with `TooFineToDivide`, which has the `spacing` and the `limit`, as does its message. The limit is 2,000,000 for a divisor of two terms whose coefficients are equal or opposite, as a fine sine or cosine is. For any other it's 50,000.
-4. It gives the exact quotient.
-
-`inverse` is one divided by the number. A negative `pow` fails just when `inverse` does, and in the same way. Other powers never fail.
-
-[COSTS.md](COSTS.md) says what each call's time and memory grow with.
-
-## Geometry
-The number x + iy is the point (x, y). This cuts up a pentagram:
+### Cut up a drawing
+`cut_up` takes segments, and cuts them into edges that meet only at their ends. This cuts up a pentagram, and turns its first edge into floats to draw.
 
 ```stet
-import me/cyclotomic { Polygon, Segment, cut_up, root, zero }
+import me/cyclotomic { Segment, cut_up, root }
 
 fn main() {
   sides = List.filled_by(5, k => Segment(root(k, 5), root(k + 2, 5)))
   drawing = cut_up(sides)
-  Console.print("{drawing.vertices.size} {drawing.edges.size}")  // 10 15
-  for edge in drawing.edges {
-    (from, to) = (edge.first.to_point(), edge.second.to_point())
-    Console.print("M {from.x} {from.y} L {to.x} {to.y}")
-  }
+  Console.print("{drawing.vertices.size} vertices and {drawing.edges.size} edges")
 
-  star = Polygon { corners: [0, 2, 4, 1, 3].map(k => root(k, 5)) }
-  Console.print("{star.locate(zero)} {star.locate(drawing.vertices[2])}")  // inside boundary
+  edge = drawing.edges[0]
+  (from, to) = (edge.first.to_point(), edge.second.to_point())
+  Console.print("from {from.x.to_fixed(3)}, {from.y.to_fixed(3)}")
+  Console.print("to {to.x.to_fixed(3)}, {to.y.to_fixed(3)}")
 }
 ```
 
-| Call | What it gives |
-|-|-|
-| `a.compare_points(b)` | -1, 0 or 1, by x and then by y. Only equal points tie. To sort, write `points.sort_with((a, b) => a.compare_points(b) < 0)` |
-| `Line(from, through)` | A line. It fails with `NoLine` if the two points are equal |
-| `line.side_of(point)` | `:left`, `:on` or `:right` |
-| `line.meet(other)` | `:same`, whatever their directions, `:parallel` or `:crossing(point)`. `is_same_as` and `is_parallel_to` ask without working out a crossing |
-| `Segment(a, b)` | A segment, which includes its ends. They may be equal. `first` is the lesser and `second` the other, so it's one key in a Map whichever you gave first |
-| `segment.touches(other)` | Whether they have any point in common. To ask about a point, pass `Segment(point, point)` |
-| `segment.shared_with(other)` | `:nothing`, `:point(point)`, or `:segment(segment)` with different ends |
-| `Polygon { corners }` | Any list of corners, with the last joined to the first. It may repeat corners or cross itself |
-| `polygon.area()` | The signed area, which counts each region as often as the outline winds counterclockwise around it |
-| `polygon.locate(point)` | `:boundary` if it's on any side, else `:inside` if the winding isn't zero, else `:outside`. One corner is just that point, and with none, everything is outside |
-| `cut_up(segments)` | A `Drawing`, with its `vertices` and `edges` |
-| `cut_up_with_pens(drawn)` | A `PenDrawing`, which is the same with a pen on each edge |
+```
+10 vertices and 15 edges
+from -0.809, -0.588
+to -0.382, 0.000
+```
 
-A drawing's vertices are all the given ends, and each point that's all that two segments share. Its edges are the pieces of the segments between neighboring vertices, so a segment with equal ends gives a vertex and no edge. Each comes once, however many segments cover it. Vertices are in the order of points, and edges by first end and then second. Reordering, reversing or repeating segments changes nothing.
-
-Cutting up a drawing's edges again never fails, and gives the same edges, in the same order and with the same pens. But a new stroke's crossing with an edge can be too fine where its crossing with the whole segment isn't, so keep the segments if you'll add strokes that cross them.
-
-### Pens
-To keep track of which stroke was which, give each segment a pen, which is any Int. This draws a cross with two:
+### Keep each stroke's pen
+To know which stroke an edge came from, give each segment a pen, which is any Int.
 
 ```stet
 import me/cyclotomic { Cyclotomic, PenSegment, Segment, cut_up_with_pens, i, integer }
@@ -125,53 +86,116 @@ pen 2: M 2 0 L 2 1
 pen 1: M 2 0 L 4 0
 ```
 
-Segments are cut wherever they meet, whatever their pens, so you get the vertices and edges that `cut_up` gives, in the same order. Each edge has the pen of the segment that it's a piece of. Vertices have no pen, so that of a segment with equal ends shows nowhere.
+Where segments overlap, an edge gets the lowest of their pens, so give the lowest number to the pen that should win.
 
-**Where segments overlap, an edge gets the lowest of their pens,** whichever was drawn first, and the others don't show on it. So give the lowest number to the pen that should win.
+For a larger example, demo/ draws a Penrose tiling. To see it, run `stet build demo/main.stet -o tmp/demo && tmp/demo > tmp/penrose.svg` in this folder.
 
-### Crossings that are too fine
+A division or a crossing is refused if its angles are very fine, as [Limits](#limits) explains. Some calls are slow on large numbers, and [COSTS.md](COSTS.md) says which.
+
+## What's proved, and what's only tested
+In short, the arithmetic is proved, and so is where lines meet. Cutting up a drawing is only tested.
+
+### Proved
+These hold for numbers of any size, whenever a call returns.
+- Making numbers, adding, multiplying, rotating and conjugating give what schoolbook arithmetic does. A quotient times its divisor is what you started with, a power is repeated multiplication, and sine squared plus cosine squared is one.
+- Equal numbers are `==` and have the same hash, however they were made, and different numbers are never `==`. Each is stored in the coarsest division of the circle that can express it.
+- `is_zero`, `is_real`, `is_rational`, `sign` and `compare` are right. `to_fraction` gives a rational number's value, what `terms` lists adds up to the number, and their fractions are in lowest terms.
+- A float is the exact value, as Stet's big package rounds it. It comes from the exact fraction, or from two fractions on either side of the value that round alike.
+- `div`, `inverse`, `pow` and `meet` fail just when [Limits](#limits) says, with the spacing and limit of the divisor's stored form.
+- `compare_points` goes by the exact x and then the exact y. `Segment(a, b)` has its lesser end first, and equals `Segment(b, a)`.
+- `side_of`, `is_same_as` and `is_parallel_to` are right, only equal points make no line, and a crossing from `meet` lies exactly on both lines.
+- `shared_with` gives `:nothing` just when `touches` is false, and otherwise fails just when `meet` would. A shared segment has different ends, and a shared point is on both segments' lines unless all four ends are in line.
+- `area` is what the shoelace formula gives, and `locate` says `:boundary` exactly when the point is on a side.
+- Pens change no vertex, edge, order or error, and an edge's pen comes from a segment that it was cut from.
+
+### Only tested
+- How a drawing is cut up is only tested, with or without pens. That includes the rules under [Drawings](#drawings), when it fails, that edges meet only at their ends, and that an edge really lies on the segment whose pen it has.
+- It's only tested that `touches` is right, including its use of rounded directions for ends with many terms. The same goes for whether `shared_with` gives just what lies between both segments' ends, and the same whichever you ask about.
+- Whether a point is inside or outside a polygon is only tested. So is that the order of points is transitive, and that an edge or a shared segment has its lesser end first.
+- It's only tested that big rounds to the *nearest* float.
+- A number's text, and that each term counts in its hash, are only tested. So is that `terms` has no zero coefficient, has turns that rise from 0 to below 1, and shows the same spacing and limit as the stored form.
+- It's only tested that calls return, and don't panic, run forever or run out of memory. That matters most for division, which is tried on every small order, on very fine turns and at both of its limits. The costs of large sums and second cuts are tested, and the other costs were only measured.
+
+The tests compare the arithmetic and the geometry with plain models that share no code with the package, and floats with values that mpmath worked out to 3,000 digits.
+
+### What the proofs rest on
+- They take some textbook mathematics as given, since they have no real numbers. In theory/, exact.stet and circle.stet say when two sums of roots are equal, series.stet defines pi and cosines by series and the usual symmetries, and plane.stet defines sides and crossings by cross products.
+- They assume that every number is in its one stored form. Only algebra/forms.stet can build one, and each function there is proved to keep that rule, so a new function there has to claim it too.
+- One rule is checked on every call, and not proved: only terms of the same root are merged.
+- They trust the claims of Stet's big and std packages.
+
+## The calls
+### Numbers
+| To | Use |
+|-|-|
+| Make a number | `zero`, `one`, `i`, `integer(n)`, `fraction(n, d)`, and `root`, `cos` or `sin` of an angle |
+| Calculate | `add`, `sub`, `neg`, `mul`, `rotate`, `conjugate`, `real_part`, `imaginary_part`, `abs_squared`, and `sum(numbers)` |
+| Divide | `div`, `inverse` and `pow`, which fail with `DivisionByZero` or `TooFineToDivide` |
+| Ask, exactly | `==`, `is_zero`, `is_real`, `is_rational`, and `to_fraction`, which is none for an irrational number |
+| Compare real numbers, exactly | `sign` and `compare`, which fail with `NotReal` |
+| Draw | `to_point`, or `to_float` for a real number. They give the nearest floats, and fail with `TooLargeForFloat` in place of an infinity |
+| See the stored form | `order`, which is how many parts it divides the circle into, `terms`, `hash` and `"{number}"` |
+| Build from big integers | `from_fraction` and `from_terms` |
+
+Passing a denominator or an angle's `divisions` below 1 is a panic, so check one that comes from outside with `Denominator.of(n)`.
+
+### Geometry
+| Call | What it gives |
+|-|-|
+| `a.compare_points(b)` | -1, 0 or 1, by x and then by y. Only equal points tie. To sort, write `points.sort_with((a, b) => a.compare_points(b) < 0)` |
+| `Line(from, through)` | A line. It fails with `NoLine` if the two points are equal |
+| `line.side_of(point)` | `:left`, `:on` or `:right` |
+| `line.meet(other)` | `:same`, whatever their directions, `:parallel` or `:crossing(point)`. `is_same_as` and `is_parallel_to` ask without working out a crossing |
+| `Segment(a, b)` | A segment, which includes its ends. They may be equal. `first` is the lesser and `second` the other, so it's one key in a Map whichever you gave first |
+| `segment.touches(other)` | Whether they have any point in common. To ask about a point, pass `Segment(point, point)` |
+| `segment.shared_with(other)` | `:nothing`, `:point(point)`, or `:segment(segment)` with different ends |
+| `Polygon { corners }` | Any list of corners, with the last joined to the first. It may repeat corners or cross itself |
+| `polygon.area()` | The signed area, which counts each region as often as the outline winds counterclockwise around it |
+| `polygon.locate(point)` | `:boundary` if it's on any side, else `:inside` if the winding isn't zero, else `:outside`. One corner is just that point, and with none, everything is outside |
+| `cut_up(segments)` | A `Drawing`, with its `vertices` and `edges` |
+| `cut_up_with_pens(drawn)` | A `PenDrawing`, which is the same with a pen on each edge |
+
+### Drawings
+- A drawing's vertices are all the given ends, and each point that's all that two segments share. Its edges are the pieces of the segments between neighboring vertices, so they cover exactly what you drew, and a segment with equal ends gives a vertex and no edge.
+- Each vertex and edge comes once, however many segments cover it. Vertices are in the order of points, and edges by first end and then second. Reordering, reversing or repeating segments changes nothing.
+- Cutting up a drawing's edges again never fails, and gives the same edges, in the same order and with the same pens.
+- Segments are cut wherever they meet, whatever their pens. An edge has the lowest pen of the segments that it's a piece of, and the others don't show on it. Vertices have no pen, so that of a segment with equal ends shows nowhere.
+
+## Limits
+### Division
+A number's *spacing* is the least n for which the turns in its `terms` all differ by multiples of 1/n. One term has spacing 1. `2 + root(1, 5)` has spacing 5, and still has after a turn of 1/1,000,000,007.
+
+`div` does the first of these that applies:
+1. If the divisor is zero, it fails with `DivisionByZero`.
+2. If the quotient is rational, zero included, it gives it, whatever the order or the spacing.
+3. If the divisor's spacing is above the limit, it fails with `TooFineToDivide`, which has the `spacing` and the `limit`, as does its message. The limit is 2,000,000 for a divisor of two terms whose coefficients are equal or opposite, as a fine sine or cosine is. For any other it's 50,000.
+4. It gives the exact quotient.
+
+`inverse` is one divided by the number. A negative `pow` fails just when `inverse` does, and in the same way. Other powers never fail.
+
+Only division has a limit, and even inside it a call can take minutes. So read [COSTS.md](COSTS.md) before you let strangers choose angles or exponents.
+
+### Crossings
 Only `meet`, `shared_with`, `cut_up` and `cut_up_with_pens` can fail with `TooFineToDivide`, and only in giving a crossing:
 1. A crossing is always given if it's a rational multiple of the way from one given point to the other, on either line or segment, as an end or a midpoint is.
 2. Any other fails just when dividing 1 by the cross product of the two directions would, and with that error. A direction is one given point minus the other. Turning a whole drawing doesn't change its cross products, so a fine turn does no harm.
 3. Segments that don't touch never fail. A drawing fails just when some two of its segments would.
 
-Apart from `NoLine`, everything else always answers, even for points that are too large for a float or too close for floats to tell apart.
+A new stroke's crossing with a cut-up edge can be too fine where its crossing with the whole segment isn't, so keep the segments if you'll add strokes that cross them.
 
-## What's proved, and what's tested
-The proofs hold at any order and for coefficients of any size, but only for calls that return. That calls do return, and don't panic, run forever or run out of memory, is only tested. That matters most for division, which is tried on every small order, on random numbers with very fine turns, and at both of its limits. No cost is proved. Scripts in test/ limit the time and memory of large sums and second cuts, and the other costs were only measured.
+Apart from `NoLine`, the rest of geometry always answers, even for points that are too large for a float or too close for floats to tell apart.
 
-### Numbers
-These are proved, apart from what's called only tested:
-- **Arithmetic is exact.** Each call that makes a number, and each under Calculate, gives the number that schoolbook arithmetic does. A quotient times its divisor is what you started with, and a power is repeated multiplication. Sine squared plus cosine squared is `==` to `one` for every angle.
-- **Equal numbers have one stored form,** so they're `==` and have the same hash, however they were made. Different numbers are never `==`. That each term counts in the hash is only tested.
-- **The stored division is the coarsest.** If `from_terms` can build a number from points of some division, the number's `order` divides that division.
-- **`is_zero`, `is_real` and `is_rational` are true exactly when they should be,** and `to_fraction` gives a rational number's value in lowest terms.
-- **`div`, `inverse` and `pow` fail just when the rules under Division say,** and `TooFineToDivide` has the divisor's spacing and limit. The proofs take those two from the stored form. That you'd work out the same ones from `terms` is only tested.
-- **What `terms` lists adds up to the number,** and each of its fractions is in lowest terms. It's only tested that the turns rise from 0 to below 1, that no coefficient is zero, and that a number's text reads back as that number.
-- **`sign` is right,** and fails exactly when the number isn't real. `compare` gives the sign of the exact difference.
-- **A float is the exact value, rounded.** It comes from the exact fraction, or from two fractions on either side of the value that round to the same float. That Stet's big package rounds a fraction to the *nearest* float is only tested, on both sides of the halfway points across the range of floats.
+## What's where
+| Place | What it holds |
+|-|-|
+| The top folder | The calls on numbers, starting from cyclotomic.stet. Claims are on the calls themselves, and those about several calls are in laws.stet |
+| geometry/ | Points, lines, segments, polygons and drawings |
+| algebra/ | The private arithmetic: whole numbers, sums of roots, their one stored form, and bounds on their values |
+| theory/ | The mathematics behind the claims, none of which is compiled into a program |
+| proofs/ | What the prover saved from its longer searches |
+| tests/ | The quick tests, by subject, with their models and helpers. Those that need private names are beside their module |
+| test/ | The slow scripts. A `large_` one checks the answers for the largest inputs, and a `cost_of_` one limits a job's time and memory |
+| demo/ | The Penrose tiling, with a dot on each star of five thick rhombuses |
+| bench/ | The benchmark behind the times for numbers in COSTS.md |
 
-### Geometry
-**How a drawing is cut up is only tested, with or without pens.** That includes that it covers exactly what you drew, that its vertices are in the right places, and that its edges meet only at their ends and have no vertex within them. It also includes their order, when it fails, that reordering, reversing or repeating segments changes nothing, and that cutting up its edges gives them again.
-
-These are proved, apart from what's called only tested:
-- **`compare_points` goes by the exact x, and then the exact y.** Only equal points tie, and swapping two reverses the answer. That the order is transitive is only tested.
-- **A segment has its lesser end first, and is `==` whichever way it was drawn.** That's proved of `Segment(a, b)`. For a drawing's edges, and a segment that `shared_with` gives, it's only tested.
-- **`side_of` is right,** so a point is called on a line exactly when it is. Lines are called the same or parallel exactly when they are, and `NoLine` comes exactly for equal points.
-- **A crossing that `meet` gives lies exactly on both lines.** `meet` fails just when the rules under "Crossings that are too fine" say, and with that error.
-- **`shared_with` agrees with `touches`.** It gives `:nothing` just when `touches` is false, and otherwise fails just when `meet` would. That `touches` itself is right is only tested, including its use of rounded directions to tell that segments with many terms are apart.
-- **What `shared_with` gives is just what the two segments share.** Two parts of that are proved. Unless all four ends are on one line, a shared point is on the lines through both segments. And a shared segment has different ends. The rest is only tested: that the answer lies between both segments' ends, is all that they share, and is the same whichever you ask about.
-- **`area` is exactly what the shoelace formula gives,** which is half the sum of the cross products of each side's ends.
-- **`locate` says `:boundary` exactly when the point is on a side,** ends included. Whether any other point is inside or outside is only tested.
-- **Pens change no cut.** `cut_up_with_pens` gives just the vertices and edges that `cut_up` does, in the same order, or else the same error.
-- **An edge only gets a pen that you drew the whole of it with.** The proved part is that its pen comes from a segment that the edge was cut from. That the edge really lies on that segment is only tested, like the rest of the cutting. That an overlap gets the lowest of its pens, in whatever order you drew them, is only tested too.
-
-### What the proofs rest on
-- **Textbook mathematics.** The proofs have no real numbers. theory/exact.stet and theory/circle.stet say when two sums of roots are equal, and it isn't proved here that this is equality of complex numbers. theory/series.stet takes pi and cosines to be the limits of Machin's and Taylor's series, with the cosine's usual symmetries. theory/plane.stet uses cross products to say which side of a line a point is on, and whether two lines cross.
-- **Every number being in its one stored form.** Only algebra/forms.stet can build a form, and each function there is proved to keep that rule. A new function in that file has to claim it too.
-- **One check at run time.** That only terms of the same root are merged, as a number is put in its stored form, is checked on every call.
-- **The claims of Stet's big and std packages.**
-
-The tests also check the proofs' definitions. They compare the arithmetic with a plain model that shares no code with the package, and floats with values that mpmath worked out to 3,000 digits. They compare geometry with a model in whole numbers, on grids that are turned, slanted, huge and tiny.
-
-The claims are on the calls themselves and in laws.stet. theory/ has the mathematics behind them, and none of it is compiled into a program.
+A file whose name ends in `_proofs` has only lemmas, so you can skip it when you read the code. `stet test` runs the quick tests. Before a change lands, run `stet prove --thorough` and `stet test --thorough --scripts`, and keep the rules in [NOTES.md](NOTES.md).

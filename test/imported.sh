@@ -1,6 +1,7 @@
 #!/bin/sh
 # Adds the package to a new project, as a user would. That catches an import which only works inside
-# this folder, and a claim that a user's constant would have to prove again.
+# this folder, and a claim that a user's constant would have to prove again. It also runs the
+# examples in README.md.
 set -eu
 
 package=$PWD
@@ -22,7 +23,7 @@ STET
 stet prove
 test "$(stet run src/main.stet)" = "true 1.618033988749895 792070839848372253127"
 
-# This is README.md's drawing, with the segments in a constant.
+# Segments can be in a constant too.
 cat > src/main.stet <<'STET'
 import me/cyclotomic { Polygon, Segment, cut_up, root, zero }
 
@@ -39,27 +40,14 @@ STET
 stet prove
 test "$(stet run src/main.stet)" = "10 15 root(3, 5) inside"
 
-# This is README.md's drawing with two pens.
-cat > src/main.stet <<'STET'
-import me/cyclotomic { Cyclotomic, PenSegment, Segment, cut_up_with_pens, i, integer }
-
-fn at(x: Int, y: Int) -> Cyclotomic { integer(x).add(integer(y).mul(i)) }
-
-fn main() {
-  drawing = cut_up_with_pens([
-    PenSegment { segment: Segment(at(0, 0), at(4, 0)), pen: 1 },
-    PenSegment { segment: Segment(at(2, 1), at(2, -1)), pen: 2 },
-  ])
-
-  for edge in drawing.edges {
-    (from, to) = (edge.segment.first.to_point(), edge.segment.second.to_point())
-    Console.print("pen {edge.pen}: M {from.x} {from.y} L {to.x} {to.y}")
-  }
+# README.md's blocks come in pairs: a program, and then what it prints.
+block() {
+  awk -v wanted="$1" '/^```/ { fences++; next } fences == 2 * wanted - 1' "$package/README.md"
 }
-STET
 
-stet prove
-test "$(stet run src/main.stet)" = "pen 1: M 0 0 L 2 0
-pen 2: M 2 -1 L 2 0
-pen 2: M 2 0 L 2 1
-pen 1: M 2 0 L 4 0"
+examples=$(grep -c '^```stet' "$package/README.md")
+for example in $(seq "$examples"); do
+  block $((2 * example - 1)) > src/main.stet
+  stet prove
+  test "$(stet run src/main.stet)" = "$(block $((2 * example)))"
+done

@@ -1,6 +1,6 @@
 // How the scripts here run a job. They're for jobs that are too slow for an ordinary test:
 // - A `large_` script checks the answers for the largest inputs, with `check`.
-// - A `cost_of_` script guards one rule of cost, with `check_within`. Each should take under a
+// - A `cost_of_` script guards one rule of COSTS.md, with `check_within`. Each should take under a
 //   minute, so start another when one gets near that.
 // A job that takes under a second belongs in tests/costs.tests, which every `stet test` runs.
 import tasks
