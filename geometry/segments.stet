@@ -72,6 +72,10 @@ fn Segment.contact_with(self, other: Segment) -> Contact {
     :crossing(pair) => pair.is_of(first, second) and first.crosses(second)
   }
 
+  claim if @second == other.first or @first == other.second {
+    result is :point(end) and @has_end(end) and other.has_end(end)
+  }
+
   // A segment's points all lie between its ends, in the order of points. So if one segment ends
   // where the other starts, that's all that they share.
   proof common_ends_are_shared(self, other)
@@ -82,6 +86,9 @@ fn Segment.contact_with(self, other: Segment) -> Contact {
   if have_several_long_ends(self, other) {
     if @first == other.first or @second == other.second {
       end = if @first == other.first { @first } else { @second }
+
+      // Segments at an angle share only the end that they have in common.
+      prove @has_end(end) and other.has_end(end)
       if @is_surely_at_an_angle_to(other) { return :point(end) }
     } else if @is_surely_apart_from(other) {
       return :nothing
