@@ -62,23 +62,33 @@ fn settled_terms(sum: Sum) -> List<SumTerm> {
 
   folded = folded_terms(sum)
   polygons = polygons_to_settle(folded, sum.order)
-  var settled = settle_groups(folded, polygons, sum.order)
+  spec (terms, scope) = (folded, scope_of(polygons, sum.order.value()))
+  var settled = settle_groups(folded, polygons, sum.order, proof_only(scope))
   spec by_group = settled
   settled.sort_with((a, b) => a.exponent.is_less_than(b.exponent))
-  proof sorting_makes_tidy(settled, by_group, folded, scope_of(polygons, sum.order.value()))
+  proof sorting_makes_tidy(settled, by_group, terms, scope)
   settled
 }
 
 // Settles each group of terms that steps along the polygons link, one group after another.
-fn settle_groups(terms: [SumTerm], polygons: [PrimePolygon], order: Whole) -> List<SumTerm> {
-  spec scope = scope_of(polygons, order.value())
-  proved require order.value() > 0, are_polygons_of(polygons, scope)
-  proved require every term in terms { is_folded(term.exponent.value(), order.value()) }
+fn settle_groups(
+  take folded: List<SumTerm>,
+  polygons: [PrimePolygon],
+  order: Whole,
+  scope: ProofOnly<Scope>,
+) -> List<SumTerm> {
+  spec terms = old folded
+  proved require scope.order == order.value(), are_polygons_of(polygons, scope)
+  proved require every term in folded { is_folded(term.exponent.value(), order.value()) }
   claim are_settled_groups(roots_of(result), terms, scope)
   claim have_same_value(result, terms, order)
 
-  keyed = sorted_by_group(terms, polygons, order, proof_only(scope))
+  var keyed = keyed_by_group(folded, polygons, order, scope)
+  spec items = keyed
+  sort_by_key(edit keyed)
   spec groups = runs_in(keyed)
+  proof runs_by_rank(groups, items, terms, term => scope.group(term.exponent.value()))
+
   var settled = List<SumTerm>()
   settled.reserve(keyed.size)
   proof settling.lone_root_is_settled([], scope)
@@ -119,15 +129,17 @@ fn settle_groups(terms: [SumTerm], polygons: [PrimePolygon], order: Whole) -> Li
   settled
 }
 
-// Returns the terms with each one's group as its key, in order of that.
-fn sorted_by_group(
-  terms: [SumTerm],
+// Returns the terms with each one's group as its key. It takes them, so that their memory is free
+// again before they're sorted, which is when a large sum needs the most.
+fn keyed_by_group(
+  take terms: List<SumTerm>,
   polygons: [PrimePolygon],
   order: Whole,
   scope: ProofOnly<Scope>,
 ) -> List<Keyed> {
   proved require scope.order == order.value(), are_polygons_of(polygons, scope)
-  claim are_runs_by_rank(runs_in(result), terms, term => scope.group(term.exponent.value()))
+  claim result.map(item => item.term) == old terms
+  claim every item in result { item.key.value() == scope.group(item.term.exponent.value()) }
 
   // Steps along the polygons link the exponents that have the same remainder by this.
   var group_count = order
@@ -138,11 +150,7 @@ fn sorted_by_group(
   }
 
   proof group_count_is_right(polygons, scope)
-  var keyed = terms.map(term => Keyed { key: term.exponent.floor_mod(group_count), term })
-  spec items = keyed
-  sort_by_key(edit keyed)
-  proof runs_by_rank(runs_in(keyed), items, terms, term => scope.group(term.exponent.value()))
-  keyed
+  terms.map(term => Keyed { key: term.exponent.floor_mod(group_count), term })
 }
 
 // A key is worked out before the sort, which is only proved to sort if its comparison can't panic.
