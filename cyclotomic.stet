@@ -188,11 +188,10 @@ fn Common.of(numbers: [Cyclotomic]) -> Common {
     spec (last_denominator, last_order) = (denominator.value(), order.value())
     denominator = denominator.lcm(number.form.denominator)
     order = order.lcm(number.form.numerator.order)
-
-    // Each new multiple is a multiple of the last.
     prove every earlier in numbers[..at] {
       earlier.goes_into(denominator.value(), order.value())
     } by {
+      // Each new multiple is a multiple of the last.
       divisibility.divides_in_turn(
         earlier.value().denominator,
         last_denominator,

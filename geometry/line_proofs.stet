@@ -141,16 +141,19 @@ proof fn inverse_gives_crossing(pair: Pair, inverse: Exact, share: Exact) {
 
   claim pair.is_reached_by(pair.first, share)
 
-  // Both cross products are real, so the share is, and a real share keeps to the first line.
   prove every first: Course, second: Course {
     if pair.is_of(first, second) { pair.is_reached_by(pair.first, share) }
   } by {
     gap = second.start.minus(first.start)
+
+    // The turn is a cross product, so it's real, and so is its inverse.
     plane.cross_is_real(first.step, second.step)
-    plane.cross_is_real(gap, second.step)
     exact.real_respects(turn, first.turn_to(second))
-    exact.real_respects(along, plane.cross(gap, second.step))
     exact.inverse_is_real(inverse, turn)
+    plane.cross_is_real(gap, second.step)
+
+    // `along` is real too, so the share is, and a real share keeps to the first line.
+    exact.real_respects(along, plane.cross(gap, second.step))
     exact.product_is_real(along, inverse)
     exact.quotient_multiplies_back(share, along, inverse, turn)
     real_share_gives_crossing(pair, share)

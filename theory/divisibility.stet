@@ -123,7 +123,6 @@ pub proof fn euclid_step(a: Int, b: Int, times: Int) {
 
   if a == 0 and b == 0 { return }
   rest = a - times * b
-  gcd_divides(a, b)
   divides_sum(gcd(a, b), b * times, a)
   divides_gcd(gcd(a, b), b, rest)
   gcd_divides(b, rest)

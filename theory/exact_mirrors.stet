@@ -172,7 +172,6 @@ proof fn quarter_turns() {
   }
 
   equal_when_level(ahead, back.negated())
-  divisibility.is_multiple(4, 4, 1)
   turns_add(back, -1, ahead, 1, 4)
   lone_roots_are_equal(back.times(ahead), Exact.fraction(1, 1))
 }

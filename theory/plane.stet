@@ -292,12 +292,10 @@ pub proof fn lines_share_point(first: Course, j: Int, second: Course, k: Int, po
   claim first.has(point) and second.has(point) and first.reaches_rationally(second)
   claim first.crosses(second) or first.is_in_line_with(second)
 
-  // The first line has the point that it reaches.
   exact.fraction_is_real(j, 1)
-  first.has_its_points(along_first)
 
-  // So does the second, and then each has the equal point that the other reaches.
-  exact.fraction_is_real(k, 1)
+  // Each line has the point that it reaches, and so has the equal one that the other reaches.
+  first.has_its_points(along_first)
   second.has_its_points(along_second)
   second.has_respects(first.at(along_first), point)
   first.has_respects(second.at(along_second), point)
